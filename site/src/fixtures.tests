@@ -1,0 +1,39 @@
+// Parties for the tests to use.
+import random
+import ./party { Friend, Party, max_dinners, max_friends, min_dinners }
+import ./ranking { Dinner }
+
+// Each letter is a dinner.
+pub fn dinners(letters: Str) -> List<Dinner> {
+  var found = List<Dinner>()
+  for letter in letters.chars { found.push("{letter}") }
+  found
+}
+
+pub fn friends_who_rank(rankings: [Str]) -> List<Friend> {
+  rankings.map(letters => Friend { name: letters, ranking: dinners(letters) })
+}
+
+pub fn party_of(tie_order: Str, rankings: [Str]) -> Party {
+  Party.from_parts(dinners(tie_order).sorted(), dinners(tie_order), friends_who_rank(rankings))
+    else panic("the test's party isn't valid")
+}
+
+pub type DinnerCount = Int where min_dinners <= it <= max_dinners
+pub type FriendCount = Int where 1 <= it <= max_friends
+
+// A test takes one of these as a parameter, to be tried on parties of every size.
+pub data AnyParty { dinner_count: DinnerCount, friend_count: FriendCount, seed: u32 }
+
+pub fn AnyParty.build(self) -> Party {
+  var rng = random.new(@seed)
+  menu = dinners("abcdefg".first_bytes(@dinner_count))
+  var order = copy menu, friends = List<Friend>()
+  for number in 0..@friend_count {
+    rng.shuffle(edit order)
+    friends.push(Friend { name: "Friend {number}", ranking: order })
+  }
+
+  rng.shuffle(edit order)
+  Party.from_parts(menu, order, friends) else panic("a shuffled party isn't valid")
+}

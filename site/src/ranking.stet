@@ -1,0 +1,32 @@
+// Lists of dinners in some order. A friend's ranking, the order that breaks ties and an agenda are
+// all such lists.
+
+// A dinner is known by its name.
+pub type Dinner = Text
+
+pub fn has_no_repeats(dinners: [Dinner]) -> Bool {
+  every later in 0..dinners.size {
+    every earlier in 0..later { dinners[earlier] != dinners[later] }
+  }
+}
+
+// Whether `order` has every dinner on the menu exactly once, and nothing else.
+pub fn is_order_of(order: [Dinner], menu: [Dinner]) -> Bool {
+  has_no_repeats(order)
+    and order.all(dinner => menu.has(dinner))
+    and menu.all(dinner => order.has(dinner))
+}
+
+pub fn ranks_above(ranking: [Dinner], dinner: Dinner, rival: Dinner) -> Bool {
+  claim if has_no_repeats(ranking) {
+    every i in 0..ranking.size {
+      every j in 0..ranking.size {
+        if ranking[i] == dinner and ranking[j] == rival { result == (i < j) }
+      }
+    }
+  }
+
+  place = ranking.find(dinner) else return false
+  rival_place = ranking.find(rival) else return false
+  place < rival_place
+}

@@ -1,0 +1,54 @@
+// How a two-way vote is counted.
+import ./party { Party }
+import ./ranking { Dinner, ranks_above }
+
+pub data Vote { winner: Dinner, loser: Dinner, for_winner: Int, for_loser: Int }
+
+pub fn Vote.is_tied(self) -> Bool { @for_winner == @for_loser }
+
+// How many friends would rather have `dinner` than `rival`.
+fn support(party: Party, dinner: Dinner, rival: Dinner) -> Int {
+  party.friends.count(friend => ranks_above(friend.ranking, dinner, rival))
+}
+
+pub fn beats(party: Party, dinner: Dinner, rival: Dinner) -> Bool {
+  (ayes, noes) = (support(party, dinner, rival), support(party, rival, dinner))
+  ayes > noes or (ayes == noes and ranks_above(party.tie_order, dinner, rival))
+}
+
+pub fn hold_vote(party: Party, first: Dinner, second: Dinner) -> Vote {
+  spec won = result.winner
+  spec lost = result.loser
+  claim (won == first and lost == second) or (won == second and lost == first)
+  claim result.for_winner == party.friends.count(friend => ranks_above(friend.ranking, won, lost))
+  claim result.for_loser == party.friends.count(friend => ranks_above(friend.ranking, lost, won))
+
+  // A minority never wins.
+  claim result.for_winner >= result.for_loser
+
+  // Nobody is left out or counted twice, and only the declared order settles a tie.
+  claim if are_rivals(party, first, second) {
+    result.for_winner + result.for_loser == party.friends.size
+      and (result.for_winner > result.for_loser or ranks_above(party.tie_order, won, lost))
+  }
+
+  (winner, loser) = if beats(party, second, first) { (second, first) } else { (first, second) }
+  Vote {
+    winner,
+    loser,
+    for_winner: support(party, winner, loser),
+    for_loser: support(party, loser, winner),
+  }
+}
+
+pub spec fn are_rivals(party: Party, first: Dinner, second: Dinner) -> Bool {
+  first != second and party.menu.has(first) and party.menu.has(second)
+}
+
+// Of any two dinners, exactly one beats the other, so it doesn't matter which is named first.
+pub proof fn one_beats_the_other(party: Party, first: Dinner, second: Dinner) {
+  claim not (beats(party, first, second) and beats(party, second, first))
+  claim if are_rivals(party, first, second) {
+    beats(party, first, second) or beats(party, second, first)
+  }
+}
