@@ -1,0 +1,38 @@
+// An agenda is a list of dinners. The first two meet in a vote, and each winner meets the next.
+import ./party { Party }
+import ./ranking { Dinner }
+import ./voting { Vote, hold_vote }
+
+// The dinner that's left when the agenda's last vote is over.
+pub fn elected(party: Party, agenda: [Dinner]) -> Dinner {
+  require agenda.size > 0
+  claim agenda.has(result)
+
+  last = agenda.size - 1
+  if last == 0 { return agenda[0] }
+  hold_vote(party, elected(party, agenda[..last]), agenda[last]).winner
+}
+
+// The agenda's votes, in the order that they're held.
+pub fn hold_votes(party: Party, agenda: [Dinner]) -> List<Vote> {
+  require agenda.size >= 2
+  claim result.size == agenda.size - 1
+  claim result[0] == hold_vote(party, agenda[0], agenda[1])
+  claim every i in 1..result.size {
+    result[i] == hold_vote(party, result[i - 1].winner, agenda[i + 1])
+  }
+
+  claim result[result.size - 1].winner == elected(party, agenda)
+
+  var votes = List<Vote>(), holder = agenda[0]
+  for next in 1..agenda.size {
+    invariant holder == elected(party, agenda[..next])
+    invariant next == 1 or votes[0] == hold_vote(party, agenda[0], agenda[1])
+
+    vote = hold_vote(party, holder, agenda[next])
+    holder = vote.winner
+    votes.push(vote)
+  }
+
+  votes
+}
