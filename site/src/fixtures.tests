@@ -37,3 +37,34 @@ pub fn AnyParty.build(self) -> Party {
   rng.shuffle(edit order)
   Party.from_parts(menu, order, friends) else panic("a shuffled party isn't valid")
 }
+
+pub fn every_order(menu: [Dinner]) -> List<List<Dinner>> {
+  if menu.is_empty() { return [[]] }
+  var orders = List<List<Dinner>>()
+  for last in menu {
+    for start in every_order(menu.filter(dinner => dinner != last)) { orders.push(start + [last]) }
+  }
+
+  orders
+}
+
+// A model of an election, which shares no code with the page's.
+pub fn plain_winner(party: Party, agenda: [Dinner]) -> Dinner {
+  var holder = agenda[0]
+  for challenger in agenda[1..] {
+    // The tie order is worth half a friend.
+    var lead = lean(party.tie_order, challenger, holder)
+    for friend in party.friends { lead += 2 * lean(friend.ranking, challenger, holder) }
+    if lead > 0 { holder = challenger }
+  }
+
+  holder
+}
+
+fn lean(ranking: [Dinner], toward: Dinner, against: Dinner) -> Int {
+  if ranking.first_where(dinner => dinner == toward or dinner == against) == toward {
+    1
+  } else {
+    -1
+  }
+}

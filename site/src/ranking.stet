@@ -30,3 +30,16 @@ pub fn ranks_above(ranking: [Dinner], dinner: Dinner, rival: Dinner) -> Bool {
   rival_place = ranking.find(rival) else return false
   place < rival_place
 }
+
+pub fn with_dinner_at(order: [Dinner], place: Int, dinner: Dinner) -> List<Dinner> {
+  require 0 <= place <= order.size
+  proved require has_no_repeats(order) and not order.has(dinner)
+  claim result.size == order.size + 1 and result[place] == dinner
+  claim every i in 0..place { result[i] == order[i] }
+  claim every i in place + 1..result.size { result[i] == order[i - 1] }
+  claim has_no_repeats(result)
+
+  var longer: List<Dinner> = order
+  longer.insert(place, dinner)
+  longer
+}

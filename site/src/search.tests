@@ -1,0 +1,37 @@
+import ./fixtures { AnyParty, dinners, every_order, party_of, plain_winner }
+
+test "the favorite enters a whirlpool last" {
+  expect find_agenda(party_of("abc", ["abc", "bca", "cab"]), "a") == :agenda(dinners("cba"))
+}
+
+test "a dinner can win though everyone prefers another" {
+  party = party_of("abcd", ["abcd", "bcda", "cdab"])
+  expect find_agenda(party, "d") == :agenda(dinners("cbad"))
+}
+
+test "a whirlpool blocks the dinners beneath it" {
+  party = party_of("edcba", ["abcde", "bcade", "cabed"])
+  expect find_agenda(party, "d")
+    == :blocked(Blockade { blockers: dinners("abc"), trapped: dinners("ed") })
+  expect find_agenda(party, "e")
+    == :blocked(Blockade { blockers: dinners("abcd"), trapped: dinners("e") })
+}
+
+test "the tie order alone can block a dinner" {
+  expect find_agenda(party_of("ab", ["ab", "ba"]), "a") is :agenda(_)
+  expect find_agenda(party_of("ba", ["ab", "ba"]), "a") is :blocked(_)
+}
+
+test "the search agrees with trying every agenda" (any_party: AnyParty) {
+  party = AnyParty { ..any_party, dinner_count: min(any_party.dinner_count, 5) }.build()
+  winners = every_order(party.menu).map(agenda => plain_winner(party, agenda))
+  for favorite in party.menu {
+    match find_agenda(party, favorite) {
+      :agenda(agenda) => {
+        expect agenda.sorted() == party.menu.sorted()
+        expect plain_winner(party, agenda) == favorite
+      }
+      :blocked(_) => expect not winners.has(favorite)
+    }
+  }
+}
