@@ -1,0 +1,29 @@
+// How a dinner looks, wherever it's drawn.
+import unicode
+import ./evening
+import ./pantry { picture_of }
+import ./ranking { Dinner }
+
+// The number in the dinner's `dish-` class, which gives it a color of its own.
+pub fn color_of(dinner: Dinner) -> Int { evening.party.menu.find(dinner) else 0 }
+
+// A plate for an SVG drawing, centered on the origin.
+pub view Plate(dinner: Dinner) {
+  live name = unicode.truncate(dinner, 14)
+
+  <g class="plate dish-{color_of(dinner)}">
+    <circle class="shadow" cy="4" r="45"/>
+    <circle class="china" r="43"/>
+    <circle class="well" r="33"/>
+    <text class="food" y="7">{picture_of(dinner)}</text>
+    <rect class="ribbon" x="-45" y="19" width="90" height="23" rx="11.5"/>
+    <text
+      class="name"
+      y="36"
+      textLength={if unicode.display_width(@name) > 8 { 78 }}
+      lengthAdjust="spacingAndGlyphs"
+    >
+      {@name}
+    </text>
+  </g>
+}

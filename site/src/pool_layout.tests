@@ -1,0 +1,28 @@
+import ./fixtures { AnyParty, party_of }
+
+fn nearest_dinner(pool: Pool, point: Point) -> Dinner? {
+  pool.seats.min_by(seat => seat.at.distance_to(point).to_int_clamped())?.dinner
+}
+
+test "each arrow leaves its winner and reaches its loser" (any_party: AnyParty) {
+  pool = lay_out(any_party.build())
+  expect pool.arrows.size * 2 == any_party.dinner_count * (any_party.dinner_count - 1)
+  for arrow in pool.arrows {
+    expect nearest_dinner(pool, arrow.curve.start) == arrow.vote.winner
+    expect nearest_dinner(pool, arrow.curve.end) == arrow.vote.loser
+  }
+}
+
+test "no score covers another" (any_party: AnyParty) {
+  labels = lay_out(any_party.build()).arrows.map(arrow => arrow.label_at)
+  for i, label in labels {
+    for other in labels[..i] {
+      expect (label.x - other.x).abs() > 32.0 or (label.y - other.y).abs() > 18.0
+    }
+  }
+}
+
+test "only the arrows that are part of a circle flow" {
+  arrows = lay_out(party_of("abcd", ["abcd", "bcad", "cabd"])).arrows
+  expect arrows.all(arrow => arrow.is_in_whirlpool == (arrow.vote.loser != "d"))
+}

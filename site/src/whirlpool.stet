@@ -1,0 +1,83 @@
+// The pool, with a plate for each dinner and an arrow for each majority.
+import ./currents { tiers }
+import ./dishes { Plate, color_of }
+import ./evening
+import ./pool_layout { Arrow, Seat, lay_out }
+import ./wording { describe_vote, describe_waters, score }
+
+pub view Whirlpool() {
+  live pool = lay_out(evening.party)
+
+  <figure>
+    <svg class="pool" viewBox="-280 -280 560 560" role="group" aria-label="The majorities">
+      <Water is_whirling={@pool.arrows.any(arrow => arrow.is_in_whirlpool)}/>
+      for arrow in @pool.arrows key (arrow.vote.winner, arrow.vote.loser) {
+        <Current arrow={arrow}/>
+      }
+      for arrow in @pool.arrows key (arrow.vote.winner, arrow.vote.loser) { <Score arrow={arrow}/> }
+      for seat in @pool.seats { <SeatedPlate seat={seat}/> }
+    </svg>
+    <figcaption>
+      <p class="waters">{describe_waters(tiers(evening.party))}</p>
+      <small class="muted">
+        "Each arrow points from the winner of a two-way vote to the loser."
+      </small>
+    </figcaption>
+  </figure>
+}
+
+view Water(is_whirling: Bool) {
+  <g class="water" aria-hidden="true">
+    <radialGradient id="depths">
+      <stop offset="0" stop-color="#04202e"/>
+      <stop offset="0.6" stop-color="#0a4257"/>
+      <stop offset="1" stop-color="#11647a"/>
+    </radialGradient>
+    <circle r="278" fill="url(#depths)"/>
+    if is_whirling {
+      <g class="swirl">
+        for turn in 0..360 by 40 {
+          <path transform="rotate({turn})" d="M6 0C30-70-30-190-222-160C-50-215 48-80 6 0Z"/>
+        }
+      </g>
+    } else {
+      for radius in 40..280 by 55 { <circle class="ripple" r={radius}/> }
+    }
+  </g>
+}
+
+view Current(arrow: Arrow) {
+  (start, control, end) = (arrow.curve.start, arrow.curve.control, arrow.curve.end)
+
+  <g
+    class="current dish-{color_of(arrow.vote.winner)}"
+    class.tied={arrow.vote.is_tied()}
+    role="img"
+    aria-label={describe_vote(arrow.vote)}
+  >
+    <path class="shaft" d="M{start.x} {start.y}Q{control.x} {control.y} {end.x} {end.y}"/>
+    if arrow.is_in_whirlpool {
+      <path class="bubbles" d="M{start.x} {start.y}Q{control.x} {control.y} {end.x} {end.y}"/>
+    }
+    <path
+      class="head"
+      transform="translate({end.x} {end.y}) rotate({control.angle_to(end)})"
+      d="M15 0L-5-9L-1 0L-5 9Z"
+    />
+  </g>
+}
+
+view Score(arrow: Arrow) {
+  <g
+    class="score dish-{color_of(arrow.vote.winner)}"
+    transform="translate({arrow.label_at.x} {arrow.label_at.y})"
+    aria-hidden="true"
+  >
+    <rect x="-18" y="-10" width="36" height="20" rx="10"/>
+    <text y="5">{score(arrow.vote)}</text>
+  </g>
+}
+
+view SeatedPlate(seat: Seat) {
+  <g class="seat" transform="translate({seat.at.x} {seat.at.y})"><Plate dinner={seat.dinner}/></g>
+}
