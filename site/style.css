@@ -47,3 +47,18 @@ main { display: grid; grid-template-columns: minmax(0, 1fr); gap: 1.5rem 2rem; a
   main { grid-template-columns: minmax(0, 4fr) minmax(0, 5fr) }
   .poolside { position: sticky; top: 0 }
 }
+
+.panels { display: grid; grid-template-columns: minmax(0, 1fr); gap: 1.25rem }
+
+.panel {
+  display: grid;
+  grid-template-columns: minmax(0, 1fr);
+  gap: 0.75rem;
+  padding: 1rem clamp(0.75rem, 2vw, 1.25rem);
+  border: 1px solid var(--edge);
+  border-radius: 18px;
+  background: var(--panel);
+  outline: none;
+  overflow-wrap: anywhere;
+  scroll-margin: 0.5rem;
+}

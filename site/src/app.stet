@@ -1,3 +1,4 @@
+import ./chamber { Chamber }
 import ./whirlpool { Whirlpool }
 
 view Page() {
@@ -13,6 +14,9 @@ view Page() {
         <h2>"Pick the dinner you want"</h2>
         <Whirlpool/>
       </section>
+      <div class="panels">
+        <Chamber/>
+      </div>
     </main>
   </div>
 }

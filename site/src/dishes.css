@@ -5,3 +5,18 @@
 .food, .name { fill: var(--ink); font-weight: 700; text-anchor: middle }
 .food { font-size: 40px }
 .name { font-size: 16px }
+
+.tag {
+  display: inline-flex;
+  gap: 0.3em;
+  min-width: 0;
+  max-width: 100%;
+  padding: 0.15em 0.6em 0.15em 0.4em;
+  border-radius: 1em;
+  background: var(--dish);
+  color: var(--ink);
+  font-size: 0.85rem;
+  font-weight: 600;
+}
+
+.tag-name { overflow: hidden; text-overflow: ellipsis; white-space: nowrap }

@@ -27,3 +27,11 @@ pub view Plate(dinner: Dinner) {
     </text>
   </g>
 }
+
+// A dinner's name in its color, for use outside a drawing.
+pub view Tag(dinner: Dinner) {
+  <span class="tag dish-{color_of(dinner)}" title={dinner}>
+    <span aria-hidden="true">{picture_of(dinner)}</span>
+    <span class="tag-name">{dinner}</span>
+  </span>
+}

@@ -18,9 +18,23 @@ figcaption { max-width: 32rem; text-align: center; text-wrap: balance }
 @media (prefers-reduced-motion: no-preference) {
   .swirl { animation: whirl 36s linear infinite }
   .bubbles { animation: flow 0.9s linear infinite }
+  .seat { transition: transform 0.5s }
   .current, .score { animation: surface 0.6s; transition: opacity 0.3s }
 }
 
 @keyframes whirl { to { rotate: 1turn } }
 @keyframes flow { to { stroke-dashoffset: -30 } }
 @keyframes surface { from { opacity: 0 } }
+
+.faded { opacity: 0.22 }
+
+.seat { cursor: pointer; outline: none }
+.halo { fill: #fff3; stroke: #fff; stroke-width: 3; opacity: 0 }
+.seat:hover .halo { opacity: 0.5 }
+.seat[aria-pressed="true"] .halo { stroke: var(--gold); stroke-width: 5; opacity: 1 }
+.seat.blocker .halo { fill: #ff4d3d55; stroke: #ff6b5c; opacity: 1 }
+.seat:focus-visible .halo { stroke: #fff; stroke-dasharray: 8 6; opacity: 1 }
+.flag rect { fill: var(--gold) }
+.flag text { fill: var(--ink); font-size: 13px; font-weight: 700; text-anchor: middle }
+.blocker .flag rect { fill: #c22f20 }
+.blocker .flag text { fill: #fff }

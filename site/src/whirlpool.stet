@@ -1,8 +1,10 @@
 // The pool, with a plate for each dinner and an arrow for each majority.
+import ./agenda { hold_votes }
 import ./currents { tiers }
 import ./dishes { Plate, color_of }
 import ./evening
 import ./pool_layout { Arrow, Seat, lay_out }
+import ./voting { Vote }
 import ./wording { describe_vote, describe_waters, score }
 
 pub view Whirlpool() {
@@ -51,6 +53,7 @@ view Current(arrow: Arrow) {
 
   <g
     class="current dish-{color_of(arrow.vote.winner)}"
+    class.faded={is_faded(arrow.vote)}
     class.tied={arrow.vote.is_tied()}
     role="img"
     aria-label={describe_vote(arrow.vote)}
@@ -70,6 +73,7 @@ view Current(arrow: Arrow) {
 view Score(arrow: Arrow) {
   <g
     class="score dish-{color_of(arrow.vote.winner)}"
+    class.faded={is_faded(arrow.vote)}
     transform="translate({arrow.label_at.x} {arrow.label_at.y})"
     aria-hidden="true"
   >
@@ -79,5 +83,39 @@ view Score(arrow: Arrow) {
 }
 
 view SeatedPlate(seat: Seat) {
-  <g class="seat" transform="translate({seat.at.x} {seat.at.y})"><Plate dinner={seat.dinner}/></g>
+  live is_favorite = evening.favorite == seat.dinner
+  live is_blocker = evening.blockade is some(blockade) and blockade.blockers.has(seat.dinner)
+
+  <g
+    class="seat"
+    class.blocker={@is_blocker}
+    style.transform="translate({seat.at.x}px, {seat.at.y}px)"
+    role="button"
+    tabindex="0"
+    aria-label="Pick {seat.dinner}"
+    aria-pressed={@is_favorite}
+    on.click={evening.pick(seat.dinner)}
+    on.keydown.enter={evening.pick(seat.dinner)}
+    on.keydown.space.prevent={evening.pick(seat.dinner)}
+  >
+    <circle class="halo" r="52"/>
+    <Plate dinner={seat.dinner}/>
+    if @is_favorite or @is_blocker {
+      <g class="flag">
+        <rect x="-36" y="-61" width="72" height="20" rx="10"/>
+        <text y="-46.5">
+          if @is_favorite { "Your pick" } else { "Blocker" }
+        </text>
+      </g>
+    }
+  </g>
+}
+
+// After a pick, the arrows that don't explain the answer fade.
+fn is_faded(vote: Vote) -> Bool {
+  if evening.blockade is some(blockade) {
+    return not (blockade.blockers.has(vote.winner) and blockade.trapped.has(vote.loser))
+  }
+
+  evening.agenda is some(agenda) and not hold_votes(evening.party, agenda).has(vote)
 }

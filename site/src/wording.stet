@@ -1,5 +1,6 @@
 // The sentences that the page builds from its results.
 import ./ranking { Dinner }
+import ./search { Blockade }
 import ./voting { Vote }
 
 pub fn listed(items: [Text]) -> Text {
@@ -9,9 +10,11 @@ pub fn listed(items: [Text]) -> Text {
 
 pub fn score(vote: Vote) -> Text { "{vote.for_winner}–{vote.for_loser}" }
 
-pub fn describe_vote(vote: Vote) -> Text {
-  how = if vote.is_tied() { ", by the tie order" } else { "" }
-  "{vote.winner} beats {vote.loser} {score(vote)}{how}"
+pub fn describe_vote(vote: Vote) -> Text { "{vote.winner} beats {describe_loss(vote)}" }
+
+fn describe_loss(vote: Vote) -> Text {
+  how = if vote.is_tied() { " by the tie order" } else { "" }
+  "{vote.loser} {score(vote)}{how}"
 }
 
 pub fn describe_waters(tiers: [List<Dinner>]) -> Text {
@@ -29,4 +32,17 @@ pub fn describe_waters(tiers: [List<Dinner>]) -> Text {
   steps = List.filled_by(top.size, i => "{top[i]} beats {top[(i + 1) % top.size]}")
   who = if tiers.size == 1 { "Any dinner can win." } else { "Only these {top.size} can win." }
   "A whirlpool! {listed(steps)}. {who}"
+}
+
+// Follows the name of the dinner that won all these votes.
+pub fn describe_wins(votes: [Vote]) -> Text { "beats {listed(votes.map(describe_loss))}" }
+
+pub fn describe_blockade(blockade: Blockade, favorite: Dinner) -> Text {
+  allies = blockade.trapped.filter(dinner => dinner != favorite).reversed()
+  if allies.is_empty() {
+    return "{favorite} loses to every other dinner, so it's out at its first vote."
+  }
+
+  "Every dinner on the wall beats {favorite}, and beats {listed(allies)} too. So once one of them "
+    + "enters, only another dinner on the wall can knock it out."
 }

@@ -8,3 +8,10 @@ test "the waters are described by who can win" {
   expect describe_waters([["d"], ["a", "b", "c"]]) == "There's a whirlpool, but {unbeaten}"
   expect describe_waters([["d"], ["a"]]) == "Calm water: {unbeaten}"
 }
+
+test "a blockade names the dinners that can't help" {
+  alone = Blockade { blockers: ["a"], trapped: ["b"] }
+  expect describe_blockade(alone, "b").starts_with("b loses to every other dinner")
+  together = Blockade { blockers: ["a"], trapped: ["d", "c", "b"] }
+  expect describe_blockade(together, "b").contains("beats b, and beats c and d too")
+}

@@ -1,0 +1,41 @@
+// Shows why no agenda can elect a dinner, by putting its blockers on top of a wall.
+import ./dishes { Plate, Tag }
+import ./evening
+import ./ranking { Dinner }
+import ./search { Blockade }
+import ./voting { hold_vote }
+import ./wording { describe_blockade, describe_wins, listed }
+
+const width = 640.0
+
+pub view Wall(blockade: Blockade, favorite: Dinner) {
+  <hgroup>
+    <h2>"No agenda can crown {favorite}"</h2>
+    <p>"It's blocked by {listed(blockade.blockers)}."</p>
+  </hgroup>
+  <svg viewBox="0 0 {width} 320" aria-hidden="true">
+    <pattern id="bricks" width="64" height="52" y="112" patternUnits="userSpaceOnUse">
+      <rect class="brick" width="64" height="52"/>
+      <path class="mortar" d="M0 1H64M0 27H64M16 1V27M48 27V52"/>
+    </pattern>
+    <rect y="112" width={width} height="170" fill="url(#bricks)"/>
+    <rect class="coping" y="106" width={width} height="14"/>
+    <rect class="grass" y="268" width={width} height="52"/>
+    <g class="blockers"><PlateRow dinners={blockade.blockers} y={64}/></g>
+    <g class="trapped"><PlateRow dinners={blockade.trapped.reversed()} y={252}/></g>
+  </svg>
+  <p class="reason">{describe_blockade(blockade, favorite)}</p>
+  <ul class="evidence">
+    for blocker in blockade.blockers {
+      votes = blockade.trapped.reversed().map(dinner => hold_vote(evening.party, blocker, dinner))
+      <li><Tag dinner={blocker}/> " " <span class="wins">{describe_wins(votes)}</span></li>
+    }
+  </ul>
+}
+
+view PlateRow(dinners: List<Dinner>, y: Int) {
+  for i, dinner in dinners key dinner {
+    x = width / 2.0 + F64(2 * i + 1 - dinners.size) * 51.0
+    <g transform="translate({x} {y})"><Plate dinner={dinner}/></g>
+  }
+}
