@@ -1,13 +1,17 @@
 // The panel that answers a pick, with an agenda or with the reason that there's none.
 import ./dishes { Tag }
 import ./evening
+import ./proceedings { Proceedings }
 import ./ranking { Dinner }
 import ./wall { Wall }
 
 pub view Chamber() {
   <section id="chamber" class="panel" tabindex="-1">
     if evening.favorite is some(favorite) {
-      if evening.agenda is some(agenda) { <Agenda agenda={agenda} favorite={favorite}/> }
+      if evening.meeting is some(meeting) {
+        <Agenda agenda={meeting.agenda} favorite={favorite}/>
+        <Proceedings meeting={meeting}/>
+      }
       if evening.blockade is some(blockade) { <Wall blockade={blockade} favorite={favorite}/> }
     } else {
       <Welcome/>

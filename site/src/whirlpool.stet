@@ -1,8 +1,8 @@
 // The pool, with a plate for each dinner and an arrow for each majority.
-import ./agenda { hold_votes }
 import ./currents { tiers }
 import ./dishes { Plate, color_of }
 import ./evening
+import ./playback
 import ./pool_layout { Arrow, Seat, lay_out }
 import ./voting { Vote }
 import ./wording { describe_vote, describe_waters, score }
@@ -117,5 +117,6 @@ fn is_faded(vote: Vote) -> Bool {
     return not (blockade.blockers.has(vote.winner) and blockade.trapped.has(vote.loser))
   }
 
-  evening.agenda is some(agenda) and not hold_votes(evening.party, agenda).has(vote)
+  if playback.current_vote is some(current) { return vote != current }
+  evening.meeting is some(meeting) and not meeting.votes.has(vote)
 }

@@ -1,0 +1,50 @@
+// An agenda with its votes, and the scenes that act it out.
+import ./agenda { elected, hold_votes }
+import ./party { Party }
+import ./ranking { Dinner }
+import ./voting { Vote }
+
+pub data Meeting { agenda: List<Dinner>, votes: List<Vote>, winner: Dinner }
+
+// Every vote is counted here, from one party, before any of them is shown.
+pub fn Meeting.new(party: Party, agenda: [Dinner]) -> Meeting {
+  Meeting { agenda, votes: hold_votes(party, agenda), winner: elected(party, agenda) }
+}
+
+// In each round the friends cross the floor, and then they're counted. Rounds start from 0.
+pub type Scene = lobby | crossing(round: Int) | counted(round: Int) | crowned
+
+pub fn Scene.round(self) -> Int? {
+  match self {
+    :crossing(round) | :counted(round) => round
+    :lobby | :crowned => none
+  }
+}
+
+// Whether a round's result has been announced by now.
+pub fn Scene.has_counted(self, round: Int) -> Bool {
+  match self {
+    :lobby => false
+    :crossing(current) => round < current
+    :counted(current) => round <= current
+    :crowned => true
+  }
+}
+
+pub fn Meeting.vote_in(self, scene: Scene) -> Vote? { @votes.get(try scene.round()) }
+
+pub fn Meeting.after(self, scene: Scene) -> Scene {
+  match scene {
+    :lobby => :crossing(0)
+    :crossing(round) | :counted(round) if round + 1 < @votes.size => :crossing(round + 1)
+    else => :crowned
+  }
+}
+
+pub fn Meeting.before(self, scene: Scene) -> Scene {
+  match scene {
+    :crowned => :crossing(@votes.size - 1)
+    :crossing(round) | :counted(round) if round > 0 => :crossing(round - 1)
+    else => :lobby
+  }
+}

@@ -1,0 +1,29 @@
+// What the chair says in each scene of a meeting.
+import ./meeting { Meeting, Scene }
+import ./party { Party }
+import ./ranking { Dinner }
+import ./voting { beats, hold_vote }
+import ./wording { describe_vote }
+
+pub fn narrate(party: Party, meeting: Meeting, scene: Scene) -> Text {
+  (agenda, votes) = (meeting.agenda, meeting.votes)
+  match scene {
+    :lobby => "Order, order! We'll have {votes.size.with_noun("vote", "votes")}."
+    :crossing(0) => "{agenda[0]} or {agenda[1]}? Everyone walks to the one they rank higher."
+    :crossing(round) => "{agenda[round + 1]} challenges {votes[round - 1].winner}."
+    :counted(round) => "{describe_vote(votes[round])}."
+    :crowned => "It's {meeting.winner} for dinner! {regrets(party, meeting.winner)}"
+  }
+}
+
+// Names the dinner that would have beaten the winner by the most, had they met.
+fn regrets(party: Party, winner: Dinner) -> Text {
+  rivals = party.menu.filter(rival => beats(party, rival, winner))
+  worst = rivals.map(rival => hold_vote(party, rival, winner)).min_by(vote => vote.for_loser)
+  vote = worst else return "It would have won in any order."
+  if vote.for_loser == 0 {
+    return "And yet every single friend would rather have {vote.winner}."
+  }
+
+  "And yet {vote.for_winner} of the {party.friends.size} friends would rather have {vote.winner}."
+}
