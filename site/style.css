@@ -50,6 +50,8 @@ main { display: grid; grid-template-columns: minmax(0, 1fr); gap: 1.5rem 2rem; a
 
 .panels { display: grid; grid-template-columns: minmax(0, 1fr); gap: 1.25rem }
 
+.panel > p { margin: 0 }
+
 .panel {
   display: grid;
   grid-template-columns: minmax(0, 1fr);

@@ -1,18 +1,21 @@
 // The panel that answers a pick, with an agenda or with the reason that there's none.
 import ./dishes { Tag }
 import ./evening
+import ./floor { Floor }
+import ./floor_layout { stage, stage_lobby }
+import ./meeting { Meeting }
+import ./playback
 import ./proceedings { Proceedings }
-import ./ranking { Dinner }
 import ./wall { Wall }
 
 pub view Chamber() {
   <section id="chamber" class="panel" tabindex="-1">
-    if evening.favorite is some(favorite) {
-      if evening.meeting is some(meeting) {
-        <Agenda agenda={meeting.agenda} favorite={favorite}/>
-        <Proceedings meeting={meeting}/>
-      }
-      if evening.blockade is some(blockade) { <Wall blockade={blockade} favorite={favorite}/> }
+    if evening.blockade is some(blockade) and evening.favorite is some(favorite) {
+      <Wall blockade={blockade} favorite={favorite}/>
+    } else if evening.meeting is some(meeting) {
+      <Agenda meeting={meeting}/>
+      <Floor staging={stage(evening.party, meeting, playback.scene)}/>
+      <Proceedings meeting={meeting}/>
     } else {
       <Welcome/>
     }
@@ -27,11 +30,12 @@ view Welcome() {
       "last one standing is dinner. Pick a plate, and we'll look for an agenda that crowns it."
     </p>
   </hgroup>
+  <Floor staging={stage_lobby(evening.party, evening.party.menu)}/>
 }
 
-view Agenda(agenda: List<Dinner>, favorite: Dinner) {
-  <h2>"An agenda that crowns {favorite}"</h2>
+view Agenda(meeting: Meeting) {
+  <h2>"An agenda that crowns {meeting.winner}"</h2>
   <ol class="agenda">
-    for dinner in agenda { <li><Tag dinner={dinner}/></li> }
+    for dinner in meeting.agenda { <li><Tag dinner={dinner}/></li> }
   </ol>
 }

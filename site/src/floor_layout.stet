@@ -19,7 +19,7 @@ pub data Camp { key side: Side, dinner: Dinner, count: Int?, has_won: Bool }
 pub data PlateSpot { key dinner: Dinner, at: Point, scale: F64, is_out: Bool = false }
 
 // `choice` is the dinner that the friend is voting for.
-pub data FriendSpot { at: Point, choice: Dinner? = none }
+pub data FriendSpot { at: Point, scale: F64 = 1.0, choice: Dinner? = none }
 
 pub data Staging {
   plates: List<PlateSpot>,
@@ -122,19 +122,26 @@ fn line_up(dinners: [Dinner], scale: F64) -> List<PlateSpot> {
   })
 }
 
+// With the whole floor to stand on, the friends can be drawn larger.
 fn gather(party: Party) -> List<FriendSpot> {
-  count = party.friends.size
-  List.filled_by(count, i => FriendSpot { at: place_in_crowd(i, count, middle, 6) })
+  (count, scale) = (party.friends.size, 1.3)
+  List.filled_by(count, i => FriendSpot { at: place_in_crowd(i, count, middle, 6, scale), scale })
 }
 
-fn place_in_crowd(place: Int, count: Int, center_x: F64, max_columns: Int) -> Point {
+fn place_in_crowd(
+  place: Int,
+  count: Int,
+  center_x: F64,
+  max_columns: Int,
+  scale: F64 = 1.0,
+) -> Point {
   rows = count.ceil_div(max_columns)
   columns = count.ceil_div(rows)
   row = place / columns
   in_row = min(columns, count - row * columns)
   Point {
-    x: center_x + from_center(place % columns, in_row) * 68.0,
-    y: 262.0 + from_center(row, rows) * if rows > 2 { 66.0 } else { 88.0 },
+    x: center_x + from_center(place % columns, in_row) * 68.0 * scale,
+    y: 260.0 + from_center(row, rows) * if rows > 2 { 71.0 } else { 98.0 },
   }
 }
 

@@ -34,7 +34,7 @@ figcaption { max-width: 32rem; text-align: center; text-wrap: balance }
 .seat[aria-pressed="true"] .halo { stroke: var(--gold); stroke-width: 5; opacity: 1 }
 .seat.blocker .halo { fill: #ff4d3d55; stroke: #ff6b5c; opacity: 1 }
 .seat:focus-visible .halo { stroke: #fff; stroke-dasharray: 8 6; opacity: 1 }
-.flag rect { fill: var(--gold) }
-.flag text { fill: var(--ink); font-size: 13px; font-weight: 700; text-anchor: middle }
-.blocker .flag rect { fill: #c22f20 }
-.blocker .flag text { fill: #fff }
+.mark circle { fill: var(--gold) }
+.mark path { fill: #c22f20 }
+.blocker .mark circle { fill: #e03a29 }
+.blocker .mark path { fill: #fff }

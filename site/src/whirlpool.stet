@@ -7,6 +7,9 @@ import ./pool_layout { Arrow, Seat, lay_out }
 import ./voting { Vote }
 import ./wording { describe_vote, describe_waters, score }
 
+const heart = "M0 8C-16-3-5-12 0-4C5-12 16-3 0 8Z"
+const no_entry = "M-9-3H9V3H-9Z"
+
 pub view Whirlpool() {
   live pool = lay_out(evening.party)
 
@@ -101,11 +104,10 @@ view SeatedPlate(seat: Seat) {
     <circle class="halo" r="52"/>
     <Plate dinner={seat.dinner}/>
     if @is_favorite or @is_blocker {
-      <g class="flag">
-        <rect x="-36" y="-61" width="72" height="20" rx="10"/>
-        <text y="-46.5">
-          if @is_favorite { "Your pick" } else { "Blocker" }
-        </text>
+      // The mark is on the side that faces the rim, where it covers no arrow.
+      <g class="mark" transform="translate({seat.at.x / 4.0} {seat.at.y / 4.0})">
+        <circle r="14"/>
+        <path d={if @is_favorite { heart } else { no_entry }}/>
       </g>
     }
   </g>

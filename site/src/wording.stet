@@ -46,3 +46,13 @@ pub fn describe_blockade(blockade: Blockade, favorite: Dinner) -> Text {
   "Every dinner on the wall beats {favorite}, and beats {listed(allies)} too. So once one of them "
     + "enters, only another dinner on the wall can knock it out."
 }
+
+// This is only for places on a menu, so it needn't know about "21st".
+pub fn ordinal(place: Int) -> Text {
+  match place {
+    1 => "1st"
+    2 => "2nd"
+    3 => "3rd"
+    else => "{place}th"
+  }
+}

@@ -1,0 +1,125 @@
+// The room where the votes are held. Things move between scenes by CSS transitions.
+import unicode
+import ./dishes { Plate, color_of }
+import ./evening
+import ./floor_layout { Camp, FriendSpot, PlateSpot, Staging, floor_width }
+import ./pantry { picture_of }
+import ./party { Friend }
+import ./people { Mood, Person, mood_at }
+import ./ranking { Dinner }
+import ./wording { ordinal }
+
+pub view Floor(staging: Staging) {
+  <svg viewBox="0 0 {floor_width} 380" role="img" aria-label="The friends on the voting floor">
+    <Room/>
+    for camp in staging.camps { <CampSite camp={camp}/> }
+    // The plates keep one order, since an element that's moved in the document loses its
+    // transition.
+    for spot in staging.plates.sorted_by(spot => color_of(spot.dinner)) {
+      <ServedPlate spot={spot}/>
+    }
+    for i, friend in evening.party.friends key i {
+      <Voter friend={friend} number={i} spot={staging.friends[i]} winner={staging.winner}/>
+    }
+    if staging.winner is some(winner) { <Crowning winner={winner}/> }
+  </svg>
+}
+
+view Room() {
+  <rect class="wall" width={floor_width} height="142"/>
+  <rect class="boards" y="142" width={floor_width} height="238"/>
+  for y in 142..380 by 34 { <path class="seam" d="M0 {y}H{floor_width}"/> }
+  for i in 0..20 {
+    <path class="bunting dish-{i % 7}" d="M{i * 32 + 3} 0h26l-13 15Z"/>
+  }
+  <pattern id="gingham" width="16" height="16" y="108" patternUnits="userSpaceOnUse">
+    <rect width="16" height="16" fill="#fff6ec"/>
+    <rect class="check" width="8" height="16"/>
+    <rect class="check" width="16" height="8"/>
+  </pattern>
+  <rect x="12" y="108" width={floor_width - 24.0} height="36" rx="6" fill="url(#gingham)"/>
+}
+
+view CampSite(camp: Camp) {
+  <g
+    class="camp {camp.side.name} dish-{color_of(camp.dinner)}"
+    transform="translate({camp.side.x} 0)"
+  >
+    <rect class="rug" x="-146" y="154" width="292" height="216" rx="22"/>
+    if camp.count is some(count) {
+      <g
+        class="count"
+        class.won={camp.has_won}
+        transform="translate({camp.side.outward * 92.0} 66)"
+      >
+        <circle r="29"/>
+        <text y="12">"{count}"</text>
+      </g>
+    }
+  </g>
+}
+
+view ServedPlate(spot: PlateSpot) {
+  <g
+    class="served"
+    class.out={spot.is_out}
+    style.transform="translate({spot.at.x}px, {spot.at.y}px) scale({spot.scale})"
+  >
+    <Plate dinner={spot.dinner}/>
+  </g>
+}
+
+// A voter's sign shows their vote, or at the end, where they ranked the winner.
+view Voter(friend: Friend, number: Int, spot: FriendSpot, winner: Dinner?) {
+  var is_walking = false
+  live destination = spot.at
+  live winners_place = if winner is some(dinner) { friend.ranking.find(dinner) } else { none }
+  live mood: Mood = @winners_place.map(place => mood_at(place, friend.ranking.size)) else :pleased
+
+  task walk {
+    restart on @destination
+
+    @is_walking = true
+    await sleep(1.8s)
+    @is_walking = false
+  }
+
+  <g
+    class="voter"
+    style.transform="translate({spot.at.x}px, {spot.at.y}px)"
+    style.transition-delay="{200 + number * 30}ms"
+  >
+    <ellipse class="shadow" cy="21" rx="13" ry="3.5"/>
+    if spot.choice is some(dinner) { <Sign text={picture_of(dinner)}/> }
+    if @winners_place is some(place) { <Sign text={ordinal(place + 1)} is_small/> }
+    <Person name={friend.name} mood={@mood} is_walking={@is_walking}/>
+    <text class="voter-name" y="35">{unicode.truncate(friend.name, 9)}</text>
+  </g>
+}
+
+view Sign(text: Text, is_small: Bool = false) {
+  <g class="sign" class.wordy={is_small}>
+    <path d="M9 4L23-10"/>
+    <circle cx="27" cy="-17" r="14"/>
+    <text x="27" y="-17" dominant-baseline="central">{text}</text>
+  </g>
+}
+
+view Crowning(winner: Dinner) {
+  <text class="legend" x={floor_width / 2.0} y="374">
+    "The signs show where each friend ranked {winner}."
+  </text>
+  for i in 0..42 {
+    <rect
+      class="confetti dish-{i % 7}"
+      x={i * 15 + 6}
+      y="-14"
+      width="7"
+      height="11"
+      style.animation-delay="{500 + i * 577 % 1500}ms"
+    />
+  }
+  <g transform="translate({floor_width / 2.0} 44)">
+    <path class="crown" d="M-24 0L-30-30L-13-16L0-36L13-16L30-30L24 0Z"/>
+  </g>
+}
