@@ -50,6 +50,7 @@ main { display: grid; grid-template-columns: minmax(0, 1fr); gap: 1.5rem 2rem; a
 
 .panels { display: grid; grid-template-columns: minmax(0, 1fr); gap: 1.25rem }
 
+.panel > header { display: flex; align-items: start; justify-content: space-between; gap: 0.5rem }
 .panel > p { margin: 0 }
 
 .panel {

@@ -1,5 +1,5 @@
 // The panel that answers a pick, with an agenda or with the reason that there's none.
-import ./dishes { Tag }
+import ./dinner_list { DinnerList }
 import ./evening
 import ./floor { Floor }
 import ./floor_layout { stage, stage_lobby }
@@ -34,8 +34,28 @@ view Welcome() {
 }
 
 view Agenda(meeting: Meeting) {
-  <h2>"An agenda that crowns {meeting.winner}"</h2>
-  <ol class="agenda">
-    for dinner in meeting.agenda { <li><Tag dinner={dinner}/></li> }
-  </ol>
+  live is_own = evening.own_agenda is not none
+
+  <header>
+    <hgroup>
+      <h2>
+        if @is_own {
+          "Your agenda crowns {meeting.winner}"
+        } else {
+          "An agenda that crowns {meeting.winner}"
+        }
+      </h2>
+      <p>"The first two meet, and each winner faces the next. Drag to try your own order."</p>
+    </hgroup>
+    if @is_own and evening.favorite is some(favorite) {
+      <button class="small" on.click={evening.pick(favorite)}>"Back to {favorite}"</button>
+    }
+  </header>
+  <div class="agenda">
+    <DinnerList
+      dinners={meeting.agenda}
+      label="the agenda"
+      on.reorder={evening.arrange_agenda(value)}
+    />
+  </div>
 }

@@ -1,4 +1,5 @@
-import test_tabs { css, open_tab }
+import test_tabs { css, open_tab, wait }
+import ./gestures { move_by_keys }
 
 with test_tabs
 
@@ -16,4 +17,29 @@ test "a plate can be picked by the keyboard" {
   tab.press_in("Pick Curry", each("enter", "space"))
   expect tab.is_visible("An agenda that crowns Curry")
   expect tab.attribute("Pick Curry", "aria-pressed") == "true"
+}
+
+test "a rearranged agenda starts over, and says whom it really crowns" {
+  tab = open_tab("/")
+  tab.click("Pick Salad")
+  wait(8s)
+  move_by_keys(tab, "Salad in the agenda", "left", 4)
+  expect tab.texts(css(".agenda .tag-name")) == ["Salad", "Tacos", "Pizza", "Noodles", "Curry"]
+  expect tab.is_visible("Your agenda crowns Curry")
+  expect tab.texts(css(".result")) == ["…", "…", "…", "…"]
+  tab.click("Play")
+  wait(1m)
+  expect tab.texts(css(".result")) == ["🌮 7–0 🥗", "🍕 4–3 🌮", "🍜 4–3 🍕", "🍛 5–2 🍜"]
+  tab.click("Back to Salad")
+  expect tab.is_visible("An agenda that crowns Salad")
+}
+
+test "a move that's abandoned changes nothing" {
+  tab = open_tab("/")
+  tab.click("Pick Salad")
+  tab.press_in("Move Salad in the agenda", "space")
+  tab.press("left")
+  tab.press("escape")
+  expect tab.is_visible("An agenda that crowns Salad")
+  expect tab.texts(css(".agenda .tag-name")) == ["Tacos", "Pizza", "Noodles", "Curry", "Salad"]
 }

@@ -86,7 +86,7 @@ view Voter(friend: Friend, number: Int, spot: FriendSpot, winner: Dinner?) {
 
   <g
     class="voter"
-    style.transform="translate({spot.at.x}px, {spot.at.y}px)"
+    style.transform="translate({spot.at.x}px, {spot.at.y}px) scale({spot.scale})"
     style.transition-delay="{200 + number * 30}ms"
   >
     <ellipse class="shadow" cy="21" rx="13" ry="3.5"/>

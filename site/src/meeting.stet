@@ -1,13 +1,15 @@
 // An agenda with its votes, and the scenes that act it out.
 import ./agenda { elected, hold_votes }
 import ./party { Party }
-import ./ranking { Dinner }
+import ./ranking { Dinner, is_order_of }
 import ./voting { Vote }
 
 pub data Meeting { agenda: List<Dinner>, votes: List<Vote>, winner: Dinner }
 
 // Every vote is counted here, from one party, before any of them is shown.
 pub fn Meeting.new(party: Party, agenda: [Dinner]) -> Meeting {
+  require is_order_of(agenda, party.menu)
+
   Meeting { agenda, votes: hold_votes(party, agenda), winner: elected(party, agenda) }
 }
 

@@ -31,6 +31,11 @@ pub view Wall(blockade: Blockade, favorite: Dinner) {
       <li><Tag dinner={blocker}/> " " <span class="wins">{describe_wins(votes)}</span></li>
     }
   </ul>
+  <div class="row">
+    <button on.click={evening.arrange_agenda(blockade.blockers + blockade.trapped)}>
+      "Try an order anyway"
+    </button>
+  </div>
 }
 
 view PlateRow(dinners: List<Dinner>, y: Int) {

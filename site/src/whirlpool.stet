@@ -105,7 +105,7 @@ view SeatedPlate(seat: Seat) {
     <Plate dinner={seat.dinner}/>
     if @is_favorite or @is_blocker {
       // The mark is on the side that faces the rim, where it covers no arrow.
-      <g class="mark" transform="translate({seat.at.x / 4.0} {seat.at.y / 4.0})">
+      <g class="mark" transform="translate({seat.at.x / 3.5} {seat.at.y / 3.5})">
         <circle r="14"/>
         <path d={if @is_favorite { heart } else { no_entry }}/>
       </g>

@@ -1,0 +1,9 @@
+// Steps that several page tests take.
+import test_tabs { BrowserTab }
+
+// Lifts a dinner by its handle, presses an arrow key some number of times, and drops it.
+pub fn move_by_keys(tab: BrowserTab, dinner_in_list: Str, arrow: Str, places: Int) {
+  tab.press_in("Move {dinner_in_list}", "space")
+  for _ in 0..places { tab.press(arrow) }
+  tab.press("space")
+}
