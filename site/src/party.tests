@@ -1,4 +1,4 @@
-import ./fixtures { dinners, friends_who_rank }
+import ./fixtures { dinners, friends_who_rank, party_of }
 
 fn is_accepted(menu: Str, tie_order: Str, rankings: [Str]) -> Bool {
   Party.from_parts(dinners(menu), dinners(tie_order), friends_who_rank(rankings)) is not none
@@ -19,4 +19,22 @@ test "a party has 2 to 7 different dinners, and 1 to 12 friends" {
   expect not is_accepted("ab", "ab", [])
   expect is_accepted("ab", "ab", ["ab"; 12])
   expect not is_accepted("ab", "ab", ["ab"; 13])
+}
+
+test "adding or removing a dinner leaves the others in their order" {
+  longer = party_of("cab", ["abc", "cba"]).with_dinner("d")
+  expect longer.friends.map(friend => friend.ranking.join("")) == ["abcd", "cbad"]
+  shorter = longer.without_dinner("a")
+  expect shorter.friends.map(friend => friend.ranking.join("")) == ["bcd", "cbd"]
+  expect shorter.menu == dinners("bcd") and shorter.tie_order == dinners("cbd")
+}
+
+test "a change to one friend leaves the others alone" {
+  var party = party_of("abc", ["acb", "bca", "cab"])
+  party.add_friend("Zoe")
+  party.remove_friend(0)
+  party.set_ranking(1, dinners("cba"))
+  party.rename_friend(0, "Max")
+  summary = party.friends.map(friend => "{friend.name} {friend.ranking.join("")}")
+  expect summary == ["Max bca", "cab cba", "Zoe abc"]
 }

@@ -43,3 +43,22 @@ pub fn with_dinner_at(order: [Dinner], place: Int, dinner: Dinner) -> List<Dinne
   longer.insert(place, dinner)
   longer
 }
+
+pub fn appended(order: [Dinner], dinner: Dinner) -> List<Dinner> {
+  claim if has_no_repeats(order) and not order.has(dinner) { has_no_repeats(result) }
+  claim every other: Dinner { result.has(other) == (order.has(other) or other == dinner) }
+
+  order + [dinner]
+}
+
+pub fn struck_out(order: [Dinner], dinner: Dinner) -> List<Dinner> {
+  claim result.size == order.size - 1
+  claim if has_no_repeats(order) {
+    has_no_repeats(result)
+      and every other: Dinner { result.has(other) == (order.has(other) and other != dinner) }
+  }
+
+  var shorter: List<Dinner> = order
+  _ = shorter.remove(order.find(dinner) else panic("{dinner} isn't in the list"))
+  shorter
+}
