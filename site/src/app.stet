@@ -1,3 +1,5 @@
+import widgets/toasts
+import ./ballots { Ballots }
 import ./chamber { Chamber }
 import ./whirlpool { Whirlpool }
 
@@ -16,7 +18,9 @@ view Page() {
       </section>
       <div class="panels">
         <Chamber/>
+        <Ballots/>
       </div>
     </main>
+    <toasts.ToastList/>
   </div>
 }

@@ -20,6 +20,7 @@ test "a plate can be picked by the keyboard" {
 }
 
 test "a rearranged agenda starts over, and says whom it really crowns" {
+  set_time_limit(120s)
   tab = open_tab("/")
   tab.click("Pick Salad")
   wait(8s)
@@ -28,7 +29,7 @@ test "a rearranged agenda starts over, and says whom it really crowns" {
   expect tab.is_visible("Your agenda crowns Curry")
   expect tab.texts(css(".result")) == ["…", "…", "…", "…"]
   tab.click("Play")
-  wait(1m)
+  wait(20s)
   expect tab.texts(css(".result")) == ["🌮 7–0 🥗", "🍕 4–3 🌮", "🍜 4–3 🍕", "🍛 5–2 🍜"]
   tab.click("Back to Salad")
   expect tab.is_visible("An agenda that crowns Salad")

@@ -2,11 +2,14 @@
 import extra/sortable { Flow, Move, Sortable }
 import ./dishes { Tag }
 import ./ranking { Dinner }
+import ./voting { Vote }
 
+// If there's a `vote`, its two dinners stand out from the rest.
 pub view DinnerList(
   dinners: List<Dinner>,
   label: Str,
   flow: Flow = :across,
+  vote: Vote? = none,
   on.reorder: List<Dinner>,
 ) {
   fn reorder(move: Move<Dinner>) {
@@ -24,6 +27,11 @@ pub view DinnerList(
     flow={flow}
     on.move={reorder(value)}
   >
-    view row(dinner) { <Tag dinner={dinner}/> }
+    view row(dinner) {
+      <Tag
+        dinner={dinner}
+        is_dimmed={vote is some(held) and dinner != held.winner and dinner != held.loser}
+      />
+    }
   </Sortable>
 }

@@ -20,3 +20,4 @@
 }
 
 .tag-name { overflow: hidden; text-overflow: ellipsis; white-space: nowrap }
+.tag.dimmed { background: var(--muted); color: var(--muted-foreground) }

@@ -29,8 +29,8 @@ pub view Plate(dinner: Dinner) {
 }
 
 // A dinner's name in its color, for use outside a drawing.
-pub view Tag(dinner: Dinner) {
-  <span class="tag dish-{color_of(dinner)}" title={dinner}>
+pub view Tag(dinner: Dinner, is_dimmed: Bool = false) {
+  <span class="tag dish-{color_of(dinner)}" class.dimmed={is_dimmed} title={dinner}>
     <span aria-hidden="true">{picture_of(dinner)}</span>
     <span class="tag-name">{dinner}</span>
   </span>

@@ -1,7 +1,8 @@
 // The party that the page is showing, and the dinner that's wanted.
 import ./meeting { Meeting }
+import ./party { Party }
 import ./playback
-import ./ranking { Dinner }
+import ./ranking { Dinner, is_order_of }
 import ./samples { Sample }
 import ./search { Blockade, Finding, find_agenda }
 
@@ -33,5 +34,21 @@ pub fn pick(dinner: Dinner) {
 
 pub fn arrange_agenda(agenda: [Dinner]) {
   @own_agenda = agenda
+  playback.rewind()
+}
+
+pub fn change_party(make_change: fn(edit Party)) {
+  var next = copy @party
+  make_change(edit next)
+  set_party(next)
+}
+
+pub fn set_party(next: Party) {
+  if next == @party { return }
+  if @favorite is some(dinner) and not next.menu.has(dinner) { @favorite = none }
+  if @own_agenda is some(agenda) and not is_order_of(agenda, next.menu) { @own_agenda = none }
+  @party = next
+
+  // All of a meeting's votes come from the same rankings, so a change starts it over.
   playback.rewind()
 }

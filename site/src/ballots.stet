@@ -1,0 +1,78 @@
+// A card for each friend, on which their ranking can be read and changed.
+import icons { Icon }
+import unicode
+import widgets/toasts
+import ./dinner_list { DinnerList }
+import ./evening
+import ./names { check_name }
+import ./party { Friend, max_friends }
+import ./people { Person }
+import ./playback
+import ./samples { friend_names }
+
+pub view Ballots() {
+  live is_full = evening.party.friends.size == max_friends
+
+  <section class="panel" tabindex="-1">
+    <hgroup>
+      <h2>"Everyone's rankings"</h2>
+      <p>"Favorites are at the top. Drag a dinner up or down, and watch the arrows turn."</p>
+    </hgroup>
+    <div class="ballots">
+      for i, friend in evening.party.friends key i { <Ballot friend={friend} index={i}/> }
+      <button class="plain invite" disabled={@is_full} on.click={invite_friend()}>
+        <Icon name={icons.user_plus}/>
+        if @is_full { "The room is full" } else { "Add a friend" }
+      </button>
+    </div>
+  </section>
+}
+
+view Ballot(friend: Friend, index: Int) {
+  <div class="ballot">
+    <div class="owner">
+      <svg viewBox="-18 -42 36 46" aria-hidden="true"><Person name={friend.name}/></svg>
+      <input
+        id="friend-{index}"
+        aria-label="Name of friend {index + 1}"
+        autocomplete="off"
+        value={friend.name}
+        on.change={rename_friend(index, value)}
+      />
+      <button
+        class="ghost icon small"
+        aria-label="Send {friend.name} home"
+        disabled={evening.party.friends.size == 1}
+        on.click={evening.change_party(party => party.remove_friend(index))}
+      >
+        <Icon name={icons.x}/>
+      </button>
+    </div>
+    <DinnerList
+      dinners={friend.ranking}
+      label="{friend.name}'s ranking"
+      flow={:down}
+      vote={playback.current_vote}
+      on.reorder={evening.change_party(party => party.set_ranking(index, value))}
+    />
+  </div>
+}
+
+fn invite_friend() {
+  taken = evening.party.friends.map(friend => unicode.name_key(friend.name))
+  name = friend_names.first_where(it => not taken.has(unicode.name_key(it)))
+    else panic("there are fewer names than friends")
+  evening.change_party(party => party.add_friend(name))
+  Window.focus("friend-{taken.size}")
+}
+
+fn rename_friend(index: Int, typed: Str) {
+  var others = evening.party.friends.map(friend => copy friend.name)
+  _ = others.remove(index)
+  name = check_name(typed, others) catch problem {
+    toasts.show(problem.message, kind: :warning)
+    return
+  }
+
+  evening.change_party(party => party.rename_friend(index, name))
+}

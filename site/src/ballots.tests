@@ -1,0 +1,67 @@
+import test_tabs { BrowserTab, css, open_tab, wait }
+import ./gestures { move_by_keys }
+
+with test_tabs
+
+fn ranking_of(tab: BrowserTab, friend: Int) -> Text {
+  tab.texts(css(".ballot:nth-child({friend}) .tag-name")).join(" ")
+}
+
+test "during a vote, each ballot picks out the two dinners" {
+  tab = open_tab("/")
+  expect ranking_of(tab, 3) == "Tacos Noodles Pizza Salad Curry"
+  tab.click("Pick Salad")
+  tab.click("Vote 3")
+  expect tab.texts(css(".ballot:nth-child(3) .tag:not(.dimmed) .tag-name")) == ["Noodles", "Curry"]
+}
+
+test "one changed ranking can turn an arrow, and withdraw the agenda" {
+  tab = open_tab("/")
+  tab.click("Pick Salad")
+  move_by_keys(tab, "Curry in Ben's ranking", "up", 1)
+  expect ranking_of(tab, 2) == "Pizza Tacos Curry Salad Noodles"
+  expect tab.count(css(".current[aria-label='Curry beats Salad 4–3']")) == 1
+  expect tab.is_visible("No agenda can crown Salad") and tab.count(css(".agenda")) == 0
+  expect tab.is_visible("It's blocked by Pizza, Curry, Noodles and Tacos.")
+}
+
+test "a dinner can be dragged with the mouse" {
+  tab = open_tab("/")
+  tab.resize(1280, 1400)
+  tab.drag(css(".ballot:first-child .tag-name", text: "Salad"), "Name of friend 1")
+  expect ranking_of(tab, 1) == "Salad Curry Tacos Noodles Pizza"
+}
+
+test "a change in the middle of a meeting throws out the votes so far" {
+  tab = open_tab("/")
+  tab.click("Pick Pizza")
+  wait(8s)
+  tab.click("Send Ada home")
+  wait(1m)
+  expect tab.texts(css(".result")) == ["…", "…", "…", "…"]
+  tab.click("Play")
+  wait(1m)
+  expect tab.texts(css(".result")) == ["🌮 6–0 🥗", "🍜 3–3 🌮", "🍛 4–2 🍜", "🍕 5–1 🍛"]
+}
+
+test "a friend can be renamed, but not to nothing or to a name that's taken" {
+  tab = open_tab("/")
+  (typed, notice) = each((" ", "Type a name first."), ("ben", "That name is taken."))
+  for name in [" Zoë ", typed] {
+    tab.type("Name of friend 1", name)
+    tab.press("enter")
+  }
+
+  tab.click("Pick Pizza")
+  expect tab.is_visible(notice) and tab.value("Name of friend 1") == "Zoë"
+  expect tab.texts(css(".voter-name"))[0] == "Zoë"
+}
+
+test "there's room for twelve friends, and the last one can't leave" {
+  tab = open_tab("/")
+  for _ in 0..5 { tab.click("Add a friend") }
+  expect tab.count(css(".voter")) == 12 and tab.is_disabled("The room is full")
+  expect tab.is_focused("Name of friend 12")
+  for name in friend_names[..11] { tab.click("Send {name} home") }
+  expect tab.texts(css(".voter-name")) == ["Lola"] and tab.is_disabled("Send Lola home")
+}
