@@ -1,6 +1,7 @@
 import widgets/toasts
 import ./ballots { Ballots }
 import ./chamber { Chamber }
+import ./menu { MenuPanel }
 import ./whirlpool { Whirlpool }
 
 view Page() {
@@ -19,6 +20,7 @@ view Page() {
       <div class="panels">
         <Chamber/>
         <Ballots/>
+        <MenuPanel/>
       </div>
     </main>
     <toasts.ToastList/>

@@ -16,13 +16,15 @@
   position: absolute;
   inset: 0 0 0 auto;
   z-index: 1;
-  width: 1.6rem;
+  width: 26px;
   min-width: 0;
-  height: 100%;
+  height: 28px;
   min-height: 0;
-  border-radius: 1rem;
-  background: none;
-  color: #2b1d1499;
+  margin: auto 0;
+  padding: 5px 7px;
+  border-radius: 5px;
+  background-color: transparent;
+  color: #2b1d1477;
 }
 
 @media (pointer: coarse) {

@@ -1,4 +1,4 @@
-// Finds a picture for a dinner from its name.
+// The dishes that the page knows, and their pictures.
 import unicode
 
 // Dishes come before ingredients, so that a chicken curry is drawn as a curry.
@@ -24,6 +24,16 @@ pub fn picture_of(dinner: Str) -> Text {
   unicode.upper(unicode.first_graphemes(dinner, 1))
 }
 
+// A few known dishes that start with what's been typed, and aren't on the menu yet.
+pub fn suggest_dishes(typed: Str, menu: [Text]) -> List<Text> {
+  var dishes = pictures.map(entry => copy entry.0)
+  dishes.retain(dish => unicode.lower(dish).starts_with(unicode.lower(unicode.trim(typed))))
+  dishes.retain(dish => not menu.any(dinner => unicode.equals_no_case(dinner, dish)))
+  dishes.truncate(6)
+  dishes
+}
+
+expect suggest_dishes(" pa", ["pasta"]) == ["Paella", "Pancakes"]
 expect picture_of("Chicken CURRY") == "🍛"
 expect picture_of("One big taco") == "🌮"
 expect picture_of("licorice") == "L"
