@@ -1,7 +1,9 @@
 import widgets/toasts
+import widgets/tooltips
 import ./ballots { Ballots }
 import ./chamber { Chamber }
 import ./menu { MenuPanel }
+import ./toolbar { Toolbar }
 import ./whirlpool { Whirlpool }
 
 view Page() {
@@ -11,6 +13,7 @@ view Page() {
         <h1>"Any Dinner " <em>"Can"</em> " Win"</h1>
         <p>"Nobody lies and nobody changes their mind. You only choose the order of the votes."</p>
       </hgroup>
+      <Toolbar/>
     </header>
     <main>
       <section class="poolside">
@@ -24,5 +27,6 @@ view Page() {
       </div>
     </main>
     <toasts.ToastList/>
+    <tooltips.Tooltips/>
   </div>
 }

@@ -1,4 +1,5 @@
 // The party that the page is showing, and the dinner that's wanted.
+import extra/undo { History }
 import ./meeting { Meeting }
 import ./party { Party }
 import ./playback
@@ -7,6 +8,7 @@ import ./samples { Sample }
 import ./search { Blockade, Finding, find_agenda }
 
 pub var party = Sample.friday.party()
+pub var history = History<Party>.new()
 pub var favorite: Dinner? = none
 
 // An order that the person has arranged, which is played in place of the one that was found.
@@ -45,6 +47,29 @@ pub fn change_party(make_change: fn(edit Party)) {
 
 pub fn set_party(next: Party) {
   if next == @party { return }
+  @history.record(copy @party)
+  show_party(next)
+}
+
+pub fn open_party(next: Party) {
+  set_party(next)
+  @favorite = none
+  @own_agenda = none
+  playback.rewind()
+}
+
+pub fn undo_change() {
+  var earlier = copy @party
+  if @history.undo(edit earlier) { show_party(earlier) }
+}
+
+pub fn redo_change() {
+  var later = copy @party
+  if @history.redo(edit later) { show_party(later) }
+}
+
+// Every change of party comes through here.
+fn show_party(next: Party) {
   if @favorite is some(dinner) and not next.menu.has(dinner) { @favorite = none }
   if @own_agenda is some(agenda) and not is_order_of(agenda, next.menu) { @own_agenda = none }
   @party = next

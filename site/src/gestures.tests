@@ -7,3 +7,8 @@ pub fn move_by_keys(tab: BrowserTab, dinner_in_list: Str, arrow: Str, places: In
   for _ in 0..places { tab.press(arrow) }
   tab.press("space")
 }
+
+pub fn open_example(tab: BrowserTab, title: Str) {
+  tab.click("Examples")
+  tab.click(title)
+}

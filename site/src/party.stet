@@ -1,4 +1,5 @@
 // The dinners, the friends and how they rank them.
+import random
 import ./ranking { Dinner, has_no_repeats, is_order_of, appended, struck_out }
 
 // The upper limits are what the drawings have room for.
@@ -33,6 +34,14 @@ pub fn Party.set_ranking(edit self, friend: Int, ranking: [Dinner]) {
   require is_order_of(ranking, @menu)
 
   @friends[friend].ranking = ranking
+}
+
+pub fn Party.shuffle_rankings(edit self, seed: Int) {
+  var generator = random.new(seed), ranking = copy @menu
+  for friend in 0..@friends.size {
+    generator.shuffle(edit ranking)
+    @set_ranking(friend, ranking)
+  }
 }
 
 pub fn Party.set_tie_order(edit self, order: [Dinner]) {

@@ -1,6 +1,7 @@
 // Shows why no agenda can elect a dinner, by putting its blockers on top of a wall.
 import ./dishes { Plate, Tag }
 import ./evening
+import ./party { min_dinners }
 import ./ranking { Dinner }
 import ./search { Blockade }
 import ./voting { hold_vote }
@@ -35,6 +36,9 @@ pub view Wall(blockade: Blockade, favorite: Dinner) {
     <button on.click={evening.arrange_agenda(blockade.blockers + blockade.trapped)}>
       "Try an order anyway"
     </button>
+    if blockade.trapped.size >= min_dinners {
+      <button on.click={remove_dinners(blockade.blockers)}>"Take the blockers off the menu"</button>
+    }
   </div>
 }
 
@@ -43,4 +47,10 @@ view PlateRow(dinners: List<Dinner>, y: Int) {
     x = width / 2.0 + F64(2 * i + 1 - dinners.size) * 51.0
     <g transform="translate({x} {y})"><Plate dinner={dinner}/></g>
   }
+}
+
+fn remove_dinners(dinners: [Dinner]) {
+  var party = copy evening.party
+  for dinner in dinners { party = party.without_dinner(dinner) }
+  evening.set_party(party)
 }

@@ -1,0 +1,44 @@
+// The buttons that act on the whole party.
+import icons { Icon }
+import widgets/menus
+import ./evening
+import ./samples { Sample }
+
+pub view Toolbar() {
+  <div class="row toolbar">
+    <menus.Menu>
+      view label() { "Examples" <Icon name={icons.chevron_down}/> }
+      for sample in Sample.all {
+        <menus.MenuItem on.click={evening.open_party(sample.party())}>
+          {sample.title}
+        </menus.MenuItem>
+      }
+    </menus.Menu>
+    <button data-tip="Give everyone a random ranking" on.click={shuffle()}>
+      <Icon name={icons.shuffle}/>"Shuffle"
+    </button>
+    <button
+      class="icon"
+      aria-label="Undo"
+      data-tip="Undo"
+      disabled={not evening.history.can_undo()}
+      on.click={evening.undo_change()}
+    >
+      <Icon name={icons.undo_2}/>
+    </button>
+    <button
+      class="icon"
+      aria-label="Redo"
+      data-tip="Redo"
+      disabled={not evening.history.can_redo()}
+      on.click={evening.redo_change()}
+    >
+      <Icon name={icons.redo_2}/>
+    </button>
+  </div>
+}
+
+fn shuffle() {
+  seed = Random.below(1 << 32)
+  evening.change_party(party => party.shuffle_rankings(seed))
+}

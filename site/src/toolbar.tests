@@ -1,0 +1,36 @@
+import test_tabs { css, open_tab, wait }
+import ./gestures { open_example }
+
+with test_tabs
+
+test "an example replaces the party, even in the middle of a longer meeting" {
+  tab = open_tab("/")
+  tab.click("Pick Pizza")
+  tab.click("Vote 4")
+  open_example(tab, "The smallest whirlpool")
+  wait(3s)
+  expect tab.is_visible("You're in the chair")
+  expect tab.texts(css(".score")) == ["2–1", "2–1", "2–1"]
+}
+
+test "a shuffle changes the rankings, and is one step to undo" {
+  tab = open_tab("/")
+  before = tab.texts(css(".ballot .tag-name"))
+  tab.click("Shuffle")
+  after = tab.texts(css(".ballot .tag-name"))
+  expect after != before and after.sorted() == before.sorted()
+  tab.click("Undo")
+  expect tab.texts(css(".ballot .tag-name")) == before and tab.is_disabled("Undo")
+  tab.click("Redo")
+  expect tab.texts(css(".ballot .tag-name")) == after and tab.is_disabled("Redo")
+}
+
+test "redoing the removal of the favorite drops the pick" {
+  tab = open_tab("/")
+  tab.click("Remove Salad")
+  tab.click("Undo")
+  tab.click("Pick Salad")
+  tab.click("Vote 4")
+  tab.click("Redo")
+  expect tab.is_visible("You're in the chair")
+}
