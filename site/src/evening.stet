@@ -1,13 +1,19 @@
 // The party that the page is showing, and the dinner that's wanted.
+import storage
 import extra/undo { History }
 import ./meeting { Meeting }
 import ./party { Party }
 import ./playback
 import ./ranking { Dinner, is_order_of }
 import ./samples { Sample }
+import ./saved { SavedParty }
 import ./search { Blockade, Finding, find_agenda }
 
-pub var party = Sample.friday.party()
+const first_party = Sample.friday.party()
+
+live slot = storage.slot("party", SavedParty(first_party), on.outside_change: follow_other_tab())
+
+pub var party: Party = @slot.value.restore() else first_party
 pub var history = History<Party>.new()
 pub var favorite: Dinner? = none
 
@@ -48,7 +54,7 @@ pub fn change_party(make_change: fn(edit Party)) {
 pub fn set_party(next: Party) {
   if next == @party { return }
   @history.record(copy @party)
-  show_party(next)
+  save_party(next)
 }
 
 pub fn open_party(next: Party) {
@@ -60,12 +66,23 @@ pub fn open_party(next: Party) {
 
 pub fn undo_change() {
   var earlier = copy @party
-  if @history.undo(edit earlier) { show_party(earlier) }
+  if @history.undo(edit earlier) { save_party(earlier) }
 }
 
 pub fn redo_change() {
   var later = copy @party
-  if @history.redo(edit later) { show_party(later) }
+  if @history.redo(edit later) { save_party(later) }
+}
+
+fn save_party(next: Party) {
+  show_party(next)
+  @slot.set(SavedParty(next))
+}
+
+// The history goes, or Undo would erase the other tab's work.
+fn follow_other_tab() {
+  @history.clear()
+  show_party(@slot.value.restore() else first_party)
 }
 
 // Every change of party comes through here.

@@ -1,0 +1,36 @@
+import test_tabs { css, open_tab, wait }
+
+with test_tabs
+
+test "changes and undos outlast a reload" {
+  tab = open_tab("/")
+  tab.click("Remove Tacos")
+  tab.click("Remove Salad")
+  tab.click("Undo")
+  tab.reload()
+  expect tab.texts(css(".dinners .tag-name")) == ["Pizza", "Curry", "Noodles", "Salad"]
+}
+
+test "a change in another tab restarts the meeting, and can't be undone from this one" {
+  (first, second) = (open_tab("/"), open_tab("/"))
+  first.click("Remove Tacos")
+  first.click("Pick Pizza")
+  first.click("Vote 3")
+  second.click("Remove Salad")
+  wait(5s)
+  expect first.is_visible("Order, order! We'll have 2 votes.") and first.is_disabled("Undo")
+}
+
+test "the page works when storage is full" {
+  tab = open_tab("/")
+  tab.set_storage_full(true)
+  tab.click("Remove Tacos")
+  expect tab.count(css(".seat")) == 4
+}
+
+test "a damaged save gives the first example" {
+  tab = open_tab("/")
+  tab.store(:local, "party", each("oops", `{"menu":["a"],"ties":[0],"friends":[]}`))
+  tab.reload()
+  expect tab.count(css(".seat")) == 5
+}
