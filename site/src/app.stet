@@ -3,6 +3,7 @@ import widgets/tooltips
 import ./ballots { Ballots }
 import ./chamber { Chamber }
 import ./menu { MenuPanel }
+import ./sharing { InvitationDialog }
 import ./toolbar { Toolbar }
 import ./whirlpool { Whirlpool }
 
@@ -26,6 +27,7 @@ view Page() {
         <MenuPanel/>
       </div>
     </main>
+    <InvitationDialog/>
     <toasts.ToastList/>
     <tooltips.Tooltips/>
   </div>

@@ -3,6 +3,7 @@ import icons { Icon }
 import widgets/menus
 import ./evening
 import ./samples { Sample }
+import ./sharing
 
 pub view Toolbar() {
   <div class="row toolbar">
@@ -35,6 +36,7 @@ pub view Toolbar() {
     >
       <Icon name={icons.redo_2}/>
     </button>
+    <button on.click={sharing.copy_link()}><Icon name={icons.link}/>"Share"</button>
   </div>
 }
 
