@@ -3,6 +3,7 @@ import widgets/tooltips
 import ./ballots { Ballots }
 import ./chamber { Chamber }
 import ./menu { MenuPanel }
+import ./odds_table { OddsTable }
 import ./sharing { InvitationDialog }
 import ./toolbar { Toolbar }
 import ./whirlpool { Whirlpool }
@@ -25,6 +26,7 @@ view Page() {
         <Chamber/>
         <Ballots/>
         <MenuPanel/>
+        <OddsTable/>
       </div>
     </main>
     <InvitationDialog/>

@@ -1,9 +1,11 @@
 // The panel that answers a pick, with an agenda or with the reason that there's none.
+import icons { Icon }
 import ./dinner_list { DinnerList }
 import ./evening
 import ./floor { Floor }
 import ./floor_layout { stage, stage_lobby }
 import ./meeting { Meeting }
+import ./odds { long_shot }
 import ./playback
 import ./proceedings { Proceedings }
 import ./wall { Wall }
@@ -23,6 +25,8 @@ pub view Chamber() {
 }
 
 view Welcome() {
+  live suggestion = long_shot(evening.party)
+
   <hgroup>
     <h2>"You're in the chair"</h2>
     <p>
@@ -31,6 +35,9 @@ view Welcome() {
     </p>
   </hgroup>
   <Floor staging={stage_lobby(evening.party, evening.party.menu)}/>
+  <button class="primary suggestion" on.click={evening.pick(@suggestion)}>
+    <Icon name={icons.crown}/>"Make {@suggestion} win"
+  </button>
 }
 
 view Agenda(meeting: Meeting) {

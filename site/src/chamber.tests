@@ -44,3 +44,9 @@ test "a move that's abandoned changes nothing" {
   expect tab.is_visible("An agenda that crowns Salad")
   expect tab.texts(css(".agenda .tag-name")) == ["Tacos", "Pizza", "Noodles", "Curry", "Salad"]
 }
+
+test "the first screen suggests the long shot" {
+  tab = open_tab("/")
+  tab.click("Make Salad win")
+  expect tab.is_visible("An agenda that crowns Salad")
+}

@@ -1,0 +1,21 @@
+import ./fixtures { AnyParty, every_order, plain_winner }
+import ./samples { Sample }
+
+test "the counts agree with trying every agenda" (any_party: AnyParty) {
+  party = AnyParty { ..any_party, dinner_count: min(any_party.dinner_count, 5) }.build()
+  winners = every_order(party.menu).map(agenda => plain_winner(party, agenda))
+  for standing in standings(party) {
+    expect standing.agendas_won == winners.count(winner => winner == standing.dinner)
+  }
+}
+
+// These figures come from a separate program that ran all 5,040 agendas.
+test "the largest menu is counted too" {
+  counts = standings(Sample.banquet.party()).map(standing => standing.agendas_won)
+  expect counts == [12, 280, 1982, 70, 1260, 1378, 58]
+}
+
+test "a long shot has some chance" {
+  expect long_shot(Sample.friday.party()) == "Salad"
+  expect long_shot(Sample.compromise.party()) == "Dumplings"
+}

@@ -1,0 +1,3 @@
+.share { display: inline-grid; grid-template-columns: min(9rem, 25vw) 2.75rem; align-items: center; text-align: end }
+.track { height: 0.7rem; overflow: hidden; border-radius: 3px; background: var(--muted) }
+.bar { display: block; height: 100%; background: var(--dish) }
