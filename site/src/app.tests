@@ -1,4 +1,5 @@
 import test_tabs { css, open_tab }
+import ./gestures { open_example }
 
 with test_tabs
 
@@ -21,4 +22,17 @@ test "the pool has an arrow and a score for every majority" {
     css(".waters"),
     "Curry beats Noodles and Noodles beats Pizza. Any dinner can win.",
   )
+}
+
+test "a full table with a long name fits a phone" {
+  set_time_limit(120s)
+  tab = open_tab("/")
+  tab.resize(360, 740)
+  open_example(tab, "Stuck behind a wall")
+  tab.type("New dinner", "W".repeat(24))
+  tab.press("enter")
+  for dinner in ["Sushi", "Omelet"] {
+    tab.press_in("Pick {dinner}", "enter")
+    expect not tab.overflows_horizontally(css("html"))
+  }
 }

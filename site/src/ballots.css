@@ -5,7 +5,7 @@
   grid-template-columns: minmax(0, 1fr);
   align-content: start;
   gap: 0.4rem;
-  padding: 0.4rem 0.5rem 0.6rem;
+  padding: 0.4rem 0.35rem;
   border-radius: 14px;
   background: var(--paper);
 }

@@ -5,12 +5,13 @@
 .dinner-list :global(.sortable-row) {
   position: relative;
   min-width: 0;
+  max-width: 100%;
   padding: 0;
   border: 0;
   border-radius: 1rem;
 }
 
-.dinner-list :global(.sortable-row .tag) { flex: 1; padding: 0.3em 1.5rem 0.3em 0.5em }
+.dinner-list :global(.sortable-row .tag) { flex: 1; padding: 0.3em 1.4rem 0.3em 0.3em }
 
 .dinner-list :global(.sortable-handle) {
   position: absolute;

@@ -11,12 +11,22 @@
   gap: 0.3em;
   min-width: 0;
   max-width: 100%;
-  padding: 0.15em 0.6em 0.15em 0.4em;
+  padding: 0.15em 0.6em 0.15em 0.15em;
   border-radius: 1em;
   background: var(--dish);
   color: var(--ink);
   font-size: 0.85rem;
   font-weight: 600;
+}
+
+.saucer {
+  flex: none;
+  width: 1.5em;
+  border-radius: 50%;
+  background: #fffdf8d9;
+  color: var(--ink);
+  line-height: 1.5;
+  text-align: center;
 }
 
 .tag-name { overflow: hidden; text-overflow: ellipsis; white-space: nowrap }

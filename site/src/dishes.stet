@@ -31,7 +31,7 @@ pub view Plate(dinner: Dinner) {
 // A dinner's name in its color, for use outside a drawing.
 pub view Tag(dinner: Dinner, is_dimmed: Bool = false) {
   <span class="tag dish-{color_of(dinner)}" class.dimmed={is_dimmed} title={dinner}>
-    <span aria-hidden="true">{picture_of(dinner)}</span>
+    <span class="saucer" aria-hidden="true">{picture_of(dinner)}</span>
     <span class="tag-name">{dinner}</span>
   </span>
 }

@@ -82,9 +82,12 @@ fn Staging.send_supporters(edit self, party: Party, side: Side, dinner: Dinner, 
     if ranks_above(friend.ranking, dinner, rival) { supporters.push(i) }
   }
 
+  // A crowd of three rows has to be smaller to fit on its rug.
+  scale = if supporters.size > 8 { 0.85 } else { 1.0 }
   for place, i in supporters {
     @friends[i] = FriendSpot {
       at: place_in_crowd(place, supporters.size, side.x, 4),
+      scale,
       choice: dinner,
     }
   }
@@ -141,7 +144,7 @@ fn place_in_crowd(
   in_row = min(columns, count - row * columns)
   Point {
     x: center_x + from_center(place % columns, in_row) * 68.0 * scale,
-    y: 260.0 + from_center(row, rows) * if rows > 2 { 71.0 } else { 98.0 },
+    y: 260.0 + from_center(row, rows) * if rows > 2 { 68.0 } else { 98.0 },
   }
 }
 

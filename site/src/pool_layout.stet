@@ -8,7 +8,10 @@ import ./voting { Vote }
 const ring_radius = 208.0
 const tail_gap = 44.0
 const head_gap = 68.0
-const label_gap = 40.0
+
+// The room that a label wants, with its margin.
+const label_width = 42.0
+const label_height = 27.0
 
 pub data Seat { key dinner: Dinner, at: Point }
 
@@ -20,12 +23,14 @@ pub data Pool { seats: List<Seat>, arrows: List<Arrow> }
 pub fn lay_out(party: Party) -> Pool {
   groups = tiers(party)
   seats = seat_in_a_ring(groups.flat_map(tier => tier))
-  seat_spacing = seats[0].at.distance_to(seats[1].at)
+  votes = majorities(party)
+  curves = votes.map(vote => curve_for(vote, seats))
   var arrows = List<Arrow>()
-  for vote in majorities(party) {
-    curve = curve_between(seat_of(seats, vote.winner), seat_of(seats, vote.loser), seat_spacing)
+  for i, vote in votes {
+    curve = curves[i]
     is_in_whirlpool = groups.any(tier => tier.has(vote.winner) and tier.has(vote.loser))
-    label_at = place_label(curve, arrows)
+    other_heads = curves.filter(other => other != curve).map(other => other.end)
+    label_at = place_label(curve, arrows.map(arrow => arrow.label_at), other_heads)
     arrows.push(Arrow { vote, curve, label_at, is_in_whirlpool })
   }
 
@@ -44,11 +49,13 @@ fn seat_of(seats: [Seat], dinner: Dinner) -> Point {
   seats.first_where(seat => seat.dinner == dinner)?.at else panic("{dinner} has no seat")
 }
 
-// An arrow between neighbors follows the rim. The others bow only a little, so that they're well
-// apart where they meet a plate.
-fn curve_between(from: Point, to: Point, seat_spacing: F64) -> Curve {
+// An arrow between neighbors follows the rim. The others bow a little inward, to keep clear of
+// the plates that they pass.
+fn curve_for(vote: Vote, seats: [Seat]) -> Curve {
+  (from, to) = (seat_of(seats, vote.winner), seat_of(seats, vote.loser))
   length = from.distance_to(to)
-  bow = length * if length < seat_spacing + 1.0 { 0.26 } else { 0.07 }
+  are_neighbors = length < seats[0].at.distance_to(seats[1].at) + 1.0
+  bow = length * if are_neighbors { 0.26 } else { -0.04 }
   middle = from.part_way_to(to, 0.5)
   control = middle.moved(bow, Point { x: 0.0, y: 0.0 }.angle_to(middle))
   Curve {
@@ -58,12 +65,17 @@ fn curve_between(from: Point, to: Point, seat_spacing: F64) -> Curve {
   }
 }
 
-// Picks the spot nearest the middle that's clear of the other labels, or else the clearest one.
-fn place_label(curve: Curve, others: [Arrow]) -> Point {
-  spots = [0.5, 0.42, 0.58, 0.34, 0.66, 0.26, 0.74, 0.18].map(part => curve.point_at(part))
-  spots.min_by(spot => crowding(spot, others)) else panic("there are no spots")
+// Picks the spot nearest the middle that's clear of the other labels, and if it can, of arrowheads.
+fn place_label(curve: Curve, labels: [Point], heads: [Point]) -> Point {
+  spots = [0.5, 0.42, 0.58, 0.34, 0.66, 0.26, 0.74].map(part => curve.point_at(part))
+  spots.min_by(spot => (crowding(spot, labels), crowding(spot, heads)))
+    else panic("there are no spots")
 }
 
-fn crowding(spot: Point, others: [Arrow]) -> Int {
-  others.sum(other => (label_gap - spot.distance_to(other.label_at)).to_int_clamped(low: 0))
+fn crowding(spot: Point, obstacles: [Point]) -> Int {
+  obstacles.sum(obstacle => {
+    across = label_width - (spot.x - obstacle.x).abs()
+    down = label_height - (spot.y - obstacle.y).abs()
+    min(across, down).to_int_clamped(low: 0)
+  })
 }

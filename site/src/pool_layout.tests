@@ -13,7 +13,14 @@ test "each arrow leaves its winner and reaches its loser" (any_party: AnyParty) 
   }
 }
 
-test "no score covers another" (any_party: AnyParty) {
+test "no score covers another" (any_party: AnyParty) { expect_scores_apart(any_party) }
+
+// With seed 12, a score once dodged an arrowhead by landing on another score.
+test "no score covers another in the busiest pools" {
+  expect_scores_apart(AnyParty { dinner_count: 7, friend_count: 10, seed: u32(each(0..50)) })
+}
+
+fn expect_scores_apart(any_party: AnyParty) {
   labels = lay_out(any_party.build()).arrows.map(arrow => arrow.label_at)
   for i, label in labels {
     for other in labels[..i] {

@@ -13,16 +13,16 @@
 .controls .primary { width: 6.25rem }
 
 .minutes {
-  display: grid;
-  flex: 1 1 20rem;
-  grid-template-columns: repeat(auto-fit, minmax(4.75rem, 1fr));
+  display: flex;
+  flex: auto;
+  flex-wrap: wrap;
   gap: 0.35rem;
   margin: 0;
   padding: 0;
   list-style: none;
 }
 
-.minutes li { margin: 0 }
+.minutes li { flex: auto; width: 4.75rem; margin: 0 }
 
 .minutes button {
   display: grid;

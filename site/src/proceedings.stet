@@ -60,6 +60,7 @@ view Minute(round: Int, vote: Vote) {
       aria-label={
         if @is_counted { "Vote {round + 1}: {describe_vote(vote)}" } else { "Vote {round + 1}" }
       }
+      data-tip={if @is_counted { describe_vote(vote) }}
       aria-current={if playback.scene.round() == round { "step" }}
       on.click={playback.show(:crossing(round))}
     >

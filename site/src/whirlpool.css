@@ -1,5 +1,5 @@
 figure { margin: 0; display: grid; gap: 0.75rem; justify-items: center }
-figcaption { max-width: 32rem; text-align: center; text-wrap: balance }
+figcaption { max-width: 32rem; text-align: center; text-wrap: balance; overflow-wrap: anywhere }
 .waters { margin: 0 0 0.25rem; color: var(--foreground); font-size: 1rem }
 .pool { width: min(100%, max(22rem, 100vh - 17rem)); overflow: visible; user-select: none }
 

@@ -26,6 +26,7 @@ pub view Whirlpool() {
       <p class="waters">{describe_waters(tiers(evening.party))}</p>
       <small class="muted">
         "Each arrow points from the winner of a two-way vote to the loser."
+        if @pool.arrows.any(arrow => arrow.vote.is_tied()) { " Dashed ones go by the tie order." }
       </small>
     </figcaption>
   </figure>
