@@ -23,6 +23,8 @@
 .dish-5 { --dish: #ffa9d2 }
 .dish-6 { --dish: #6fe8d0 }
 
+@media (prefers-reduced-motion: no-preference) { html { scroll-behavior: smooth } }
+
 body { background: var(--paper) }
 h1 { font-size: clamp(2rem, 4vw, 2.75rem); line-height: 1.1 }
 h1 em { color: var(--primary-text) }

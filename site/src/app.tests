@@ -36,3 +36,12 @@ test "a full table with a long name fits a phone" {
     expect not tab.overflows_horizontally(css("html"))
   }
 }
+
+test "the keyboard can undo and redo" {
+  tab = open_tab("/")
+  tab.click("Send Gus home")
+  tab.press("ctrl+z")
+  expect tab.count(css(".ballot")) == 7
+  tab.press("ctrl+shift+z")
+  expect tab.count(css(".ballot")) == 6
+}

@@ -34,7 +34,7 @@ view Welcome() {
       "last one standing is dinner. Pick a plate, and we'll look for an agenda that crowns it."
     </p>
   </hgroup>
-  <Floor staging={stage_lobby(evening.party, evening.party.menu)}/>
+  <Floor staging={stage_lobby(evening.party, evening.party.menu)} can_pick/>
   <button class="primary suggestion" on.click={evening.pick(@suggestion)}>
     <Icon name={icons.crown}/>"Make {@suggestion} win"
   </button>

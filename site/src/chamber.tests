@@ -50,3 +50,18 @@ test "the first screen suggests the long shot" {
   tab.click("Make Salad win")
   expect tab.is_visible("An agenda that crowns Salad")
 }
+
+test "the plates on the table can be picked until a meeting starts" {
+  tab = open_tab("/")
+  tab.click(css(".served .name", text: "Curry"))
+  tab.click(css(".served .name", text: "Pizza"))
+  expect tab.is_visible("An agenda that crowns Curry")
+}
+
+test "on a phone, a pick brings the floor into view" {
+  tab = open_tab("/")
+  tab.resize(360, 700)
+  tab.set_reduced_motion(true)
+  tab.click("Pick Salad")
+  expect 0.0 < tab.bounding_box("Pause").y < 660.0
+}

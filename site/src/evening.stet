@@ -38,6 +38,9 @@ pub fn pick(dinner: Dinner) {
   @own_agenda = none
   playback.rewind()
   if @meeting is not none { playback.play() }
+
+  // On a phone, or from far down the page, the answer would otherwise play out of sight.
+  Window.scroll_into_view("chamber")
 }
 
 pub fn arrange_agenda(agenda: [Dinner]) {

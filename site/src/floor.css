@@ -13,6 +13,7 @@ text { font-weight: 700; text-anchor: middle }
 .count.won circle { fill: var(--gold) }
 .count.won text { fill: var(--ink) }
 
+.pickable { cursor: pointer }
 .out { opacity: 0 }
 .shadow { fill: #0002 }
 .voter-name { fill: var(--foreground); font-size: 12px }

@@ -9,14 +9,14 @@ import ./people { Mood, Person, mood_at }
 import ./ranking { Dinner }
 import ./wording { ordinal }
 
-pub view Floor(staging: Staging) {
+pub view Floor(staging: Staging, can_pick: Bool = false) {
   <svg viewBox="0 0 {floor_width} 380" role="img" aria-label="The friends on the voting floor">
     <Room/>
     for camp in staging.camps { <CampSite camp={camp}/> }
     // The plates keep one order, since an element that's moved in the document loses its
     // transition.
     for spot in staging.plates.sorted_by(spot => color_of(spot.dinner)) {
-      <ServedPlate spot={spot}/>
+      <ServedPlate spot={spot} can_pick={can_pick}/>
     }
     for i, friend in evening.party.friends key i {
       <Voter friend={friend} number={i} spot={staging.friends[i]} winner={staging.winner}/>
@@ -59,10 +59,13 @@ view CampSite(camp: Camp) {
   </g>
 }
 
-view ServedPlate(spot: PlateSpot) {
+// A click here is only a shortcut. The plates in the pool are the ones that the keyboard reaches.
+view ServedPlate(spot: PlateSpot, can_pick: Bool) {
   <g
     class="served"
     class.out={spot.is_out}
+    class.pickable={can_pick}
+    on.click={if can_pick { evening.pick(spot.dinner) }}
     style.transform="translate({spot.at.x}px, {spot.at.y}px) scale({spot.scale})"
   >
     <Plate dinner={spot.dinner}/>

@@ -22,6 +22,7 @@ pub view Toolbar() {
       class="icon"
       aria-label="Undo"
       data-tip="Undo"
+      data-tip-keys="Ctrl/⌘+Z"
       disabled={not evening.history.can_undo()}
       on.click={evening.undo_change()}
     >
@@ -31,6 +32,7 @@ pub view Toolbar() {
       class="icon"
       aria-label="Redo"
       data-tip="Redo"
+      data-tip-keys="Ctrl/⌘+Shift+Z"
       disabled={not evening.history.can_redo()}
       on.click={evening.redo_change()}
     >

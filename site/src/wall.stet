@@ -12,7 +12,7 @@ const width = 640.0
 pub view Wall(blockade: Blockade, favorite: Dinner) {
   <hgroup>
     <h2>"No agenda can crown {favorite}"</h2>
-    <p>"It's blocked by {listed(blockade.blockers)}."</p>
+    <p role="status">"It's blocked by {listed(blockade.blockers)}."</p>
   </hgroup>
   <svg viewBox="0 0 {width} 320" aria-hidden="true">
     <pattern id="bricks" width="64" height="52" y="112" patternUnits="userSpaceOnUse">
