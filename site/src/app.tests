@@ -1,5 +1,8 @@
+import json
 import test_tabs { css, open_tab }
+import ./fixtures { AnyParty, plain_winner }
 import ./gestures { open_example }
+import ./saved { SavedParty }
 
 with test_tabs
 
@@ -44,4 +47,40 @@ test "the keyboard can undo and redo" {
   expect tab.count(css(".ballot")) == 7
   tab.press("ctrl+shift+z")
   expect tab.count(css(".ballot")) == 6
+}
+
+test "for parties of every size, what the page offers is what a plain election gives" {
+  set_time_limit(120s)
+  seed = each(0..12)
+  party = AnyParty { dinner_count: 2 + seed % 6, friend_count: 12 - seed, seed: u32(seed) }.build()
+  tab = open_tab("/")
+  tab.store(:local, "party", json.encode(SavedParty(party)))
+  tab.reload()
+  for dinner in party.menu {
+    tab.click("Pick {dinner}")
+    blockers = tab.texts(css(".blockers .name"))
+    if blockers.is_empty() {
+      agenda = tab.texts(css(".agenda .tag-name"))
+      expect agenda.sorted() == party.menu and plain_winner(party, agenda) == dinner
+    } else {
+      trapped = tab.texts(css(".trapped .name"))
+      expect trapped.has(dinner) and (blockers + trapped).sorted() == party.menu
+      expect blockers.all(
+        blocker => trapped.all(it => plain_winner(party, [it, blocker]) == blocker)
+      )
+    }
+  }
+}
+
+test "random clicking and typing breaks nothing" {
+  set_time_limit(120s)
+  open_tab("/").run_random_steps(60)
+}
+
+test "an arrow's head is drawn at the loser's plate" {
+  tab = open_tab("/")
+  head = tab.bounding_box(css(".current[aria-label='Pizza beats Salad 7–0'] .head"))
+  (pizza, salad) = (tab.bounding_box("Pick Pizza"), tab.bounding_box("Pick Salad"))
+  expect (head.y - salad.y).abs() < (head.y - pizza.y).abs()
+  expect salad.x < head.x < salad.x + salad.width
 }

@@ -65,6 +65,7 @@ view ServedPlate(spot: PlateSpot, can_pick: Bool) {
     class="served"
     class.out={spot.is_out}
     class.pickable={can_pick}
+    role="presentation"
     on.click={if can_pick { evening.pick(spot.dinner) }}
     style.transform="translate({spot.at.x}px, {spot.at.y}px) scale({spot.scale})"
   >

@@ -9,6 +9,8 @@ pub data Meeting { agenda: List<Dinner>, votes: List<Vote>, winner: Dinner }
 // Every vote is counted here, from one party, before any of them is shown.
 pub fn Meeting.new(party: Party, agenda: [Dinner]) -> Meeting {
   require is_order_of(agenda, party.menu)
+  claim result.agenda == agenda and result.votes == hold_votes(party, agenda)
+  claim result.winner == result.votes[agenda.size - 2].winner
 
   Meeting { agenda, votes: hold_votes(party, agenda), winner: elected(party, agenda) }
 }

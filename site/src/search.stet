@@ -12,6 +12,7 @@ pub type Finding = agenda(List<Dinner>) | blocked(Blockade)
 pub fn find_agenda(party: Party, favorite: Dinner) -> Finding {
   require party.menu.has(favorite)
   claim terminates
+  claim never panics
 
   // An agenda that's offered has every dinner once, and elects the favorite.
   claim if result is :agenda(agenda) {
