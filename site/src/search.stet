@@ -2,7 +2,7 @@
 import ./agenda { elected }
 import ./party { Party }
 import ./ranking { Dinner, has_no_repeats, is_order_of, with_dinner_at }
-import ./voting { beats, one_beats_the_other }
+import ./voting { beats }
 
 // The menu in two groups, with the favorite among the `trapped`.
 pub data Blockade { blockers: List<Dinner>, trapped: List<Dinner> }
@@ -99,9 +99,7 @@ fn with_rung(party: Party, ladder: [Dinner], dinner: Dinner) -> List<Dinner> {
   claim result.size == ladder.size + 1
 
   place = ladder.find_where(rung => beats(party, rung, dinner)) else panic("no rung beats it")
-  prove every rung in ladder[..place] { beats(party, dinner, rung) } by {
-    one_beats_the_other(party, dinner, rung)
-  }
+  prove every rung in ladder[..place] { beats(party, dinner, rung) }
 
   with_dinner_at(ladder, place, dinner)
 }
