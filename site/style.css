@@ -8,7 +8,7 @@
   --paper: light-dark(#fbf4e6, #191613);
   --panel: light-dark(#fffdf8, #25201b);
   --edge: light-dark(#e8dcc4, #3d352c);
-  --secondary: light-dark(#f3e9d4, #38302a);
+  --secondary: light-dark(#f3e9d4, #342c26);
   --gold: #ffc933;
 
   /* The dinners' colors are light in both modes, so the text on them is always this dark. */

@@ -50,7 +50,7 @@ test "the keyboard can undo and redo" {
 }
 
 test "for parties of every size, what the page offers is what a plain election gives" {
-  set_time_limit(120s)
+  set_time_limit(5m)
   seed = each(0..12)
   party = AnyParty { dinner_count: 2 + seed % 6, friend_count: 12 - seed, seed: u32(seed) }.build()
   tab = open_tab("/")

@@ -39,6 +39,7 @@ test "a change in the middle of a meeting throws out the votes so far" {
   tab.click("Send Ada home")
   wait(1m)
   expect tab.texts(css(".result")) == ["…", "…", "…", "…"]
+  expect tab.count(css(".faded")) == 0
   tab.click("Play")
   wait(1m)
   expect tab.texts(css(".result")) == ["🌮 6–0 🥗", "🍜 3–3 🌮", "🍛 4–2 🍜", "🍕 5–1 🍛"]

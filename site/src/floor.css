@@ -2,7 +2,7 @@ svg { width: 100%; border-radius: var(--radius); user-select: none }
 text { font-weight: 700; text-anchor: middle }
 
 .wall { fill: light-dark(#12566b, #0c3747) }
-.boards { fill: light-dark(#f3e2c3, #45382b) }
+.boards { fill: light-dark(#f3e2c3, #4d5560) }
 .seam { stroke: #0000000f; stroke-width: 2 }
 .check { fill: #d9483b80 }
 .bunting, .confetti { fill: var(--dish) }
@@ -21,7 +21,7 @@ text { font-weight: 700; text-anchor: middle }
 .sign circle { fill: #fffdf8; stroke: #8a6a48; stroke-width: 1.2 }
 .sign text { fill: var(--ink); font-size: 17px }
 .sign.wordy text { font-size: 12px }
-.legend { fill: var(--muted-foreground); font-size: 12px; font-weight: 400 }
+.legend { fill: var(--foreground); opacity: 0.8; font-size: 12px; font-weight: 400 }
 .crown { fill: var(--gold); stroke: #a86f00; stroke-width: 2.5; stroke-linejoin: round }
 .confetti { transform-box: fill-box; transform-origin: center }
 

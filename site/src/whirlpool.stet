@@ -120,6 +120,8 @@ fn is_faded(vote: Vote) -> Bool {
     return not (blockade.blockers.has(vote.winner) and blockade.trapped.has(vote.loser))
   }
 
+  // A change to the rankings leaves the meeting here, where every arrow that turns should be seen.
+  if playback.scene is :lobby and not playback.is_playing { return false }
   if playback.current_vote is some(current) { return vote != current }
   evening.meeting is some(meeting) and not meeting.votes.has(vote)
 }
