@@ -65,3 +65,13 @@ test "on a phone, a pick brings the floor into view" {
   tab.click("Pick Salad")
   expect 0.0 < tab.bounding_box("Pause").y < 660.0
 }
+
+test "a rearranged agenda outlasts a change of friends, but not a change of menu" {
+  tab = open_tab("/")
+  tab.click("Pick Salad")
+  move_by_keys(tab, "Salad in the agenda", "left", 4)
+  tab.click("Send Ada home")
+  expect tab.is_visible("Your agenda crowns Pizza")
+  tab.click("Remove Tacos")
+  expect tab.is_visible("No agenda can crown Salad")
+}
