@@ -1,6 +1,6 @@
 // The dinners, the friends and how they rank them.
 import random
-import ./ranking { Dinner, has_no_repeats, is_order_of, appended, struck_out }
+import ./ranking { Dinner, agree_on, has_no_repeats, is_order_of, appended, struck_out }
 
 // The upper limits are what the drawings have room for.
 pub const min_dinners = 2
@@ -20,9 +20,22 @@ pub type Party {
   claim 1 <= @friends.size <= max_friends
   claim is_order_of(@tie_order, @menu)
   claim every friend in @friends { is_order_of(friend.ranking, @menu) }
+  // An edit changes either the friends or the tie order, and leaves the rest alone.
+  claim every method { @menu == old @menu }
+  claim every method except [set_tie_order] { @tie_order == old @tie_order }
 
 // Returns none unless the parts keep all of a party's rules.
 pub fn Party.from_parts(menu: [Dinner], tie_order: [Dinner], friends: [Friend]) -> Party? {
+  claim (result is not none)
+    == (min_dinners <= menu.size <= max_dinners
+      and has_no_repeats(menu)
+      and 1 <= friends.size <= max_friends
+      and is_order_of(tie_order, menu)
+      and friends.all(friend => is_order_of(friend.ranking, menu)))
+  claim if result is some(party) {
+    party.menu == menu and party.tie_order == tie_order and party.friends == friends
+  }
+
   if not (min_dinners <= menu.size <= max_dinners and has_no_repeats(menu)) { return none }
   if not (1 <= friends.size <= max_friends) { return none }
   if not is_order_of(tie_order, menu) { return none }
@@ -32,11 +45,16 @@ pub fn Party.from_parts(menu: [Dinner], tie_order: [Dinner], friends: [Friend]) 
 
 pub fn Party.set_ranking(edit self, friend: Int, ranking: [Dinner]) {
   require is_order_of(ranking, @menu)
+  claim @friends
+    == (old @friends).with_item_at(friend, Friend { ..(old @friends)[friend], ranking })
 
   @friends[friend].ranking = ranking
 }
 
 pub fn Party.shuffle_rankings(edit self, seed: Int) {
+  claim @friends.size == old @friends.size
+  claim every i, friend in old @friends { @friends[i].name == friend.name }
+
   var generator = random.new(seed), ranking = copy @menu
   for friend in 0..@friends.size {
     generator.shuffle(edit ranking)
@@ -46,27 +64,49 @@ pub fn Party.shuffle_rankings(edit self, seed: Int) {
 
 pub fn Party.set_tie_order(edit self, order: [Dinner]) {
   require is_order_of(order, @menu)
+  claim @tie_order == order and @friends == old @friends
 
   @tie_order = order
 }
 
 pub fn Party.add_friend(edit self, name: Str) {
   require @friends.size < max_friends
+  claim @friends == old @friends + [Friend { name, ranking: @menu }]
 
   @friends.push(Friend { name, ranking: @menu })
 }
 
-pub fn Party.rename_friend(edit self, friend: Int, name: Str) { @friends[friend].name = name }
+pub fn Party.rename_friend(edit self, friend: Int, name: Str) {
+  claim @friends == (old @friends).with_item_at(friend, Friend { ..(old @friends)[friend], name })
+
+  @friends[friend].name = name
+}
 
 pub fn Party.remove_friend(edit self, friend: Int) {
   require @friends.size > 1
+  claim @friends == (old @friends).without(friend)
 
   _ = @friends.remove(friend)
+}
+
+// The parties have the same friends, and neither they nor the tie order have changed their minds
+// about any two dinners on the smaller menu.
+pub spec fn Party.is_part_of(self, larger: Party) -> Bool {
+  @menu.all(dinner => larger.menu.has(dinner))
+    and agree_on(@menu, @tie_order, larger.tie_order)
+    and @friends.size == larger.friends.size
+    and every i, friend in @friends {
+      friend.name == larger.friends[i].name
+        and agree_on(@menu, friend.ranking, larger.friends[i].ranking)
+    }
 }
 
 // A new dinner starts at the bottom of every ranking, and of the tie order.
 pub fn Party.with_dinner(self, dinner: Dinner) -> Party {
   require @menu.size < max_dinners and not @menu.has(dinner)
+  claim @is_part_of(result)
+  claim result.menu == @menu + [dinner] and result.tie_order == @tie_order + [dinner]
+  claim every i, friend in @friends { result.friends[i].ranking == friend.ranking + [dinner] }
 
   Party {
     menu: appended(@menu, dinner),
@@ -77,6 +117,8 @@ pub fn Party.with_dinner(self, dinner: Dinner) -> Party {
 
 pub fn Party.without_dinner(self, dinner: Dinner) -> Party {
   require @menu.size > min_dinners and @menu.has(dinner)
+  claim result.is_part_of(self)
+  claim every other in @menu { result.menu.has(other) == (other != dinner) }
 
   Party {
     menu: struck_out(@menu, dinner),
@@ -86,4 +128,19 @@ pub fn Party.without_dinner(self, dinner: Dinner) -> Party {
       ranking: struck_out(friend.ranking, dinner),
     }),
   }
+}
+
+pub fn Party.without_dinners(self, dinners: [Dinner]) -> Party {
+  claim result.is_part_of(self)
+  claim every dinner in @menu { result.menu.has(dinner) != dinners.has(dinner) }
+
+  var smaller = copy self
+  for done, dinner in dinners {
+    invariant smaller.is_part_of(self)
+    invariant every other in @menu { smaller.menu.has(other) != dinners[..done].has(other) }
+
+    smaller = smaller.without_dinner(dinner)
+  }
+
+  smaller
 }

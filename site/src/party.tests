@@ -29,6 +29,12 @@ test "adding or removing a dinner leaves the others in their order" {
   expect shorter.menu == dinners("bcd") and shorter.tie_order == dinners("cbd")
 }
 
+test "removing several dinners leaves the others in their order" {
+  smaller = party_of("dbeca", ["abcde", "ecdab"]).without_dinners(dinners("da"))
+  expect smaller.friends.map(friend => friend.ranking.join("")) == ["bce", "ecb"]
+  expect smaller.menu == dinners("bce") and smaller.tie_order == dinners("bec")
+}
+
 test "a change to one friend leaves the others alone" {
   var party = party_of("abc", ["acb", "bca", "cab"])
   party.add_friend("Zoe")

@@ -18,6 +18,7 @@ pub fn is_order_of(order: [Dinner], menu: [Dinner]) -> Bool {
 }
 
 pub fn ranks_above(ranking: [Dinner], dinner: Dinner, rival: Dinner) -> Bool {
+  claim if result { ranking.has(dinner) and ranking.has(rival) }
   claim if has_no_repeats(ranking) {
     every i in 0..ranking.size {
       every j in 0..ranking.size {
@@ -29,6 +30,15 @@ pub fn ranks_above(ranking: [Dinner], dinner: Dinner, rival: Dinner) -> Bool {
   place = ranking.find(dinner) else return false
   rival_place = ranking.find(rival) else return false
   place < rival_place
+}
+
+// Whether the two orders put every pair of these dinners the same way round.
+pub spec fn agree_on(dinners: [Dinner], order: [Dinner], other: [Dinner]) -> Bool {
+  every dinner in dinners {
+    every rival in dinners {
+      ranks_above(order, dinner, rival) == ranks_above(other, dinner, rival)
+    }
+  }
 }
 
 pub fn with_dinner_at(order: [Dinner], place: Int, dinner: Dinner) -> List<Dinner> {
@@ -45,6 +55,7 @@ pub fn with_dinner_at(order: [Dinner], place: Int, dinner: Dinner) -> List<Dinne
 }
 
 pub fn appended(order: [Dinner], dinner: Dinner) -> List<Dinner> {
+  claim agree_on(order, result, order)
   claim if has_no_repeats(order) and not order.has(dinner) { has_no_repeats(result) }
   claim every other: Dinner { result.has(other) == (order.has(other) or other == dinner) }
 
@@ -57,6 +68,8 @@ pub fn struck_out(order: [Dinner], dinner: Dinner) -> List<Dinner> {
     has_no_repeats(result)
       and every other: Dinner { result.has(other) == (order.has(other) and other != dinner) }
   }
+
+  claim if has_no_repeats(order) { agree_on(result, result, order) }
 
   var shorter: List<Dinner> = order
   _ = shorter.remove(order.find(dinner) else panic("{dinner} isn't in the list"))

@@ -52,3 +52,10 @@ pub proof fn one_beats_the_other(party: Party, first: Dinner, second: Dinner) {
     beats(party, first, second) or beats(party, second, first)
   }
 }
+
+// Adding or removing a dinner never changes the vote between two others.
+pub proof fn other_votes_stay(smaller: Party, larger: Party, first: Dinner, second: Dinner) {
+  require smaller.is_part_of(larger) and smaller.menu.has(first) and smaller.menu.has(second)
+  claim beats(smaller, first, second) == beats(larger, first, second)
+  claim hold_vote(smaller, first, second) == hold_vote(larger, first, second)
+}

@@ -49,8 +49,4 @@ view PlateRow(dinners: List<Dinner>, y: Int) {
   }
 }
 
-fn remove_dinners(dinners: [Dinner]) {
-  var party = copy evening.party
-  for dinner in dinners { party = party.without_dinner(dinner) }
-  evening.set_party(party)
-}
+fn remove_dinners(dinners: [Dinner]) { evening.set_party(evening.party.without_dinners(dinners)) }
