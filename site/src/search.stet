@@ -2,7 +2,7 @@
 import ./agenda { elected }
 import ./party { Party }
 import ./ranking { Dinner, has_no_repeats, is_order_of, with_dinner_at }
-import ./voting { beats }
+import ./voting { beats, other_votes_stay }
 
 // The menu in two groups, with the favorite among the `trapped`.
 pub data Blockade { blockers: List<Dinner>, trapped: List<Dinner> }
@@ -36,10 +36,13 @@ pub fn find_agenda(party: Party, favorite: Dinner) -> Finding {
   :blocked(blockade)
 }
 
-// Each dinner is in just one of the groups, and every blocker beats every trapped dinner.
+// Each dinner is in just one of the groups, and every blocker beats every trapped dinner. Arrows
+// lead from the favorite through all the trapped, so none of those is a blocker that was missed.
 pub spec fn is_blockade(party: Party, blockade: Blockade, favorite: Dinner) -> Bool {
   blockade.blockers.size > 0
+    and has_no_repeats(blockade.blockers)
     and blockade.trapped.has(favorite)
+    and is_ladder_to(party, blockade.trapped, favorite)
     and party.menu.all(dinner => blockade.blockers.has(dinner) != blockade.trapped.has(dinner))
     and blockade.blockers.all(dinner => party.menu.has(dinner))
     and blockade.trapped.all(dinner => party.menu.has(dinner))
@@ -52,6 +55,45 @@ pub spec fn can_never_win(party: Party, dinner: Dinner) -> Bool {
   every agenda: List<Dinner> {
     if is_order_of(agenda, party.menu) { elected(party, agenda) != dinner }
   }
+}
+
+// Whether arrows lead from one dinner to the other. A dinner reaches itself.
+pub spec fn can_reach(party: Party, from: Dinner, to: Dinner) -> Bool {
+  any ladder: List<Dinner> { is_ladder_to(party, ladder, from) and ladder.has(to) }
+}
+
+// The blockers are all the dinners that the favorite can't reach, and no others.
+pub proof fn blockers_are_out_of_reach(party: Party, blockade: Blockade, favorite: Dinner) {
+  require is_blockade(party, blockade, favorite)
+  claim every dinner in party.menu {
+    blockade.blockers.has(dinner) != can_reach(party, favorite, dinner)
+  }
+
+  prove every ladder: List<Dinner> {
+    if is_ladder_to(party, ladder, favorite) { ladder.all(rung => blockade.trapped.has(rung)) }
+  } by {
+    ladder_stays_inside(party, blockade.trapped, ladder, favorite)
+  }
+}
+
+// Once the blockers are off the menu, the trapped dinners are an agenda that elects the favorite.
+pub proof fn wins_without_blockers(
+  party: Party,
+  blockade: Blockade,
+  favorite: Dinner,
+  smaller: Party,
+) {
+  require is_blockade(party, blockade, favorite)
+  require smaller == party.without_dinners(blockade.blockers)
+  claim is_order_of(blockade.trapped, smaller.menu)
+  claim elected(smaller, blockade.trapped) == favorite
+
+  spec ladder = blockade.trapped
+  prove every i in 1..ladder.size { beats(smaller, ladder[i], ladder[i - 1]) } by {
+    other_votes_stay(smaller, party, ladder[i], ladder[i - 1])
+  }
+
+  ladder_elects_its_top(smaller, ladder)
 }
 
 // A ladder is a list of dinners in which each beats the one before it.
@@ -134,4 +176,16 @@ proof fn no_agenda_gets_past(party: Party, blockade: Blockade, favorite: Dinner)
   } by {
     a_blocker_wins(party, blockade, favorite, agenda)
   }
+}
+
+// If no arrow leads out of a group, then nor does a ladder whose top is in it.
+proof fn ladder_stays_inside(party: Party, group: [Dinner], ladder: [Dinner], top: Dinner) {
+  require is_ladder_to(party, ladder, top) and group.has(top)
+  require every inside in group {
+    every dinner in party.menu { group.has(dinner) or not beats(party, inside, dinner) }
+  }
+
+  claim ladder.all(rung => group.has(rung))
+
+  if ladder.size > 1 { ladder_stays_inside(party, group, ladder[1..], top) }
 }

@@ -22,6 +22,25 @@ test "the tie order alone can block a dinner" {
   expect find_agenda(party_of("ba", ["ab", "ba"]), "a") is :blocked(_)
 }
 
+test "the blockers are the dinners that no arrows lead to, and without them the favorite wins" (
+  any_party: AnyParty,
+) {
+  party = any_party.build()
+  for favorite in party.menu {
+    :blocked(blockade) = find_agenda(party, favorite) else continue
+    var reached: List<Dinner> = [favorite]
+    for _ in party.menu {
+      reached =
+        party.menu.filter(dinner => reached.any(it => plain_winner(party, [it, dinner]) == it))
+    }
+
+    expect blockade.blockers == party.menu.filter(dinner => not reached.has(dinner))
+    if reached.size > 1 {
+      expect find_agenda(party.without_dinners(blockade.blockers), favorite) is :agenda(_)
+    }
+  }
+}
+
 test "the search agrees with trying every agenda" (any_party: AnyParty) {
   party = AnyParty { ..any_party, dinner_count: min(any_party.dinner_count, 5) }.build()
   winners = every_order(party.menu).map(agenda => plain_winner(party, agenda))
