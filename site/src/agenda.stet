@@ -1,7 +1,7 @@
 // An agenda is a list of dinners. The first two meet in a vote, and each winner meets the next.
 import ./party { Party }
-import ./ranking { Dinner }
-import ./voting { Vote, hold_vote }
+import ./ranking { Dinner, is_order_of }
+import ./voting { Vote, beats, hold_vote }
 
 // The dinner that's left when the agenda's last vote is over.
 pub fn elected(party: Party, agenda: [Dinner]) -> Dinner {
@@ -35,4 +35,40 @@ pub fn hold_votes(party: Party, agenda: [Dinner]) -> List<Vote> {
   }
 
   votes
+}
+
+pub spec fn can_win(party: Party, dinner: Dinner) -> Bool {
+  any agenda: List<Dinner> {
+    is_order_of(agenda, party.menu) and elected(party, agenda) == dinner
+  }
+}
+
+pub spec fn wins_in_any_order(party: Party, dinner: Dinner) -> Bool {
+  every agenda: List<Dinner> {
+    if is_order_of(agenda, party.menu) { elected(party, agenda) == dinner }
+  }
+}
+
+pub spec fn beats_all_others(party: Party, dinner: Dinner) -> Bool {
+  every rival in party.menu { rival == dinner or beats(party, dinner, rival) }
+}
+
+pub proof fn unbeaten_wins_in_any_order(party: Party, dinner: Dinner) {
+  require party.menu.has(dinner)
+  claim if beats_all_others(party, dinner) { wins_in_any_order(party, dinner) }
+
+  if beats_all_others(party, dinner) {
+    prove every agenda: List<Dinner> {
+      if is_order_of(agenda, party.menu) { elected(party, agenda) == dinner }
+    } by {
+      unbeaten_stays(party, dinner, agenda)
+    }
+  }
+}
+
+proof fn unbeaten_stays(party: Party, dinner: Dinner, agenda: [Dinner]) {
+  require beats_all_others(party, dinner) and agenda.all(it => party.menu.has(it))
+  claim if agenda.has(dinner) { elected(party, agenda) == dinner }
+
+  if agenda.size > 1 { unbeaten_stays(party, dinner, agenda[..agenda.size - 1]) }
 }

@@ -4,14 +4,41 @@ import ./ranking { Dinner }
 import ./search { find_agenda }
 import ./voting { Vote, beats, hold_vote }
 
+// Each pair of dinners has just one of these votes, counted as in a meeting, and there are no
+// others.
+pub spec fn are_the_majorities(party: Party, votes: [Vote]) -> Bool {
+  votes.all(vote => vote.is_true_of(party)) and every first in party.menu {
+    every second in party.menu {
+      first == second or votes.count(vote => vote.is_between(first, second)) == 1
+    }
+  }
+}
+
 // The vote between each pair of dinners.
 pub fn majorities(party: Party) -> List<Vote> {
+  claim are_the_majorities(party, result)
+
   var votes = List<Vote>()
   for i, dinner in party.menu {
-    for rival in party.menu[i + 1..] { votes.push(hold_vote(party, dinner, rival)) }
+    invariant are_counted_up_to(party, votes, i, 0)
+
+    for j in i + 1..party.menu.size {
+      invariant are_counted_up_to(party, votes, i, j)
+
+      votes.push(hold_vote(party, dinner, party.menu[j]))
+    }
   }
 
   votes
+}
+
+spec fn are_counted_up_to(party: Party, votes: [Vote], row: Int, column: Int) -> Bool {
+  votes.all(vote => vote.is_true_of(party)) and every i in 0..party.menu.size {
+    every j in i + 1..party.menu.size {
+      votes.count(vote => vote.is_between(party.menu[i], party.menu[j]))
+        == Int(i < row or (i == row and j < column))
+    }
+  }
 }
 
 // The menu in tiers, where a dinner beats all those in later tiers. Only those in the first can

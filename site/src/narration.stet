@@ -1,9 +1,12 @@
 // What the chair says in each scene of a meeting.
+import ./agenda { beats_all_others, unbeaten_wins_in_any_order, wins_in_any_order }
 import ./meeting { Meeting, Scene }
 import ./party { Party }
 import ./ranking { Dinner }
 import ./voting { beats, hold_vote }
 import ./wording { describe_vote }
+
+const no_regrets = "It would have won in any order."
 
 pub fn narrate(party: Party, meeting: Meeting, scene: Scene) -> Text {
   (agenda, votes) = (meeting.agenda, meeting.votes)
@@ -18,9 +21,14 @@ pub fn narrate(party: Party, meeting: Meeting, scene: Scene) -> Text {
 
 // Names the dinner that would have beaten the winner by the most, had they met.
 fn regrets(party: Party, winner: Dinner) -> Text {
+  require party.menu.has(winner)
+  claim (result == no_regrets) == beats_all_others(party, winner)
+  claim if result == no_regrets { wins_in_any_order(party, winner) }
+
+  proof unbeaten_wins_in_any_order(party, winner)
   rivals = party.menu.filter(rival => beats(party, rival, winner))
   worst = rivals.map(rival => hold_vote(party, rival, winner)).min_by(vote => vote.for_loser)
-  vote = worst else return "It would have won in any order."
+  vote = worst else return no_regrets
   if vote.for_loser == 0 {
     return "And yet every single friend would rather have {vote.winner}."
   }

@@ -1,5 +1,5 @@
 // Where the plates and the arrows go in the pool, whose center is the origin.
-import ./currents { majorities, tiers }
+import ./currents { are_the_majorities, majorities, tiers }
 import ./geometry { Curve, Point }
 import ./party { Party }
 import ./ranking { Dinner }
@@ -21,12 +21,16 @@ pub data Arrow { vote: Vote, curve: Curve, label_at: Point, is_in_whirlpool: Boo
 pub data Pool { seats: List<Seat>, arrows: List<Arrow> }
 
 pub fn lay_out(party: Party) -> Pool {
+  claim are_the_majorities(party, result.arrows.map(arrow => arrow.vote))
+
   groups = tiers(party)
   seats = seat_in_a_ring(groups.flat_map(tier => tier))
   votes = majorities(party)
   curves = votes.map(vote => curve_for(vote, seats))
   var arrows = List<Arrow>()
   for i, vote in votes {
+    invariant arrows.map(arrow => arrow.vote) == votes[..i]
+
     curve = curves[i]
     is_in_whirlpool = groups.any(tier => tier.has(vote.winner) and tier.has(vote.loser))
     other_heads = curves.filter(other => other != curve).map(other => other.end)

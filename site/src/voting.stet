@@ -6,6 +6,15 @@ pub data Vote { winner: Dinner, loser: Dinner, for_winner: Int, for_loser: Int }
 
 pub fn Vote.is_tied(self) -> Bool { @for_winner == @for_loser }
 
+pub spec fn Vote.is_between(self, first: Dinner, second: Dinner) -> Bool {
+  (@winner == first and @loser == second) or (@winner == second and @loser == first)
+}
+
+// Whether this is how the party votes on two of its dinners.
+pub spec fn Vote.is_true_of(self, party: Party) -> Bool {
+  are_rivals(party, @winner, @loser) and self == hold_vote(party, @winner, @loser)
+}
+
 // How many friends would rather have `dinner` than `rival`.
 fn support(party: Party, dinner: Dinner, rival: Dinner) -> Int {
   party.friends.count(friend => ranks_above(friend.ranking, dinner, rival))
