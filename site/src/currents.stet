@@ -1,8 +1,12 @@
 // The shape that the majorities make: which dinners go round in whirlpools, and which stand alone.
+import ./agenda { can_win }
+import ./circles { are_connected, circle_of, has_way_out, is_circle, splits }
 import ./party { Party }
-import ./ranking { Dinner }
-import ./search { find_agenda }
+import ./ranking { Dinner, orders_are_as_long }
+import ./search { can_reach, find_agenda, is_closed, reach_stays_inside, reach_is_closed }
 import ./voting { Vote, beats, hold_vote }
+
+part proofs/tiers
 
 // Each pair of dinners has just one of these votes, counted as in a meeting, and there are no
 // others.
@@ -45,33 +49,79 @@ spec fn are_counted_up_to(party: Party, votes: [Vote], row: Int, column: Int) ->
 // win. A tier is a single dinner, or a whirlpool in which each beats the next and the last beats
 // the first.
 pub fn tiers(party: Party) -> List<List<Dinner>> {
+  claim terminates
+  claim never panics except ["deep recursion"]
+  claim result.size > 0 and are_tiers(party, result)
+  claim every dinner in party.menu { result.any(tier => tier.has(dinner)) }
+  claim every dinner in party.menu { result[0].has(dinner) == can_win(party, dinner) }
+
   var found = List<List<Dinner>>(), placed = 0
   while placed < party.menu.size {
-    tier = party.menu.filter(dinner => count_blockers(party, dinner) == placed)
-    found.push(close_circle(party, tier[..1], tier[1..]) else panic("a tier has no circle"))
+    invariant placed == party.menu.count(dinner => depth(party, dinner) < placed)
+    invariant are_tiers(party, found)
+    invariant every dinner in party.menu {
+      found.any(tier => tier.has(dinner)) == (depth(party, dinner) < placed)
+    }
+
+    invariant if found.is_empty() {
+      placed == 0
+    } else {
+      every dinner in party.menu { found[0].has(dinner) == (depth(party, dinner) == 0) }
+    }
+
+    decreases party.menu.size - placed
+
+    tier = next_tier(party, placed)
+    proof tier_leaves_a_gap(party, placed)
+    proof shallower_beats_deeper(party)
     placed += tier.size
+    found.push(tier)
   }
 
+  proof only_the_top_can_win(party)
   found
 }
 
+pub spec fn are_tiers(party: Party, groups: [List<Dinner>]) -> Bool {
+  every i, tier in groups {
+    is_circle(party, tier)
+      and tier.all(dinner => party.menu.has(dinner))
+      and every earlier in 0..i {
+        groups[earlier].all(stronger => tier.all(dinner => beats(party, stronger, dinner)))
+      }
+  }
+}
+
+// The dinners that are blocked by just those that have been placed.
+fn next_tier(party: Party, placed: Int) -> List<Dinner> {
+  proved require placed < party.menu.size
+  proved require placed == party.menu.count(dinner => depth(party, dinner) < placed)
+  claim terminates
+  claim never panics except ["deep recursion"]
+  claim is_circle(party, result) and is_tier(party, result, placed)
+  claim placed + result.size == party.menu.count(dinner => depth(party, dinner) <= placed)
+
+  tier = party.menu.filter(dinner => count_blockers(party, dinner) == placed)
+  proof some_dinner_is_next(party, placed)
+  proof tier_is_connected(party, tier, placed)
+  circle = circle_of(party, tier)
+  proof orders_are_as_long(circle, tier)
+  circle
+}
+
+spec fn is_tier(party: Party, tier: [Dinner], blockers: Int) -> Bool {
+  tier.all(dinner => party.menu.has(dinner))
+    and every dinner in party.menu { tier.has(dinner) == (depth(party, dinner) == blockers) }
+}
+
 fn count_blockers(party: Party, dinner: Dinner) -> Int {
+  require party.menu.has(dinner)
+  claim terminates
+  claim never panics
+  claim result == depth(party, dinner)
+
   match find_agenda(party, dinner) {
     :agenda(_) => 0
     :blocked(blockade) => blockade.blockers.size
   }
-}
-
-// Tries every way to lead `path` through the `rest` and back to its start. For a whole tier there
-// always is one, by Camion's theorem.
-fn close_circle(party: Party, path: [Dinner], rest: [Dinner]) -> List<Dinner>? {
-  end = path[path.size - 1]
-  if rest.is_empty() and (path.size == 1 or beats(party, end, path[0])) { return path }
-  for next in rest {
-    if not beats(party, end, next) { continue }
-    others = rest.filter(dinner => dinner != next)
-    if close_circle(party, path + [next], others) is some(circle) { return circle }
-  }
-
-  none
 }

@@ -1,4 +1,4 @@
-import ./fixtures { AnyParty, dinners, party_of }
+import ./fixtures { AnyParty, dinners, every_order, party_of, plain_winner }
 
 test "a winner, a whirlpool and a loser make three tiers" {
   party = party_of("abcde", ["eacbd", "ecbad", "ebacd"])
@@ -19,4 +19,10 @@ test "each tier goes round in a circle, and beats all the later ones" (any_party
   }
 
   expect above.sorted() == party.menu.sorted()
+}
+
+test "the first tier is the dinners that win some agenda" (any_party: AnyParty) {
+  party = AnyParty { ..any_party, dinner_count: min(any_party.dinner_count, 5) }.build()
+  winners = every_order(party.menu).map(agenda => plain_winner(party, agenda))
+  expect tiers(party)[0].sorted() == party.menu.filter(dinner => winners.has(dinner))
 }

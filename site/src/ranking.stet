@@ -75,3 +75,11 @@ pub fn struck_out(order: [Dinner], dinner: Dinner) -> List<Dinner> {
   _ = shorter.remove(order.find(dinner) else panic("{dinner} isn't in the list"))
   shorter
 }
+
+pub proof fn orders_are_as_long(order: [Dinner], menu: [Dinner]) {
+  require has_no_repeats(menu) and is_order_of(order, menu)
+  claim order.size == menu.size
+
+  pigeonhole(order, dinner => dinner, menu)
+  pigeonhole(menu, dinner => dinner, order)
+}

@@ -24,7 +24,17 @@ pub fn find_agenda(party: Party, favorite: Dinner) -> Finding {
   // Nobody is told that their dinner can't win when some agenda would elect it.
   claim if result is :blocked(_) { can_never_win(party, favorite) }
 
+  // The blockers are all the dinners that the favorite can't reach, and no others.
+  spec out_of_reach = party.menu.filter(dinner => not can_reach(party, favorite, dinner))
+  claim if result is :blocked(blockade) {
+    blockade.blockers == out_of_reach
+  } else {
+    out_of_reach.is_empty()
+  }
+
   ladder = longest_ladder(party, favorite)
+  proof reach_stays_inside(party, ladder, favorite)
+  prove every dinner in party.menu { ladder.has(dinner) == can_reach(party, favorite, dinner) }
   blockers = party.menu.filter(dinner => not ladder.has(dinner))
   if blockers.is_empty() {
     proof ladder_elects_its_top(party, ladder)
@@ -62,18 +72,41 @@ pub spec fn can_reach(party: Party, from: Dinner, to: Dinner) -> Bool {
   any ladder: List<Dinner> { is_ladder_to(party, ladder, from) and ladder.has(to) }
 }
 
-// The blockers are all the dinners that the favorite can't reach, and no others.
-pub proof fn blockers_are_out_of_reach(party: Party, blockade: Blockade, favorite: Dinner) {
-  require is_blockade(party, blockade, favorite)
+// No arrow leads out of the group.
+pub spec fn is_closed(party: Party, group: [Dinner]) -> Bool {
+  every inside in group {
+    every dinner in party.menu { group.has(dinner) or not beats(party, inside, dinner) }
+  }
+}
+
+pub proof fn reach_stays_inside(party: Party, group: [Dinner], from: Dinner) {
+  require is_closed(party, group) and group.has(from)
   claim every dinner in party.menu {
-    blockade.blockers.has(dinner) != can_reach(party, favorite, dinner)
+    if can_reach(party, from, dinner) { group.has(dinner) }
   }
 
   prove every ladder: List<Dinner> {
-    if is_ladder_to(party, ladder, favorite) { ladder.all(rung => blockade.trapped.has(rung)) }
+    if is_ladder_to(party, ladder, from) { ladder.all(rung => group.has(rung)) }
   } by {
-    ladder_stays_inside(party, blockade.trapped, ladder, favorite)
+    ladder_stays_inside(party, group, ladder, from)
   }
+}
+
+// A dinner that's out of reach beats all those that are within it.
+pub proof fn reach_is_closed(party: Party, from: Dinner) {
+  require party.menu.has(from)
+  claim can_reach(party, from, from)
+  claim every near in party.menu {
+    every far in party.menu {
+      if can_reach(party, from, near) and not can_reach(party, from, far) {
+        beats(party, far, near)
+      }
+    }
+  }
+
+  spec ladder = longest_ladder(party, from)
+  reach_stays_inside(party, ladder, from)
+  prove every dinner in party.menu { ladder.has(dinner) == can_reach(party, from, dinner) }
 }
 
 // Once the blockers are off the menu, the trapped dinners are an agenda that elects the favorite.
@@ -112,6 +145,8 @@ spec fn is_ladder_to(party: Party, ladder: [Dinner], top: Dinner) -> Bool {
 // Grows a ladder beneath `top`, until nothing on it beats a dinner that's left out.
 fn longest_ladder(party: Party, top: Dinner) -> List<Dinner> {
   proved require party.menu.has(top)
+  claim terminates
+  claim never panics
   claim is_ladder_to(party, result, top)
   claim every dinner in party.menu {
     result.has(dinner) or result.all(rung => beats(party, dinner, rung))
@@ -181,10 +216,7 @@ proof fn no_agenda_gets_past(party: Party, blockade: Blockade, favorite: Dinner)
 // If no arrow leads out of a group, then nor does a ladder whose top is in it.
 proof fn ladder_stays_inside(party: Party, group: [Dinner], ladder: [Dinner], top: Dinner) {
   require is_ladder_to(party, ladder, top) and group.has(top)
-  require every inside in group {
-    every dinner in party.menu { group.has(dinner) or not beats(party, inside, dinner) }
-  }
-
+  require is_closed(party, group)
   claim ladder.all(rung => group.has(rung))
 
   if ladder.size > 1 { ladder_stays_inside(party, group, ladder[1..], top) }
