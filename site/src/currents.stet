@@ -1,5 +1,5 @@
 // The shape that the majorities make: which dinners go round in whirlpools, and which stand alone.
-import ./agenda { can_win }
+import ./agenda { beats_all_others, can_win, unbeaten_wins_in_any_order, wins_in_any_order }
 import ./circles { are_connected, circle_of, has_way_out, is_circle, splits }
 import ./party { Party }
 import ./ranking { Dinner, orders_are_as_long }
@@ -90,6 +90,21 @@ pub spec fn are_tiers(party: Party, groups: [List<Dinner>]) -> Bool {
         groups[earlier].all(stronger => tier.all(dinner => beats(party, stronger, dinner)))
       }
   }
+}
+
+pub proof fn the_top_tier_wins(party: Party, groups: [List<Dinner>]) {
+  require groups == tiers(party)
+
+  spec top = groups[0]
+  claim top.size == party.menu.count(dinner => can_win(party, dinner))
+  claim (groups.size == 1) == (top.size == party.menu.size)
+  claim if top.size == 1 {
+    beats_all_others(party, top[0]) and wins_in_any_order(party, top[0])
+  }
+
+  orders_are_as_long(top, party.menu.filter(dinner => can_win(party, dinner)))
+  unbeaten_wins_in_any_order(party, top[0])
+  prove if groups.size > 1 { not top.has(groups[1][0]) }
 }
 
 // The dinners that are blocked by just those that have been placed.

@@ -1,5 +1,4 @@
 // The pool, with a plate for each dinner and an arrow for each majority.
-import ./currents { tiers }
 import ./dishes { Plate, color_of }
 import ./evening
 import ./playback
@@ -23,7 +22,7 @@ pub view Whirlpool() {
       for seat in @pool.seats { <SeatedPlate seat={seat}/> }
     </svg>
     <figcaption>
-      <p class="waters">{describe_waters(tiers(evening.party))}</p>
+      <p class="waters">{describe_waters(evening.party)}</p>
       <small class="muted">
         "Each arrow points from the winner of a two-way vote to the loser."
         if @pool.arrows.any(arrow => arrow.vote.is_tied()) { " Dashed ones go by the tie order." }

@@ -1,4 +1,7 @@
 // The sentences that the page builds from its results.
+import ./agenda { beats_all_others, can_win, wins_in_any_order }
+import ./currents { tiers, the_top_tier_wins }
+import ./party { Party }
 import ./ranking { Dinner }
 import ./search { Blockade }
 import ./voting { Vote }
@@ -17,10 +20,29 @@ fn describe_loss(vote: Vote) -> Text {
   "{vote.loser} {score(vote)}{how}"
 }
 
-pub fn describe_waters(tiers: [List<Dinner>]) -> Text {
-  top = tiers[0]
+pub fn describe_waters(party: Party) -> Text {
+  spec winners = party.menu.count(dinner => can_win(party, dinner))
+  claim if winners == party.menu.size {
+    result.ends_with("Any dinner can win.")
+  } else if winners > 1 {
+    result.ends_with("Only these {winners} can win.")
+  } else {
+    any dinner in party.menu {
+      beats_all_others(party, dinner)
+        and wins_in_any_order(party, dinner)
+        and result.ends_with("{dinner} beats every other dinner, so it wins in any order.")
+    }
+  }
+
+  groups = tiers(party)
+  proof the_top_tier_wins(party, groups)
+  describe_tiers(groups)
+}
+
+fn describe_tiers(groups: [List<Dinner>]) -> Text {
+  top = groups[0]
   if top.size == 1 {
-    waters = if tiers.any(tier => tier.size > 1) {
+    waters = if groups.any(tier => tier.size > 1) {
       "There's a whirlpool, but"
     } else {
       "Calm water:"
@@ -30,7 +52,7 @@ pub fn describe_waters(tiers: [List<Dinner>]) -> Text {
   }
 
   steps = List.filled_by(top.size, i => "{top[i]} beats {top[(i + 1) % top.size]}")
-  who = if tiers.size == 1 { "Any dinner can win." } else { "Only these {top.size} can win." }
+  who = if groups.size == 1 { "Any dinner can win." } else { "Only these {top.size} can win." }
   "A whirlpool! {listed(steps)}. {who}"
 }
 

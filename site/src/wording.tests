@@ -3,10 +3,10 @@ expect listed(["a"]) == "a" and listed(["a", "b", "c"]) == "a, b and c"
 test "the waters are described by who can win" {
   circle = "A whirlpool! a beats b, b beats c and c beats a."
   unbeaten = "d beats every other dinner, so it wins in any order."
-  expect describe_waters([["a", "b", "c"]]) == "{circle} Any dinner can win."
-  expect describe_waters([["a", "b", "c"], ["d"]]) == "{circle} Only these 3 can win."
-  expect describe_waters([["d"], ["a", "b", "c"]]) == "There's a whirlpool, but {unbeaten}"
-  expect describe_waters([["d"], ["a"]]) == "Calm water: {unbeaten}"
+  expect describe_tiers([["a", "b", "c"]]) == "{circle} Any dinner can win."
+  expect describe_tiers([["a", "b", "c"], ["d"]]) == "{circle} Only these 3 can win."
+  expect describe_tiers([["d"], ["a", "b", "c"]]) == "There's a whirlpool, but {unbeaten}"
+  expect describe_tiers([["d"], ["a"]]) == "Calm water: {unbeaten}"
 }
 
 test "a blockade names the dinners that can't help" {
