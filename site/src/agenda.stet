@@ -6,6 +6,8 @@ import ./voting { Vote, beats, hold_vote }
 // The dinner that's left when the agenda's last vote is over.
 pub fn elected(party: Party, agenda: [Dinner]) -> Dinner {
   require agenda.size > 0
+  claim terminates
+  claim never panics except ["deep recursion"]
   claim agenda.has(result)
 
   last = agenda.size - 1

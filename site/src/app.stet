@@ -7,8 +7,25 @@ import ./evening
 import ./menu { MenuPanel }
 import ./odds_table { OddsTable }
 import ./sharing { InvitationDialog }
+import ./sitting { Sitting }
 import ./toolbar { Toolbar }
+import ./wall
 import ./whirlpool { Whirlpool }
+
+// Once the page is open, its sitting only changes by the methods that Sitting's claims cover.
+claim never uses Sitting.new except [evening.first_sitting]
+
+// Only these change the party. So the pool, the floor, the agenda and the meeting's timers never
+// do.
+claim never uses Sitting.set_party except [
+  Ballots,
+  MenuPanel,
+  Toolbar,
+  run,
+  sharing.accept,
+  wall.remove_dinners,
+  evening.follow_other_tab,
+]
 
 type Shortcut = undo | redo
 

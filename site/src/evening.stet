@@ -1,52 +1,47 @@
 // The party that the page is showing, and the dinner that's wanted.
 import storage
 import extra/undo { History }
-import ./meeting { Meeting }
+import ./meeting { Meeting, Scene }
 import ./party { Party }
 import ./playback
-import ./ranking { Dinner, is_order_of }
+import ./ranking { Dinner }
 import ./samples { Sample }
 import ./saved { SavedParty }
-import ./search { Blockade, Finding, find_agenda }
+import ./search { Blockade }
+import ./sitting { Sitting }
 
 const first_party = Sample.friday.party()
 
 live slot = storage.slot("party", SavedParty(first_party), on.outside_change: follow_other_tab())
 
-pub var party: Party = @slot.value.restore() else first_party
+pub var sitting = first_sitting()
 pub var history = History<Party>.new()
-pub var favorite: Dinner? = none
 
-// An order that the person has arranged, which is played in place of the one that was found.
-pub var own_agenda: List<Dinner>? = none
+// A view that reads one of these isn't drawn again when another part of the sitting changes.
+pub live party: Party = @sitting.party
+pub live favorite: Dinner? = @sitting.favorite
+pub live own_agenda: List<Dinner>? = @sitting.own_agenda
+pub live meeting: Meeting? = @sitting.meeting
+pub live blockade: Blockade? = @sitting.blockade
 
-// These follow the party, so an agenda can't outlast the rankings that it was found for.
-live finding: Finding? = @favorite.map(dinner => find_agenda(@party, dinner))
+fn first_sitting() -> Sitting { Sitting(saved_party()) }
 
-pub live meeting: Meeting? = match (@own_agenda, @finding) {
-  (some(agenda), _) | (none, some(:agenda(agenda))) => Meeting(@party, agenda)
-  else => none
-}
-
-pub live blockade: Blockade? = match (@own_agenda, @finding) {
-  (none, some(:blocked(found))) => found
-  else => none
-}
+fn saved_party() -> Party { @slot.value.restore() else first_party }
 
 pub fn pick(dinner: Dinner) {
-  @favorite = dinner
-  @own_agenda = none
-  playback.rewind()
-  if @meeting is not none { playback.play() }
+  @sitting.pick(dinner)
+  if @meeting is none { playback.pause() } else { playback.play() }
 
   // On a phone, or from far down the page, the answer would otherwise play out of sight.
   Window.scroll_into_view("chamber")
 }
 
 pub fn arrange_agenda(agenda: [Dinner]) {
-  @own_agenda = agenda
-  playback.rewind()
+  @sitting.arrange(agenda)
+  playback.pause()
 }
+
+pub fn show_scene(scene: Scene) { @sitting.show(scene) }
 
 pub fn change_party(make_change: fn(edit Party)) {
   var next = copy @party
@@ -62,9 +57,8 @@ pub fn set_party(next: Party) {
 
 pub fn open_party(next: Party) {
   set_party(next)
-  @favorite = none
-  @own_agenda = none
-  playback.rewind()
+  @sitting.pick(none)
+  playback.pause()
 }
 
 pub fn undo_change() {
@@ -85,15 +79,11 @@ fn save_party(next: Party) {
 // The history goes, or Undo would erase the other tab's work.
 fn follow_other_tab() {
   @history.clear()
-  show_party(@slot.value.restore() else first_party)
+  show_party(saved_party())
 }
 
 // Every change of party comes through here.
 fn show_party(next: Party) {
-  if @favorite is some(dinner) and not next.menu.has(dinner) { @favorite = none }
-  if @own_agenda is some(agenda) and not is_order_of(agenda, next.menu) { @own_agenda = none }
-  @party = next
-
-  // All of a meeting's votes come from the same rankings, so a change starts it over.
-  playback.rewind()
+  @sitting.set_party(next)
+  playback.pause()
 }

@@ -21,6 +21,22 @@ test "a change in another tab restarts the meeting, and can't be undone from thi
   expect first.is_visible("Order, order! We'll have 2 votes.") and first.is_disabled("Undo")
 }
 
+test "a dinner that's in the air when another tab changes the menu lands safely" {
+  (first, second) = (open_tab("/"), open_tab("/"))
+  first.click("Pick Pizza")
+  first.click("Vote 4")
+  first.press_in("Move Pizza in {each("the agenda", "the tie order")}", "space")
+  first.press(each("left", "right"))
+  second.click("Remove Salad")
+  first.press("space")
+  wait(5s)
+  for list in [".agenda", ".tie-order"] {
+    expect first.texts(css("{list} .tag-name")).sorted() == ["Curry", "Noodles", "Pizza", "Tacos"]
+  }
+
+  expect first.is_visible("Order, order! We'll have 3 votes.")
+}
+
 test "the page works when storage is full" {
   tab = open_tab("/")
   tab.set_storage_full(true)

@@ -1,21 +1,19 @@
-// How far the meeting has got, and the timers that move it on.
+// Whether the meeting is playing, and the timers that move it on.
 import ./evening
 import ./meeting { Scene }
 import ./voting { Vote }
 
-pub var scene = Scene.lobby
 pub var is_playing = false
+pub live scene: Scene = evening.sitting.scene
 pub live current_vote: Vote? = evening.meeting?.vote_in(@scene)
-
-pub fn rewind() { show(:lobby) }
 
 pub fn show(next: Scene) {
   @is_playing = false
-  @scene = next
+  evening.show_scene(next)
 }
 
 pub fn play() {
-  if @scene is :crowned { @scene = :lobby }
+  if @scene is :crowned { evening.show_scene(:lobby) }
   @is_playing = true
 }
 
@@ -27,7 +25,7 @@ task count_the_floor {
 
   :crossing(round) = copy @scene else return
   await sleep(2s)
-  @scene = :counted(round)
+  evening.show_scene(:counted(round))
 }
 
 task call_the_next_vote {
@@ -36,6 +34,6 @@ task call_the_next_vote {
 
   await sleep(if @scene is :lobby { 1s } else { 2s })
   meeting = copy (evening.meeting else return)
-  @scene = meeting.after(@scene)
+  evening.show_scene(meeting.after(@scene))
   if @scene is :crowned { pause() }
 }

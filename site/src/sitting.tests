@@ -1,0 +1,40 @@
+import ./fixtures { AnyParty, dinners, every_order, party_of, plain_winner }
+
+test "a change of rankings swaps the meeting for a wall, and back" {
+  var sitting = Sitting(party_of("abc", ["abc", "bca", "cab"]))
+  sitting.pick("a")
+  sitting.show(:counted(1))
+  sitting.set_party(party_of("abc", ["bac"]))
+  expect sitting.meeting is none and sitting.scene is :lobby
+  expect sitting.blockade == Blockade { blockers: dinners("b"), trapped: dinners("ca") }
+  sitting.set_party(party_of("ac", ["ac"]))
+  expect sitting.blockade is none and sitting.meeting?.agenda == dinners("ca")
+}
+
+type Step = pick(u8) | arrange(u8) | advance | replace(AnyParty)
+type Steps = List<Step> where it.size <= 12
+
+test "after any steps, the answer is the one that a plain election gives" (steps: Steps) {
+  var party = party_of("abc", ["abc", "bca", "cab"])
+  var sitting = Sitting(party)
+  for step in steps {
+    match step {
+      :pick(number) => sitting.pick(party.menu[number % party.menu.size])
+      :arrange(number) => {
+        orders = every_order(party.menu)
+        sitting.arrange(orders[number % orders.size])
+      }
+      :advance => if sitting.meeting?.after(sitting.scene) is some(next) { sitting.show(next) }
+      :replace(any_party) => {
+        party = AnyParty { ..any_party, dinner_count: min(any_party.dinner_count, 4) }.build()
+        sitting.set_party(party)
+      }
+    }
+
+    winners = every_order(party.menu).map(agenda => plain_winner(party, agenda))
+    expected = sitting.own_agenda.map(agenda => plain_winner(party, agenda))
+      else winners.first_where(winner => sitting.favorite == winner)
+    expect sitting.party == party and sitting.meeting?.winner == expected
+    expect (sitting.blockade is not none) == (sitting.favorite is not none and expected is none)
+  }
+}
