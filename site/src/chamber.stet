@@ -3,7 +3,7 @@ import icons { Icon }
 import ./dinner_list { DinnerList }
 import ./evening
 import ./floor { Floor }
-import ./floor_layout { stage, stage_lobby }
+import ./floor_layout { stage }
 import ./meeting { Meeting }
 import ./odds { long_shot }
 import ./playback
@@ -16,7 +16,7 @@ pub view Chamber() {
       <Wall blockade={blockade} favorite={favorite}/>
     } else if evening.meeting is some(meeting) {
       <Agenda meeting={meeting}/>
-      <Floor staging={stage(evening.party, meeting, playback.scene)}/>
+      <Floor staging={stage(evening.sitting)}/>
       <Proceedings meeting={meeting}/>
     } else {
       <Welcome/>
@@ -34,7 +34,7 @@ view Welcome() {
       "last one standing is dinner. Pick a plate, and we'll look for an agenda that crowns it."
     </p>
   </hgroup>
-  <Floor staging={stage_lobby(evening.party, evening.party.menu)} can_pick/>
+  <Floor staging={stage(evening.sitting)} can_pick/>
   <button class="primary suggestion" on.click={evening.pick(@suggestion)}>
     <Icon name={icons.crown}/>"Make {@suggestion} win"
   </button>

@@ -2,7 +2,7 @@
 import unicode
 import ./dishes { Plate, color_of }
 import ./evening
-import ./floor_layout { Camp, FriendSpot, PlateSpot, Staging, floor_width }
+import ./floor_layout { Camp, FriendSpot, PlateSpot, Staging, floor_width, rug_width }
 import ./pantry { picture_of }
 import ./party { Friend }
 import ./people { Mood, Person, mood_at }
@@ -45,7 +45,7 @@ view CampSite(camp: Camp) {
     class="camp {camp.side.name} dish-{color_of(camp.dinner)}"
     transform="translate({camp.side.x} 0)"
   >
-    <rect class="rug" x="-146" y="154" width="292" height="216" rx="22"/>
+    <rect class="rug" x={-rug_width / 2.0} y="154" width={rug_width} height="216" rx="22"/>
     if camp.count is some(count) {
       <g
         class="count"

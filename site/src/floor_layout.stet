@@ -1,10 +1,13 @@
 // Where the friends and the plates stand in each scene.
 import ./geometry { Point }
-import ./meeting { Meeting, Scene }
+import ./meeting { Meeting }
 import ./party { Party }
 import ./ranking { Dinner, ranks_above }
+import ./sitting { Sitting }
+import ./voting { Vote }
 
 pub const floor_width = 640.0
+pub const rug_width = 292.0
 const middle = floor_width / 2.0
 const plate_y = 66.0
 
@@ -28,8 +31,23 @@ pub data Staging {
   winner: Dinner? = none,
 }
 
-pub fn stage(party: Party, meeting: Meeting, scene: Scene) -> Staging {
-  match scene {
+pub fn stage(sitting: Sitting) -> Staging {
+  claim result.friends.size == sitting.party.friends.size
+  claim if sitting.current_vote() is some(vote) {
+    result.shows(sitting.party, vote, sitting.scene is :counted(_))
+  } else {
+    result.camps.is_empty() and result.friends.all(spot => spot.choice is none)
+  }
+
+  claim if sitting.scene is :crowned {
+    result.winner == sitting.meeting?.winner
+  } else {
+    result.winner is none
+  }
+
+  party = sitting.party
+  meeting = sitting.meeting else return stage_lobby(party, party.menu)
+  match sitting.scene {
     :lobby => stage_lobby(party, meeting.agenda)
     :crossing(round) => stage_vote(party, meeting, round)
     :counted(round) => stage_vote(party, meeting, round, is_counted: true)
@@ -37,7 +55,44 @@ pub fn stage(party: Party, meeting: Meeting, scene: Scene) -> Staging {
   }
 }
 
-pub fn stage_lobby(party: Party, dinners: [Dinner]) -> Staging {
+// The vote's two dinners have a side each.
+pub spec fn Staging.shows(self, party: Party, vote: Vote, is_counted: Bool) -> Bool {
+  @camps is [left, right]
+    and left.side is :left
+    and right.side is :right
+    and vote.is_between(left.dinner, right.dinner)
+    and @camps.all(camp => camp.reports(vote, is_counted) and @serves(camp))
+    and @friends.size == party.friends.size
+    and every i, friend in party.friends {
+      if ranks_above(friend.ranking, left.dinner, right.dinner) {
+        @friends[i].is_at(:left, left.dinner)
+      } else {
+        @friends[i].is_at(:right, right.dinner)
+      }
+    }
+}
+
+spec fn Camp.reports(self, vote: Vote, is_counted: Bool) -> Bool {
+  if not is_counted { return @count is none and not @has_won }
+  @has_won == (@dinner == vote.winner)
+    and @count == if @has_won { vote.for_winner } else { vote.for_loser }
+}
+
+spec fn Staging.serves(self, camp: Camp) -> Bool {
+  @plates.any(
+    plate => plate.dinner == camp.dinner and plate.at.x == camp.side.x and not plate.is_out
+  )
+}
+
+// The friend holds up the dinner's sign, and stands between the two edges of that side's rug.
+spec fn FriendSpot.is_at(self, side: Side, dinner: Dinner) -> Bool {
+  @choice == dinner and (@at.x - side.x).abs() < rug_width / 2.0
+}
+
+// The two rugs don't overlap.
+claim Side.left.x + rug_width < Side.right.x
+
+fn stage_lobby(party: Party, dinners: [Dinner]) -> Staging {
   Staging { plates: line_up(dinners, 0.85), friends: gather(party) }
 }
 
@@ -47,6 +102,10 @@ fn stage_crowning(party: Party, winner: Dinner) -> Staging {
 }
 
 fn stage_vote(party: Party, meeting: Meeting, round: Int, is_counted: Bool = false) -> Staging {
+  proved require meeting.is_held_by(party) and 0 <= round < meeting.votes.size
+  claim result.shows(party, meeting.votes[round], is_counted) and result.winner is none
+
+  proof sides_have_the_vote(party, meeting, round)
   vote = meeting.votes[round]
   var staging = Staging {
     plates: line_up(meeting.agenda[round + 2..], 0.4),
@@ -77,14 +136,38 @@ fn stage_vote(party: Party, meeting: Meeting, round: Int, is_counted: Bool = fal
 }
 
 fn Staging.send_supporters(edit self, party: Party, side: Side, dinner: Dinner, rival: Dinner) {
+  proved require @friends.size == party.friends.size
+  claim identical(self, Staging { ..old self, friends: @friends })
+    and @friends.size == party.friends.size
+  claim every i, friend in party.friends {
+    if ranks_above(friend.ranking, dinner, rival) {
+      @friends[i].is_at(side, dinner)
+    } else {
+      identical(@friends[i], (old @friends)[i])
+    }
+  }
+
   var supporters = List<Int>()
   for i, friend in party.friends {
+    invariant every other in 0..party.friends.size {
+      supporters.has(other)
+        == (other < i and ranks_above(party.friends[other].ranking, dinner, rival))
+    }
+
     if ranks_above(friend.ranking, dinner, rival) { supporters.push(i) }
   }
 
   // A crowd of three rows has to be smaller to fit on its rug.
   scale = if supporters.size > 8 { 0.85 } else { 1.0 }
   for place, i in supporters {
+    invariant every other, spot in old @friends {
+      if supporters[..place].has(other) {
+        @friends[other].is_at(side, dinner)
+      } else {
+        identical(@friends[other], spot)
+      }
+    }
+
     @friends[i] = FriendSpot {
       at: place_in_crowd(place, supporters.size, side.x, 4),
       scale,
@@ -101,6 +184,16 @@ fn dinner_on(side: Side, meeting: Meeting, round: Int) -> Dinner {
   }
 
   dinner
+}
+
+proof fn sides_have_the_vote(party: Party, meeting: Meeting, round: Int) {
+  require meeting.is_held_by(party) and 0 <= round < meeting.votes.size
+
+  spec vote = meeting.votes[round]
+  claim vote.is_between(dinner_on(:left, meeting, round), dinner_on(:right, meeting, round))
+  claim vote.is_true_of(party) and meeting.agenda[..round + 2].has(vote.winner)
+
+  if round > 0 { sides_have_the_vote(party, meeting, round - 1) }
 }
 
 // The dinner that has just lost is kept for a round, so that it can be seen to slide away.
@@ -138,14 +231,26 @@ fn place_in_crowd(
   max_columns: Int,
   scale: F64 = 1.0,
 ) -> Point {
+  claim if 0 <= place < count
+      and max_columns == 4
+      and scale == 1.0
+      and 0.0 <= center_x <= floor_width {
+    (result.x - center_x).abs() < rug_width / 2.0
+  }
+
   rows = count.ceil_div(max_columns)
   columns = count.ceil_div(rows)
   row = place / columns
   in_row = min(columns, count - row * columns)
+  prove if 0 <= place < count and max_columns == 4 { 0 <= place % columns < in_row <= 4 }
   Point {
     x: center_x + from_center(place % columns, in_row) * 68.0 * scale,
     y: 260.0 + from_center(row, rows) * if rows > 2 { 68.0 } else { 98.0 },
   }
 }
 
-fn from_center(index: Int, count: Int) -> F64 { F64(2 * index + 1 - count) / 2.0 }
+fn from_center(index: Int, count: Int) -> F64 {
+  claim if 0 <= index < count <= 4 { result.abs() <= 1.5 }
+
+  F64(2 * index + 1 - count) / 2.0
+}

@@ -10,9 +10,11 @@ test "each side's crowd is those who prefer its dinner, and matches its count" (
   any_party: AnyParty,
 ) {
   party = any_party.build()
-  meeting = Meeting(party, party.menu)
-  for round in 0..meeting.votes.size {
-    staging = stage(party, meeting, :counted(round))
+  var sitting = Sitting(party)
+  sitting.arrange(party.menu)
+  for round in 0..party.menu.size - 1 {
+    sitting.show(:counted(round))
+    staging = stage(sitting)
     [left, right] = staging.camps else panic("a vote has two sides")
     expect left.count == staging.friends.count(spot => spot.at.x < middle)
     expect right.count == staging.friends.count(spot => spot.at.x > middle)

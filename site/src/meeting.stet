@@ -57,7 +57,14 @@ pub fn Meeting.has(self, scene: Scene) -> Bool {
   scene.round() is none or @vote_in(scene) is not none
 }
 
-pub fn Meeting.vote_in(self, scene: Scene) -> Vote? { @votes.get(try scene.round()) }
+pub fn Meeting.vote_in(self, scene: Scene) -> Vote? {
+  claim match scene {
+    :crossing(round) | :counted(round) => result == @votes.get(round)
+    :lobby | :crowned => result is none
+  }
+
+  @votes.get(try scene.round())
+}
 
 pub fn Meeting.after(self, scene: Scene) -> Scene {
   claim if @votes.size > 0 and @has(scene) { @has(result) }

@@ -5,7 +5,7 @@ import ./voting { Vote }
 
 pub var is_playing = false
 pub live scene: Scene = evening.sitting.scene
-pub live current_vote: Vote? = evening.meeting?.vote_in(@scene)
+pub live current_vote: Vote? = evening.sitting.current_vote()
 
 pub fn show(next: Scene) {
   @is_playing = false

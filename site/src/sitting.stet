@@ -4,6 +4,7 @@ import ./meeting { Meeting, Scene }
 import ./party { Party }
 import ./ranking { Dinner, is_order_of }
 import ./search { Blockade, can_never_win, find_agenda, is_blockade }
+import ./voting
 
 pub type Sitting {
   pub readonly party: Party,
@@ -89,6 +90,8 @@ pub fn Sitting.show(edit self, scene: Scene) {
 
   @scene = scene
 }
+
+pub fn Sitting.current_vote(self) -> voting.Vote? { @meeting?.vote_in(@scene) }
 
 fn convene(take party: Party, take favorite: Dinner?, take own_agenda: List<Dinner>?) -> Sitting {
   require favorite is not some(dinner) or party.menu.has(dinner)
