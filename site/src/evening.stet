@@ -6,7 +6,7 @@ import ./party { Party }
 import ./playback
 import ./ranking { Dinner }
 import ./samples { Sample }
-import ./saved { SavedParty }
+import ./saved { SavedParty, has_good_names }
 import ./search { Blockade }
 import ./sitting { Sitting }
 
@@ -72,6 +72,9 @@ pub fn redo_change() {
 }
 
 fn save_party(next: Party) {
+  // A save with a bad name wouldn't read back, and the whole party would be lost at a reload.
+  require has_good_names(next)
+
   show_party(next)
   @slot.set(SavedParty(next))
 }

@@ -3,7 +3,7 @@ import codec
 import json
 import ./party { Party }
 import ./ranking { Dinner }
-import ./saved { SavedParty }
+import ./saved { SavedParty, has_good_names }
 
 pub data Invitation { party: Party, favorite: Dinner? }
 
@@ -12,9 +12,20 @@ pub fn Invitation.write(self) -> Text {
 }
 
 pub fn Invitation.read(text: Str) -> Invitation? {
+  claim if result is some(invitation) { invitation.is_valid() }
+
   bytes = try codec.from_base64_exact(text, codec.base64_url_safe)
   (saved_party, favorite) = try json.try_decode<(SavedParty, Dinner?)>(try bytes.utf8())
   party = try saved_party.restore()
   if favorite is some(dinner) and not party.menu.has(dinner) { return none }
   Invitation { party, favorite }
+}
+
+pub spec fn Invitation.is_valid(self) -> Bool {
+  has_good_names(@party) and (@favorite is not some(dinner) or @party.menu.has(dinner))
+}
+
+pub proof fn a_link_reads_back(invitation: Invitation) {
+  require invitation.is_valid()
+  claim Invitation.read(invitation.write()) == invitation
 }

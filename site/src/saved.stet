@@ -9,7 +9,23 @@ import ./ranking { Dinner }
 pub data SavedParty { menu: List<Text>, ties: List<Int>, friends: List<(Text, List<Int>)> }
 pub SavedParty is Json
 
+pub spec fn SavedParty.describes(self, party: Party) -> Bool {
+  @menu == party.menu
+    and @spells(@ties, party.tie_order)
+    and @friends.size == party.friends.size
+    and every i, friend in party.friends {
+      @friends[i].0 == friend.name and @spells(@friends[i].1, friend.ranking)
+    }
+}
+
+spec fn SavedParty.spells(self, positions: [Int], order: [Dinner]) -> Bool {
+  positions.size == order.size
+    and every i, position in positions { @menu.get(position) == order[i] }
+}
+
 pub fn SavedParty.new(party: Party) -> SavedParty {
+  claim result.describes(party)
+
   SavedParty {
     menu: party.menu,
     ties: positions_of(party.tie_order, party.menu),
@@ -20,8 +36,9 @@ pub fn SavedParty.new(party: Party) -> SavedParty {
 }
 
 pub fn SavedParty.restore(self) -> Party? {
-  if not are_good_names(@menu) or not are_good_names(@friends.map(friend => copy friend.0)) {
-    return none
+  claim if result is some(party) { @describes(party) and has_good_names(party) }
+  claim every party: Party {
+    if @describes(party) and has_good_names(party) { result == party }
   }
 
   var friends = List<Friend>()
@@ -29,7 +46,18 @@ pub fn SavedParty.restore(self) -> Party? {
     friends.push(Friend { name, ranking: try @dinners_at(positions) })
   }
 
-  Party.from_parts(@menu, try @dinners_at(@ties), friends)
+  // The names come last, since comparing thousands of them would freeze the page.
+  restored = try Party.from_parts(@menu, try @dinners_at(@ties), friends)
+  if has_good_names(restored) { restored } else { none }
+}
+
+pub proof fn a_save_reads_back(party: Party) {
+  require has_good_names(party)
+  claim json.try_decode<SavedParty>(json.encode(SavedParty(party)))?.restore() == party
+}
+
+pub fn has_good_names(party: Party) -> Bool {
+  are_good_names(party.menu) and are_good_names(party.friends.map(friend => copy friend.name))
 }
 
 fn positions_of(order: [Dinner], menu: [Dinner]) -> List<Int> {
@@ -37,6 +65,9 @@ fn positions_of(order: [Dinner], menu: [Dinner]) -> List<Int> {
 }
 
 fn SavedParty.dinners_at(self, positions: [Int]) -> List<Dinner>? {
+  claim (result is none) == positions.any(position => @menu.get(position) is none)
+  claim if result is some(order) { @spells(positions, order) }
+
   var dinners = List<Dinner>()
   for position in positions { dinners.push(try @menu.get(position)) }
   dinners

@@ -1,4 +1,5 @@
 import ./fixtures { AnyParty }
+import ./samples { Sample }
 
 test "a party reads back as it was" (any_party: AnyParty) {
   party = any_party.build()
@@ -16,4 +17,32 @@ test "a party that breaks a rule isn't restored" {
     SavedParty { ..good, friends: [("", [1, 0])] },
   )
   expect bad.restore() is none
+}
+
+// Comparing every pair of these names once froze the page.
+test "a party that's far too large is refused at once" {
+  names = List.filled_by(20_000, i => "é{i}")
+  expect SavedParty { menu: names, ties: [], friends: [] }.restore() is none
+  crowd: List<(Text, List<Int>)> = names.map(name => (copy name, [0, 1]))
+  expect SavedParty { menu: ["a", "b"], ties: [0, 1], friends: crowd }.restore() is none
+}
+
+expect Sample.all.all(sample => has_good_names(sample.party()))
+
+const awkward_keys: List<Text> = [
+  "a", "A", "é", "e\u{301}", "\u{301}", "ß", "SS", "İ", " ", "\u{a0}", "\n", "\u{200b}", "\u{feff}",
+  "\u{0}", "\"", "\\", "🦑",
+]
+
+type Keys = List<u8> where it.size <= 4
+
+test "names that were accepted one by one are good in any order" (entries: List<Keys>) {
+  var names = List<Text>()
+  for keys in entries {
+    typed = keys.map(key => awkward_keys[key % awkward_keys.size]).join("")
+    name = check_name(typed, names) catch _ { continue }
+    names.push(name)
+  }
+
+  expect are_good_names(names) and are_good_names(names.reversed())
 }

@@ -1,4 +1,6 @@
 import test_tabs { css, open_tab }
+import ./fixtures { AnyParty }
+import ./saved { SavedParty }
 
 with test_tabs
 
@@ -34,4 +36,15 @@ test "a damaged link is explained" {
   tab = open_tab("/#nonsense")
   expect tab.is_visible("That link is damaged, so it wasn't opened.")
   expect tab.count(css(".seat")) == 5
+}
+
+test "the largest party survives a link and a reload" {
+  party = AnyParty { dinner_count: 7, friend_count: 12, seed: 1 }.build()
+  var saved = SavedParty(party)
+  for i, edit dinner in saved.menu { dinner = "{i}\"#%{"🦑".repeat(20)}" }
+  renamed = saved.restore() else panic("the long names were refused")
+  tab = open_tab("/#{Invitation { party: renamed, favorite: none }.write()}")
+  tab.reload()
+  expect tab.texts(css(".tie-order .tag-name")) == renamed.tie_order
+  expect tab.texts(css(".ballot .tag-name")) == renamed.friends.flat_map(friend => friend.ranking)
 }
