@@ -1,14 +1,23 @@
 // How each dinner fares over all the agendas that there are.
 import fields
+import ./agenda { can_win, elected }
 import ./party { Party }
-import ./ranking { Dinner, struck_out }
+import ./ranking { Dinner, has_no_repeats, struck_out }
 import ./voting { beats, hold_vote }
 
 pub data Standing { dinner: Dinner, first_choices: Int, rivals_beaten: Int, agendas_won: Int }
 pub Standing is fields.Fields
 
 pub fn standings(party: Party) -> List<Standing> {
+  claim every standing in result {
+    if standing.agendas_won > 0 { can_win(party, standing.dinner) }
+  }
+
   endings = count_endings(party)
+  prove every ending, _ in endings {
+    if ending.waiting.is_empty() { can_win(party, ending.holder) }
+  }
+
   party.menu.map(dinner => Standing {
     dinner,
     first_choices: party.friends.count(friend => friend.ranking[0] == dinner),
@@ -19,6 +28,8 @@ pub fn standings(party: Party) -> List<Standing> {
 
 // The least likely dinner that can still win.
 pub fn long_shot(party: Party) -> Dinner {
+  claim can_win(party, result)
+
   possible = standings(party).filter(standing => standing.agendas_won > 0)
   possible.min_by(standing => standing.agendas_won)?.dinner else panic("no dinner can win")
 }
@@ -26,22 +37,83 @@ pub fn long_shot(party: Party) -> Dinner {
 // What's left of an agenda. Many agendas lead to the same position, so they're counted together.
 data Position { holder: Dinner, waiting: List<Dinner> }
 
+spec fn Position.can_arise(self, party: Party) -> Bool {
+  any start: List<Dinner> { @follows(party, start) }
+}
+
+// An agenda that opens with `start` leads here.
+spec fn Position.follows(self, party: Party, start: [Dinner]) -> Bool {
+  start.size > 0
+    and start.size + @waiting.size == party.menu.size
+    and start.all_distinct(dinner => dinner)
+    and has_no_repeats(@waiting)
+    and start.all(dinner => party.menu.has(dinner))
+    and @waiting.all(dinner => party.menu.has(dinner))
+    and party.menu.all(dinner => start.has(dinner) != @waiting.has(dinner))
+    and elected(party, start) == @holder
+}
+
+fn Position.opening(party: Party, first: Dinner) -> Position {
+  claim result.can_arise(party)
+
+  position = Position { holder: first, waiting: struck_out(party.menu, first) }
+  prove position.follows(party, [first])
+  position
+}
+
+fn Position.after(self, party: Party, challenger: Dinner) -> Position {
+  proved require @waiting.has(challenger)
+  claim if @can_arise(party) { result.can_arise(party) }
+
+  next = Position {
+    holder: hold_vote(party, @holder, challenger).winner,
+    waiting: struck_out(@waiting, challenger),
+  }
+
+  prove every start: List<Dinner> {
+    if @follows(party, start) { next.can_arise(party) }
+  } by {
+    one_more_challenger(party, self, start, challenger, next)
+  }
+
+  next
+}
+
+proof fn one_more_challenger(
+  party: Party,
+  position: Position,
+  start: [Dinner],
+  challenger: Dinner,
+  next: Position,
+) {
+  require position.follows(party, start) and position.waiting.has(challenger)
+  require next.holder == hold_vote(party, position.holder, challenger).winner
+  require next.waiting == struck_out(position.waiting, challenger)
+  claim next.can_arise(party)
+
+  spec longer = start + [challenger]
+  prove longer[..longer.size - 1] == start and longer[longer.size - 1] == challenger
+  prove elected(party, longer) == next.holder
+  prove party.menu.all(dinner => longer.has(dinner) != next.waiting.has(dinner))
+  prove next.follows(party, longer)
+}
+
 fn count_endings(party: Party) -> Map<Position, Int> {
-  var ways = Map.of(
-    party.menu,
-    first => (Position { holder: first, waiting: struck_out(party.menu, first) }, 1),
-  )
+  claim every position, _ in result { position.can_arise(party) }
+
+  var ways = Map.of(party.menu, first => (Position.opening(party, first), 1))
   for _ in 1..party.menu.size { ways = after_one_more_vote(party, ways) }
   ways
 }
 
 fn after_one_more_vote(party: Party, ways: Map<Position, Int>) -> Map<Position, Int> {
+  proved require every position, _ in ways { position.can_arise(party) }
+  claim every position, _ in result { position.can_arise(party) }
+
   var next = Map<Position, Int>()
   for position, count in ways {
     for challenger in position.waiting {
-      holder = hold_vote(party, position.holder, challenger).winner
-      waiting = struck_out(position.waiting, challenger)
-      next.get_or_insert(Position { holder, waiting }, 0) += count
+      next.get_or_insert(position.after(party, challenger), 0) += count
     }
   }
 

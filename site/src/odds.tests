@@ -2,7 +2,19 @@ import ./fixtures { AnyParty, every_order, plain_winner }
 import ./samples { Sample }
 
 test "the counts agree with trying every agenda" (any_party: AnyParty) {
-  party = AnyParty { ..any_party, dinner_count: min(any_party.dinner_count, 5) }.build()
+  expect_plain_counts(
+    AnyParty { ..any_party, dinner_count: min(any_party.dinner_count, 5) }.build()
+  )
+}
+
+test "they agree on the longest menus too, with an even number of friends to make ties" {
+  set_time_limit(120s)
+  expect_plain_counts(
+    AnyParty { dinner_count: each(6, 7), friend_count: 4, seed: u32(each(0..3)) }.build()
+  )
+}
+
+fn expect_plain_counts(party: Party) {
   winners = every_order(party.menu).map(agenda => plain_winner(party, agenda))
   for standing in standings(party) {
     expect standing.agendas_won == winners.count(winner => winner == standing.dinner)
