@@ -69,6 +69,12 @@ pub fn Meeting.vote_in(self, scene: Scene) -> Vote? {
 pub fn Meeting.after(self, scene: Scene) -> Scene {
   claim if @votes.size > 0 and @has(scene) { @has(result) }
 
+  // Stepping on never skips a vote, or holds one twice.
+  claim result is not :lobby
+  claim every round in 0..@votes.size {
+    result.has_counted(round) == (scene.has_counted(round) or scene.round() == round)
+  }
+
   match scene {
     :lobby => :crossing(0)
     :crossing(round) | :counted(round) if round + 1 < @votes.size => :crossing(round + 1)
