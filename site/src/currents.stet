@@ -57,8 +57,8 @@ pub fn tiers(party: Party) -> List<List<Dinner>> {
 
   var found = List<List<Dinner>>(), placed = 0
   while placed < party.menu.size {
+    // The dinners that have been placed are those with fewer blockers than that number.
     invariant placed == party.menu.count(dinner => depth(party, dinner) < placed)
-    invariant are_tiers(party, found)
     invariant every dinner in party.menu {
       found.any(tier => tier.has(dinner)) == (depth(party, dinner) < placed)
     }

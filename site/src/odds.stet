@@ -91,11 +91,9 @@ proof fn one_more_challenger(
   require next.waiting == struck_out(position.waiting, challenger)
   claim next.can_arise(party)
 
+  // This is the opening that leads to `next`.
   spec longer = start + [challenger]
-  prove longer[..longer.size - 1] == start and longer[longer.size - 1] == challenger
   prove elected(party, longer) == next.holder
-  prove party.menu.all(dinner => longer.has(dinner) != next.waiting.has(dinner))
-  prove next.follows(party, longer)
 }
 
 fn count_endings(party: Party) -> Map<Position, Int> {

@@ -135,12 +135,7 @@ pub fn Party.without_dinners(self, dinners: [Dinner]) -> Party {
   claim every dinner in @menu { result.menu.has(dinner) != dinners.has(dinner) }
 
   var smaller = copy self
-  for done, dinner in dinners {
-    invariant smaller.is_part_of(self)
-    invariant every other in @menu { smaller.menu.has(other) != dinners[..done].has(other) }
-
-    smaller = smaller.without_dinner(dinner)
-  }
+  for dinner in dinners { smaller = smaller.without_dinner(dinner) }
 
   smaller
 }

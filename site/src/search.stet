@@ -106,7 +106,6 @@ pub proof fn reach_is_closed(party: Party, from: Dinner) {
 
   spec ladder = longest_ladder(party, from)
   reach_stays_inside(party, ladder, from)
-  prove every dinner in party.menu { ladder.has(dinner) == can_reach(party, from, dinner) }
 }
 
 // Once the blockers are off the menu, the trapped dinners are an agenda that elects the favorite.

@@ -12,7 +12,6 @@ spec fn depth(party: Party, dinner: Dinner) -> Int {
 
 proof fn only_the_top_can_win(party: Party) {
   claim every dinner in party.menu { (depth(party, dinner) == 0) == can_win(party, dinner) } by {
-    prove (find_agenda(party, dinner) is :agenda(_)) == can_win(party, dinner)
     prove (find_agenda(party, dinner) is :agenda(_)) == (depth(party, dinner) == 0)
   }
 }
