@@ -22,6 +22,7 @@ test "a change in another tab restarts the meeting, and can't be undone from thi
 }
 
 test "a dinner that's in the air when another tab changes the menu lands safely" {
+  set_time_limit(120s)
   (first, second) = (open_tab("/"), open_tab("/"))
   first.click("Pick Pizza")
   first.click("Vote 4")

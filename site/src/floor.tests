@@ -25,6 +25,18 @@ test "a friend ends up on the rug below the dinner that they prefer" {
   }
 }
 
+test "each count is drawn over its own side's rug" {
+  tab = open_tab("/")
+  tab.set_reduced_motion(true)
+  tab.click("Pick Salad")
+  tab.click("Vote 3")
+  wait(3s)
+  for (count, side) in [("5", "right"), ("2", "left")] {
+    rug = tab.bounding_box(css(".camp.{side} .rug"))
+    expect rug.x < tab.bounding_box(css(".count", text: count)).x < rug.x + rug.width
+  }
+}
+
 test "at the crowning, each friend shows where they ranked the winner" {
   tab = open_tab("/")
   tab.click("Pick Salad")

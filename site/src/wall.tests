@@ -16,6 +16,7 @@ test "a blocked dinner gets no agenda, and its blockers are shown with their vot
   expect tab.texts(css(".blockers .name")) == ["Sushi", "Burgers", "Dumplings"]
   expect tab.texts(css(".seat.blocker .name")) == ["Sushi", "Burgers", "Dumplings"]
   expect tab.texts(css(".trapped .name")) == ["Omelet", "Lobster", "Fondue"]
+  expect tab.has_text(css(".reason"), "beats Omelet, and beats Lobster and Fondue too.")
   expect tab.count(css(".current:not(.faded)")) == 9
   expect tab.texts(css(".wins")) == [
     "beats Omelet 3–2, Lobster 4–1 and Fondue 4–1",
