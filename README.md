@@ -28,26 +28,49 @@ These hold for every party that the page allows. The files are in site/src.
 | A vote counts each friend once, for the dinner that they rank higher. The larger side wins, and a tie goes to the dinner that's earlier in the tie order. | voting.stet |
 | An agenda's votes are all counted from the same rankings. Each winner meets the next dinner, and the last vote's winner is elected. | agenda.stet, meeting.stet |
 | The search answers for any dinner on the menu. An agenda that it offers has every dinner once, and elects the one that was asked for. | search.stet |
-| If it offers none, then no order of the dinners elects that one. It splits the menu into blockers and the rest, with the pick among the rest, and every blocker beats all of the rest. | search.stet |
+| If it offers none, then no order of the dinners elects that one. The blockers are exactly the dinners that the pick can't reach by following arrows, and each beats all of the rest. With them off the menu, the pick can win. | search.stet |
+| The meeting or wall that the page holds is the one for the current rankings, and the current pick or dragged agenda. A change to any of those starts the meeting over. Stepping on skips no vote. | sitting.stet, meeting.stet |
+| Picking, playing and rearranging an agenda leave the rankings and the tie order alone. The compiler also checks that the pool, the floor, the agenda and the timers can't call an edit. | sitting.stet, app.stet |
+| In a vote, each voter is placed on the side of the dinner that they rank higher, and each side's number is its dinner's count in that vote. | floor_layout.stet |
+| Each pair of dinners has exactly one arrow, which carries that pair's vote. | currents.stet, pool_layout.stet |
+| The tiers are always found, and hold every dinner once. Each is one dinner or a circle of majorities, and beats all the later ones. The first is exactly the dinners that can win. | currents.stet, circles.stet |
+| "Any dinner can win", "Only these 3 can win", "wins in any order" and "It would have won in any order" are only said when they're true. The dinner that the first screen suggests can win. | wording.stet, narration.stet, odds.stet |
+| Adding or removing a dinner changes nobody's preference between two others, and so no other vote. A new dinner goes last. An edit to one friend, or to the tie order, changes just that. | party.stet, voting.stet |
+| If a party's names are valid, its save reads back as the same party, and its link as the same party and pick. | saved.stet, invitation.stet |
 
 The search grows a ladder beneath the pick, in which each dinner beats the one below it. If the
 ladder takes in the whole menu, it's the agenda. Otherwise the dinners that are left are the
-blockers. So they're all the dinners that the pick can't reach by following arrows, and some of them
-may be blocked in their turn.
+blockers, some of which may be blocked in their turn.
+
+## Where the proofs stop
+
+- They end at the values that the views are given. No claim says what a view draws, or that a control
+  passes on the dinner or the order that it shows.
+- Only the search and the tiers are proved to end without a panic. The other rules are about calls
+  that return. The tiers and the meeting assume that there's stack for a recursion seven calls deep.
+- `ranks_above`, `is_order_of`, `beats` and `elected` define the words that the claims use, and the
+  code calls them too. So the tests compare them with an election that shares no code with them.
+
+## What's checked as it runs
+
+A change is refused, by a panic that undoes it, if it would save a bad name, break the limits on a
+party's size, pick a dinner that's not on the menu, use an order that isn't the whole menu, or show a
+vote that the meeting doesn't have. That the controls never ask for one of those is only tested.
 
 ## What's only tested
 
-- All that's drawn and said: the arrows, the scores, where the voters stand, the minutes and the wall.
-- That the page gives the search the current rankings and pick, and that any change to the party
-  starts a meeting over, so that its votes never mix old rankings with new.
-- Finding the whirlpools, and counting how many agendas each dinner wins.
-- That an edit makes the change that was meant, along with names, undo, saving and links.
+- All that's drawn, including where an arrow starts and ends, and that voters and scores keep apart.
+- The other sentences, the minutes, stepping back, and the timing of a meeting.
+- The figures in the table, such as how many agendas each dinner wins, and that the suggestion is the
+  least likely winner.
+- The rule for names, and that a name which it accepts is still valid when it's read back.
+- Shuffling, undo, and the browser's part in saves, links and following another tab.
 
 ## The code
 
-The files above, with ranking, currents and odds, are the rules. pool_layout and floor_layout say
-where things go, and wording and narration make the sentences. None of those has vars or views. The
-main state is in evening and playback, and the views start from app.
+The rules are in ranking and the table's files, of which only app has vars or views. The longer
+lemmas are in site/src/proofs. The main state is one `Sitting`, which evening holds and playback
+moves on, and the views start from app.
 
 The page uses Stet's look, icons, sortable, data_table, undo, combobox, menus, dialog, toasts,
 tooltips and shortcuts. It leaves out three parts that might have fitted:
