@@ -66,3 +66,9 @@ test "there's room for twelve friends, and the last one can't leave" {
   for name in friend_names[..11] { tab.click("Send {name} home") }
   expect tab.texts(css(".voter-name")) == ["Lola"] and tab.is_disabled("Send Lola home")
 }
+
+test "a double click sends just one friend home" {
+  tab = open_tab("/")
+  tab.double_click("Send Ada home")
+  expect tab.texts(css(".voter-name")) == ["Ben", "Cleo", "Dev", "Eli", "Fay", "Gus"]
+}
