@@ -7,6 +7,11 @@ fn ranking_of(tab: BrowserTab, friend: Int) -> Text {
   tab.texts(css(".ballot:nth-child({friend}) .tag-name")).join(" ")
 }
 
+fn cards(tab: BrowserTab) -> List<Text> {
+  names = tab.texts(css(".voter-name"))
+  List.filled_by(names.size, i => "{names[i]} {ranking_of(tab, i + 1)}")
+}
+
 test "during a vote, each ballot picks out the two dinners" {
   tab = open_tab("/")
   expect ranking_of(tab, 3) == "Tacos Noodles Pizza Salad Curry"
@@ -71,4 +76,37 @@ test "a double click sends just one friend home" {
   tab = open_tab("/")
   tab.double_click("Send Ada home")
   expect tab.texts(css(".voter-name")) == ["Ben", "Cleo", "Dev", "Eli", "Fay", "Gus"]
+}
+
+test "what's begun on a friend's card ends on that friend, whoever leaves meanwhile" {
+  set_time_limit(120s)
+  (tab, other) = (open_tab("/"), open_tab("/"))
+  (is_typing, leaver) = (each(true, false), each("Ada", "Ben", "Gus"))
+  if is_typing {
+    tab.type("Name of friend 2", "Zoe")
+  } else {
+    tab.press_in("Move Pizza in Ben's ranking", "space")
+    tab.press("down")
+  }
+
+  other.click("Send {leaver} home")
+  edited = if is_typing {
+    "Zoe Pizza Tacos Salad Curry Noodles"
+  } else {
+    "Ben Tacos Pizza Salad Curry Noodles"
+  }
+
+  expected = cards(other).map(card => if card.starts_with("Ben") { "{edited}" } else { card })
+  wait(1s)
+  tab.press(if is_typing { "enter" } else { "space" })
+  expect cards(tab) == expected
+}
+
+test "a card keeps the focus through a rename, and the old name can be used again" {
+  tab = open_tab("/")
+  tab.type("Name of friend 1", "Zoe")
+  tab.press("tab")
+  expect tab.is_focused("Send Zoe home")
+  tab.click("Add a friend")
+  expect tab.value("Name of friend 1") == "Zoe" and tab.value("Name of friend 8") == "Ada"
 }
