@@ -10,6 +10,19 @@ import ./people { Person }
 import ./playback
 import ./samples { friend_names }
 
+// A card has to follow its friend, or what's begun on it would end on someone else. So its key is
+// the friend's name, or after a rename, the key that it had before.
+var card_keys = Map<Text, Text>()
+
+fn card_key(name: Str) -> Text { @card_keys.get(name) else name }
+
+// The names swap keys, so that no two cards ever have the same one.
+fn keep_card(name: Str, new_name: Str) {
+  (kept, spare) = (card_key(name), card_key(new_name))
+  @card_keys[new_name] = kept
+  @card_keys[name] = spare
+}
+
 pub view Ballots() {
   live is_full = evening.party.friends.size == max_friends
 
@@ -19,7 +32,9 @@ pub view Ballots() {
       <p>"Favorites are at the top. Drag a dinner up or down, and watch the arrows turn."</p>
     </hgroup>
     <div class="ballots">
-      for i, friend in evening.party.friends key i { <Ballot friend={friend} index={i}/> }
+      for i, friend in evening.party.friends key card_key(friend.name) {
+        <Ballot friend={friend} index={i}/>
+      }
       <button class="plain invite" disabled={@is_full} on.click={invite_friend()}>
         <Icon name={icons.user_plus}/>
         if @is_full { "The room is full" } else { "Add a friend" }
@@ -40,10 +55,11 @@ view Ballot(friend: Friend, index: Int) {
         on.change={rename_friend(index, value)}
       />
       <button
+        id="send-home-{index}"
         class="ghost icon small"
         aria-label="Send {friend.name} home"
         disabled={evening.party.friends.size == 1}
-        on.click={evening.change_party(party => party.remove_friend(index))}
+        on.click={send_home(index)}
       >
         <Icon name={icons.x}/>
       </button>
@@ -66,13 +82,19 @@ fn invite_friend() {
   Window.focus("friend-{taken.size}")
 }
 
+fn send_home(index: Int) {
+  evening.change_party(party => party.remove_friend(index))
+  Window.focus("send-home-{min(index, evening.party.friends.size - 1)}")
+}
+
 fn rename_friend(index: Int, typed: Str) {
   var others = evening.party.friends.map(friend => copy friend.name)
-  _ = others.remove(index)
+  old_name = others.remove(index)
   name = check_name(typed, others) catch problem {
     toasts.show(problem.message, kind: :warning)
     return
   }
 
+  keep_card(old_name, name)
   evening.change_party(party => party.rename_friend(index, name))
 }

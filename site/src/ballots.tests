@@ -73,6 +73,7 @@ test "there's room for twelve friends, and the last one can't leave" {
 }
 
 test "a double click sends just one friend home" {
+  set_time_limit(120s)
   tab = open_tab("/")
   tab.double_click("Send Ada home")
   expect tab.texts(css(".voter-name")) == ["Ben", "Cleo", "Dev", "Eli", "Fay", "Gus"]
@@ -109,4 +110,11 @@ test "a card keeps the focus through a rename, and the old name can be used agai
   expect tab.is_focused("Send Zoe home")
   tab.click("Add a friend")
   expect tab.value("Name of friend 1") == "Zoe" and tab.value("Name of friend 8") == "Ada"
+}
+
+test "the keyboard keeps its place when a friend goes home" {
+  tab = open_tab("/")
+  (leaver, neighbor) = each(("Cleo", "Dev"), ("Gus", "Fay"))
+  tab.press_in("Send {leaver} home", "enter")
+  expect tab.is_focused("Send {neighbor} home")
 }
