@@ -51,3 +51,14 @@ test "a damaged save gives the first example" {
   tab.reload()
   expect tab.count(css(".seat")) == 5
 }
+
+const zoes_party = `{"menu":["Stew","Pho"],"ties":[0,1],"friends":[["Zoe",[1,0]]]}`
+
+// A tab that's frozen, or in the back/forward cache, isn't told of saves.
+test "a tab that missed another's save doesn't write over it" {
+  tab = open_tab("/")
+  tab.store(:local, "party", zoes_party, is_heard: false)
+  tab.click("Remove Tacos")
+  tab.reload()
+  expect tab.texts(css(".voter-name")) == ["Zoe"]
+}
