@@ -1,4 +1,5 @@
 import test_tabs { css, open_tab, wait }
+import ./gestures { enter, move_by_keys }
 
 with test_tabs
 
@@ -55,10 +56,38 @@ test "a damaged save gives the first example" {
 const zoes_party = `{"menu":["Stew","Pho"],"ties":[0,1],"friends":[["Zoe",[1,0]]]}`
 
 // A tab that's frozen, or in the back/forward cache, isn't told of saves.
-test "a tab that missed another's save doesn't write over it" {
+test "a tab that missed another's save catches up, whichever change is tried" {
+  set_time_limit(120s)
   tab = open_tab("/")
+  for button in ["Shuffle", "Shuffle", "Undo"] { tab.click(button) }
   tab.store(:local, "party", zoes_party, is_heard: false)
-  tab.click("Remove Tacos")
-  tab.reload()
+  match each(
+    "Remove Tacos",
+    "Add a friend",
+    "Send Ben home",
+    "Shuffle",
+    "Undo",
+    "Redo",
+    "New dinner",
+    "Name of friend 1",
+    "the tie order",
+    "Ada's ranking",
+  ) {
+    "New dinner" => enter(tab, "New dinner", "Gumbo")
+    "Name of friend 1" => enter(tab, "Name of friend 1", "Max")
+    "the tie order" => move_by_keys(tab, "Pizza in the tie order", "right", 1)
+    "Ada's ranking" => {
+      top = tab.texts(css(".ballot .tag-name"))[0]
+      move_by_keys(tab, "{top} in Ada's ranking", "down", 1)
+    }
+    button => tab.click(button)
+  }
+
+  expect tab.stored(:local, "party") == zoes_party
   expect tab.texts(css(".voter-name")) == ["Zoe"]
+  expect tab.is_disabled("Undo") and tab.is_disabled("Redo")
+  expect tab.is_visible("The party had changed in another tab, so your change wasn't made.")
+  tab.click("Add a friend")
+  tab.reload()
+  expect tab.texts(css(".voter-name")) == ["Zoe", "Ada"]
 }

@@ -12,3 +12,8 @@ pub fn open_example(tab: BrowserTab, title: Str) {
   tab.click("Examples")
   tab.click(title)
 }
+
+pub fn enter(tab: BrowserTab, field: Str, text: Str) {
+  tab.type(field, text)
+  tab.press("enter")
+}
