@@ -1,6 +1,7 @@
 // The party that the page is showing, and the dinner that's wanted.
 import storage
 import extra/undo { History }
+import widgets/toasts
 import ./meeting { Meeting, Scene }
 import ./party { Party }
 import ./playback
@@ -55,10 +56,11 @@ pub fn set_party(next: Party) {
   save_party(next)
 }
 
-pub fn open_party(next: Party) {
+pub fn open_party(next: Party, wanted: Dinner? = none) {
   set_party(next)
   @sitting.pick(none)
   playback.pause()
+  if @party == next and wanted is some(dinner) { pick(dinner) }
 }
 
 pub fn undo_change() {
@@ -75,8 +77,20 @@ fn save_party(next: Party) {
   // A save with a bad name wouldn't read back, and the whole party would be lost at a reload.
   require has_good_names(next)
 
-  show_party(next)
-  @slot.set(SavedParty(next))
+  // A tab that was frozen may have missed a save, which it mustn't write over.
+  seen = copy @slot.value
+  was_up_to_date = @slot.change(newest => {
+    if newest != seen { return false }
+    newest = SavedParty(next)
+    true
+  })
+
+  if was_up_to_date {
+    show_party(next)
+  } else {
+    follow_other_tab()
+    toasts.show("The party had changed in another tab, so your change wasn't made.", kind: :warning)
+  }
 }
 
 // The history goes, or Undo would erase the other tab's work.

@@ -1,5 +1,6 @@
 import test_tabs { css, open_tab, wait }
 import ./gestures { enter, move_by_keys }
+import ./invitation { Invitation }
 
 with test_tabs
 
@@ -41,9 +42,15 @@ test "a dinner that's in the air when another tab changes the menu lands safely"
 
 test "the page works when storage is full" {
   tab = open_tab("/")
+  if each(false, true) { tab.click("Shuffle") }
   tab.set_storage_full(true)
   tab.click("Remove Tacos")
   expect tab.count(css(".seat")) == 4
+  tab.click("Add a friend")
+  tab.set_storage_full(false)
+  tab.click("Remove Salad")
+  tab.reload()
+  expect tab.count(css(".seat")) == 3 and tab.count(css(".ballot")) == 8
 }
 
 test "a damaged save gives the first example" {
@@ -90,4 +97,11 @@ test "a tab that missed another's save catches up, whichever change is tried" {
   tab.click("Add a friend")
   tab.reload()
   expect tab.texts(css(".voter-name")) == ["Zoe", "Ada"]
+}
+
+test "nor does a link write over a save that was missed" {
+  tab = open_tab("/")
+  tab.store(:local, "party", zoes_party, is_heard: false)
+  tab.visit("/#{Invitation { party: Sample.classic.party(), favorite: "Curry" }.write()}")
+  expect tab.stored(:local, "party") == zoes_party and tab.count(css(".ballot")) == 1
 }

@@ -41,8 +41,7 @@ fn would_lose_work(invitation: Invitation) -> Bool {
 
 fn accept(invitation: Invitation) {
   @unanswered = none
-  evening.open_party(invitation.party)
-  if invitation.favorite is some(dinner) { evening.pick(dinner) }
+  evening.open_party(invitation.party, wanted: invitation.favorite)
 }
 
 // This isn't `dialog.confirm`, which takes a link that's pasted into an open tab as a refusal.
