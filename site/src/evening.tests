@@ -105,3 +105,12 @@ test "nor does a link write over a save that was missed" {
   tab.visit("/#{Invitation { party: Sample.classic.party(), favorite: "Curry" }.write()}")
   expect tab.stored(:local, "party") == zoes_party and tab.count(css(".ballot")) == 1
 }
+
+test "a save that breaks a rule is set aside, and not written over" {
+  tab = open_tab("/")
+  refused = zoes_party.replace("Pho", "STEW")
+  tab.store(:local, "party", refused)
+  tab.reload()
+  tab.click("Remove Tacos")
+  expect tab.stored(:local, "party.unread") == refused
+}
