@@ -53,14 +53,41 @@ test "the page works when storage is full" {
   expect tab.count(css(".seat")) == 3 and tab.count(css(".ballot")) == 8
 }
 
-test "a damaged save gives the first example" {
+const zoes_party = `{"menu":["Stew","Pho"],"ties":[0,1],"friends":[["Zoe",[1,0]]]}`
+
+// There's one for each step at which a save can be refused.
+const damaged_saves: List<Text> = [
+  "oops",
+  `{"menu":["a"],"ties":[0],"friends":[]}`,
+  zoes_party.replace("[0,1]", "[0,2]"),
+  zoes_party.replace("[1,0]", "[1,1]"),
+  zoes_party.replace("Pho", "STEW"),
+]
+
+test "a damaged save gives the first example, with a notice, and is set aside" {
+  set_time_limit(120s)
   tab = open_tab("/")
-  tab.store(:local, "party", each("oops", `{"menu":["a"],"ties":[0],"friends":[]}`))
+  notice = "Your saved party couldn't be read, so here's an example."
+  expect not tab.is_visible(notice)
+  damaged = damaged_saves[each(0..damaged_saves.size)]
+  tab.store(:local, "party", damaged)
   tab.reload()
-  expect tab.count(css(".seat")) == 5
+  expect tab.count(css(".seat")) == 5 and tab.is_visible(notice)
+  tab.click("Remove Tacos")
+  expect tab.count(css(".seat")) == 4 and tab.stored(:local, "party.unread") == damaged
 }
 
-const zoes_party = `{"menu":["Stew","Pho"],"ties":[0,1],"friends":[["Zoe",[1,0]]]}`
+test "a damaged save from another tab doesn't take this one's party away" {
+  set_time_limit(120s)
+  tab = open_tab("/")
+  tab.click("Add a friend")
+  damaged = damaged_saves[each(0..damaged_saves.size)]
+  tab.store(:local, "party", damaged, is_heard: each(true, false))
+  tab.click("Remove Tacos")
+  tab.reload()
+  expect tab.count(css(".ballot")) == 8 and tab.count(css(".seat")) == 4
+  expect tab.stored(:local, "party.unread") == damaged
+}
 
 // A tab that's frozen, or in the back/forward cache, isn't told of saves.
 test "a tab that missed another's save catches up, whichever change is tried" {
@@ -104,13 +131,4 @@ test "nor does a link write over a save that was missed" {
   tab.store(:local, "party", zoes_party, is_heard: false)
   tab.visit("/#{Invitation { party: Sample.classic.party(), favorite: "Curry" }.write()}")
   expect tab.stored(:local, "party") == zoes_party and tab.count(css(".ballot")) == 1
-}
-
-test "a save that breaks a rule is set aside, and not written over" {
-  tab = open_tab("/")
-  refused = zoes_party.replace("Pho", "STEW")
-  tab.store(:local, "party", refused)
-  tab.reload()
-  tab.click("Remove Tacos")
-  expect tab.stored(:local, "party.unread") == refused
 }
