@@ -13,7 +13,12 @@ import ./sitting { Sitting }
 
 const first_party = Sample.friday.party()
 
-live slot = storage.slot("party", SavedParty(first_party), on.outside_change: follow_other_tab())
+live slot = storage.slot(
+  "party",
+  SavedParty(first_party),
+  from_text: SavedParty.read,
+  on.outside_change: follow_other_tab(),
+)
 
 pub var sitting = first_sitting()
 pub var history = History<Party>.new()
@@ -27,7 +32,15 @@ pub live blockade: Blockade? = @sitting.blockade
 
 fn first_sitting() -> Sitting { Sitting(saved_party()) }
 
-fn saved_party() -> Party { @slot.value.restore() else first_party }
+fn saved_party() -> Party {
+  @slot.value.restore() else panic("the slot took a damaged save")
+}
+
+task report_damaged_save {
+  if @slot.is_unreadable {
+    toasts.show("Your saved party couldn't be read, so here's an example.", kind: :warning)
+  }
+}
 
 pub fn pick(dinner: Dinner) {
   @sitting.pick(dinner)

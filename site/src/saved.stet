@@ -51,9 +51,17 @@ pub fn SavedParty.restore(self) -> Party? {
   if has_good_names(restored) { restored } else { none }
 }
 
+// The slot reads with this, so that it sets aside a save that breaks a rule.
+pub fn SavedParty.read(text: Str) -> SavedParty? {
+  claim if result is some(saved) { saved.restore() is not none }
+
+  saved = try json.try_decode<SavedParty>(text)
+  if saved.restore() is none { none } else { saved }
+}
+
 pub proof fn a_save_reads_back(party: Party) {
   require has_good_names(party)
-  claim json.try_decode<SavedParty>(json.encode(SavedParty(party)))?.restore() == party
+  claim SavedParty.read(json.encode(SavedParty(party)))?.restore() == party
 }
 
 pub fn has_good_names(party: Party) -> Bool {
