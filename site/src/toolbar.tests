@@ -34,3 +34,11 @@ test "redoing the removal of the favorite drops the pick" {
   tab.click("Redo")
   expect tab.is_visible("You're in the chair")
 }
+
+test "a look at the examples doesn't cost someone their own party" {
+  tab = open_tab("/")
+  tab.click("Add a friend")
+  open_example(tab, "The banquet")
+  tab.reload()
+  expect tab.count(css(".ballot")) == 8
+}
