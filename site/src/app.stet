@@ -27,6 +27,9 @@ claim never uses Sitting.set_party except [
   evening.follow_other_tab,
 ]
 
+// Another party is only opened by the code that asks first.
+claim never uses evening.open_party except [sharing.offer, InvitationDialog]
+
 type Shortcut = undo | redo
 
 const commands = [

@@ -25,13 +25,17 @@ task open_link {
 
   if router.fragment().is_empty() { return }
   if Invitation.read(router.fragment()) is some(invitation) {
-    if would_lose_work(invitation) { @unanswered = invitation } else { accept(invitation) }
+    offer(invitation)
   } else {
     toasts.show("That link is damaged, so it wasn't opened.", kind: :error)
   }
 
   // Otherwise a reload would open the link again, over any later changes.
   router.replace("/")
+}
+
+pub fn offer(invitation: Invitation) {
+  if would_lose_work(invitation) { @unanswered = invitation } else { accept(invitation) }
 }
 
 fn would_lose_work(invitation: Invitation) -> Bool {

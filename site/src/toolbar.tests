@@ -42,3 +42,19 @@ test "a look at the examples doesn't cost someone their own party" {
   tab.reload()
   expect tab.count(css(".ballot")) == 8
 }
+
+test "every example asks before it replaces someone's own party" {
+  set_time_limit(120s)
+  sample = Sample.all[each(0..Sample.all.size)]
+  tab = open_tab("/")
+  tab.click("Add a friend")
+  mine = tab.stored(:local, "party")
+  open_example(tab, sample.title)
+  tab.click("Keep mine")
+  expect tab.stored(:local, "party") == mine and tab.count(css(".ballot")) == 8
+  open_example(tab, sample.title)
+  tab.click("Open it")
+  expect tab.count(css(".ballot")) == sample.party().friends.size
+  tab.click("Undo")
+  expect tab.stored(:local, "party") == mine
+}
