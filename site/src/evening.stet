@@ -69,7 +69,7 @@ pub fn set_party(next: Party) {
   save_party(next)
 }
 
-pub fn open_party(next: Party, wanted: Dinner? = none) {
+pub fn open_party(next: Party, wanted: Dinner?) {
   set_party(next)
   @sitting.pick(none)
   playback.pause()

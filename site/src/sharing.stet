@@ -1,4 +1,5 @@
-// Copies a link to the party, and opens one. The party is in the fragment, so no server sees it.
+// Copies a link to the party, and opens a link or an example. A link's party is in the fragment, so
+// no server sees it.
 import browser
 import router
 import widgets/dialog
@@ -7,7 +8,9 @@ import ./evening
 import ./invitation { Invitation }
 import ./samples { Sample }
 
-var unanswered: Invitation? = none
+data Question { title: Text, invitation: Invitation }
+
+var unanswered: Question? = none
 
 pub action copy_link() {
   skip if running
@@ -25,7 +28,7 @@ task open_link {
 
   if router.fragment().is_empty() { return }
   if Invitation.read(router.fragment()) is some(invitation) {
-    offer(invitation)
+    offer("the shared party", invitation)
   } else {
     toasts.show("That link is damaged, so it wasn't opened.", kind: :error)
   }
@@ -34,8 +37,12 @@ task open_link {
   router.replace("/")
 }
 
-pub fn offer(invitation: Invitation) {
-  if would_lose_work(invitation) { @unanswered = invitation } else { accept(invitation) }
+pub fn offer(what: Str, invitation: Invitation) {
+  if would_lose_work(invitation) {
+    @unanswered = Question { title: "Open {what}?", invitation }
+  } else {
+    accept(invitation)
+  }
 }
 
 fn would_lose_work(invitation: Invitation) -> Bool {
@@ -45,23 +52,19 @@ fn would_lose_work(invitation: Invitation) -> Bool {
 
 fn accept(invitation: Invitation) {
   @unanswered = none
-  evening.open_party(invitation.party, wanted: invitation.favorite)
+  evening.open_party(invitation.party, invitation.favorite)
 }
 
 // This isn't `dialog.confirm`, which takes a link that's pasted into an open tab as a refusal.
 pub view InvitationDialog() {
-  invitation = @unanswered else return
+  question = @unanswered else return
 
-  <dialog.AlertDialog
-    class="confirm"
-    aria-label="Open the shared party?"
-    on.close={@unanswered = none}
-  >
-    <h2>"Open the shared party?"</h2>
+  <dialog.AlertDialog class="confirm" aria-label={question.title} on.close={@unanswered = none}>
+    <h2>{question.title}</h2>
     <p>"It replaces the rankings that you have here."</p>
     <div class="confirm-buttons">
       <button on.click={@unanswered = none}>"Keep mine"</button>
-      <button class="primary" on.click={accept(invitation)}>"Open it"</button>
+      <button class="primary" on.click={accept(question.invitation)}>"Open it"</button>
     </div>
   </dialog.AlertDialog>
 }

@@ -2,6 +2,7 @@
 import icons { Icon }
 import widgets/menus
 import ./evening
+import ./invitation { Invitation }
 import ./samples { Sample }
 import ./sharing
 
@@ -10,9 +11,7 @@ pub view Toolbar() {
     <menus.Menu>
       view label() { "Examples" <Icon name={icons.chevron_down}/> }
       for sample in Sample.all {
-        <menus.MenuItem on.click={evening.open_party(sample.party())}>
-          {sample.title}
-        </menus.MenuItem>
+        <menus.MenuItem on.click={offer_example(sample)}>{sample.title}</menus.MenuItem>
       }
     </menus.Menu>
     <button data-tip="Give everyone a random ranking" on.click={shuffle()}>
@@ -40,6 +39,10 @@ pub view Toolbar() {
     </button>
     <button on.click={sharing.copy_link()}><Icon name={icons.link}/>"Share"</button>
   </div>
+}
+
+fn offer_example(sample: Sample) {
+  sharing.offer("this example", Invitation { party: sample.party(), favorite: none })
 }
 
 fn shuffle() {
