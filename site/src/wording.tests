@@ -15,3 +15,8 @@ test "a blockade names the dinners that can't help" {
   together = Blockade { blockers: ["a"], trapped: ["d", "c", "b"] }
   expect describe_blockade(together, "b").contains("beats b, and beats c and d too")
 }
+
+test "a name that's read from right to left is kept apart from the score" {
+  vote = Vote { winner: "Pizza", loser: "קארי", for_winner: 2, for_loser: 1 }
+  expect describe_vote(vote) == "Pizza beats \u{2068}קארי\u{2069} 2–1"
+}
