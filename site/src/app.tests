@@ -1,7 +1,8 @@
 import json
-import test_tabs { css, open_tab }
+import test_tabs { BrowserTab, css, open_tab, wait }
 import ./fixtures { AnyParty, plain_winner }
 import ./gestures { open_example }
+import ./samples { Sample }
 import ./saved { SavedParty }
 
 with test_tabs
@@ -83,4 +84,46 @@ test "an arrow's head is drawn at the loser's plate" {
   (pizza, salad) = (tab.bounding_box("Pick Pizza"), tab.bounding_box("Pick Salad"))
   expect (head.y - salad.y).abs() < (head.y - pizza.y).abs()
   expect salad.x < head.x < salad.x + salad.width
+}
+
+// Outside a pair of isolating marks, no sentence has a Hebrew letter or a mark that sets a
+// direction.
+fn expect_names_isolated(tab: BrowserTab) {
+  for sentence in tab.texts(css("h2, p, button, .wins, .legend")) {
+    var depth = 0
+    for letter in sentence.chars {
+      match letter {
+        '\u{2066}'..='\u{2068}' => depth += 1
+        '\u{2069}' => depth -= 1
+        'א'..='ת' | '\u{202a}'..='\u{202e}' => expect depth > 0
+        else => expect depth >= 0
+      }
+    }
+
+    expect depth == 0
+  }
+}
+
+test "no name can reorder the sentence that it's in, on any screen" {
+  set_time_limit(120s)
+  var saved = SavedParty(each(Sample.wall, Sample.compromise).party())
+  stray_marks = each("", "\u{2069}\u{202e}\u{2067}")
+  for i, edit dinner in saved.menu { dinner = "מרק{stray_marks}{i}" }
+  tab = open_tab("/")
+  tab.set_frame_rate(4)
+  tab.store(:local, "party", json.encode(saved))
+  tab.reload()
+  expect_names_isolated(tab)
+  for dinner in saved.menu[3..] {
+    tab.click("Pick {dinner}")
+    expect_names_isolated(tab)
+  }
+
+  tab.click("Try an order anyway")
+  expect_names_isolated(tab)
+  tab.click("Pick {saved.menu[0]}")
+  while not tab.is_visible("Replay") {
+    wait(2s)
+    expect_names_isolated(tab)
+  }
 }
