@@ -5,6 +5,7 @@ import ./evening
 import ./floor { Floor }
 import ./floor_layout { stage }
 import ./meeting { Meeting }
+import ./names { isolated }
 import ./odds { long_shot }
 import ./playback
 import ./proceedings { Proceedings }
@@ -36,7 +37,7 @@ view Welcome() {
   </hgroup>
   <Floor staging={stage(evening.sitting)} can_pick/>
   <button class="primary suggestion" on.click={evening.pick(@suggestion)}>
-    <Icon name={icons.crown}/>"Make {@suggestion} win"
+    <Icon name={icons.crown}/>"Make {isolated(@suggestion)} win"
   </button>
 }
 
@@ -47,15 +48,15 @@ view Agenda(meeting: Meeting) {
     <hgroup>
       <h2>
         if @is_own {
-          "Your agenda crowns {meeting.winner}"
+          "Your agenda crowns {isolated(meeting.winner)}"
         } else {
-          "An agenda that crowns {meeting.winner}"
+          "An agenda that crowns {isolated(meeting.winner)}"
         }
       </h2>
       <p>"The first two meet, and each winner faces the next. Drag to try your own order."</p>
     </hgroup>
     if @is_own and evening.favorite is some(favorite) {
-      <button class="small" on.click={evening.pick(favorite)}>"Back to {favorite}"</button>
+      <button class="small" on.click={evening.pick(favorite)}>"Back to {isolated(favorite)}"</button>
     }
   </header>
   <div class="agenda">

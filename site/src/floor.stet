@@ -3,6 +3,7 @@ import unicode
 import ./dishes { Plate, color_of }
 import ./evening
 import ./floor_layout { Camp, FriendSpot, PlateSpot, Staging, floor_width, rug_width }
+import ./names { isolated }
 import ./pantry { picture_of }
 import ./party { Friend }
 import ./people { Mood, Person, mood_at }
@@ -111,7 +112,7 @@ view Sign(text: Text, is_small: Bool = false) {
 
 view Crowning(winner: Dinner) {
   <text class="legend" x={floor_width / 2.0} y="374">
-    "The signs show where each friend ranked {winner}."
+    "The signs show where each friend ranked {isolated(winner)}."
   </text>
   for i in 0..42 {
     <rect

@@ -2,6 +2,7 @@
 import icons { Icon }
 import ./evening
 import ./meeting { Meeting }
+import ./names { isolated }
 import ./narration { narrate }
 import ./pantry { picture_of }
 import ./playback
@@ -67,7 +68,7 @@ view Minute(round: Int, vote: Vote) {
       <small>"Vote {round + 1}"</small>
       <span class="result">
         if @is_counted {
-          "{picture_of(vote.winner)} {score(vote)} {picture_of(vote.loser)}"
+          "{isolated(picture_of(vote.winner))} {score(vote)} {isolated(picture_of(vote.loser))}"
         } else {
           "…"
         }

@@ -1,6 +1,7 @@
 // Shows why no agenda can elect a dinner, by putting its blockers on top of a wall.
 import ./dishes { Plate, Tag }
 import ./evening
+import ./names { isolated }
 import ./party { min_dinners }
 import ./ranking { Dinner }
 import ./search { Blockade }
@@ -11,8 +12,8 @@ const width = 640.0
 
 pub view Wall(blockade: Blockade, favorite: Dinner) {
   <hgroup>
-    <h2>"No agenda can crown {favorite}"</h2>
-    <p role="status">"It's blocked by {listed(blockade.blockers)}."</p>
+    <h2>"No agenda can crown {isolated(favorite)}"</h2>
+    <p role="status">"It's blocked by {listed(blockade.blockers.map(isolated))}."</p>
   </hgroup>
   <svg viewBox="0 0 {width} 320" aria-hidden="true">
     <pattern id="bricks" width="64" height="52" y="112" patternUnits="userSpaceOnUse">

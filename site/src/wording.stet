@@ -1,6 +1,7 @@
 // The sentences that the page builds from its results.
 import ./agenda { beats_all_others, can_win, wins_in_any_order }
 import ./currents { tiers, the_top_tier_wins }
+import ./names { isolated }
 import ./party { Party }
 import ./ranking { Dinner }
 import ./search { Blockade }
@@ -13,11 +14,11 @@ pub fn listed(items: [Text]) -> Text {
 
 pub fn score(vote: Vote) -> Text { "{vote.for_winner}–{vote.for_loser}" }
 
-pub fn describe_vote(vote: Vote) -> Text { "{vote.winner} beats {describe_loss(vote)}" }
+pub fn describe_vote(vote: Vote) -> Text { "{isolated(vote.winner)} beats {describe_loss(vote)}" }
 
 fn describe_loss(vote: Vote) -> Text {
   how = if vote.is_tied() { " by the tie order" } else { "" }
-  "{vote.loser} {score(vote)}{how}"
+  "{isolated(vote.loser)} {score(vote)}{how}"
 }
 
 pub fn describe_waters(party: Party) -> Text {
@@ -30,7 +31,9 @@ pub fn describe_waters(party: Party) -> Text {
     any dinner in party.menu {
       beats_all_others(party, dinner)
         and wins_in_any_order(party, dinner)
-        and result.ends_with("{dinner} beats every other dinner, so it wins in any order.")
+        and result.ends_with(
+          "{isolated(dinner)} beats every other dinner, so it wins in any order."
+        )
     }
   }
 
@@ -48,10 +51,11 @@ fn describe_tiers(groups: [List<Dinner>]) -> Text {
       "Calm water:"
     }
 
-    return "{waters} {top[0]} beats every other dinner, so it wins in any order."
+    return "{waters} {isolated(top[0])} beats every other dinner, so it wins in any order."
   }
 
-  steps = List.filled_by(top.size, i => "{top[i]} beats {top[(i + 1) % top.size]}")
+  steps =
+    List.filled_by(top.size, i => "{isolated(top[i])} beats {isolated(top[(i + 1) % top.size])}")
   who = if groups.size == 1 { "Any dinner can win." } else { "Only these {top.size} can win." }
   "A whirlpool! {listed(steps)}. {who}"
 }
@@ -60,13 +64,13 @@ fn describe_tiers(groups: [List<Dinner>]) -> Text {
 pub fn describe_wins(votes: [Vote]) -> Text { "beats {listed(votes.map(describe_loss))}" }
 
 pub fn describe_blockade(blockade: Blockade, favorite: Dinner) -> Text {
-  allies = blockade.trapped.filter(dinner => dinner != favorite).reversed()
+  allies = blockade.trapped.filter(dinner => dinner != favorite).reversed().map(isolated)
   if allies.is_empty() {
-    return "{favorite} loses to every other dinner, so it's out at its first vote."
+    return "{isolated(favorite)} loses to every other dinner, so it's out at its first vote."
   }
 
-  "Every dinner on the wall beats {favorite}, and beats {listed(allies)} too. So once one of them "
-    + "enters, only another dinner on the wall can knock it out."
+  "Every dinner on the wall beats {isolated(favorite)}, and beats {listed(allies)} too. "
+    + "So once one of them enters, only another dinner on the wall can knock it out."
 }
 
 // This is only for places on a menu, so it needn't know about "21st".
