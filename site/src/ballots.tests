@@ -118,3 +118,11 @@ test "the keyboard keeps its place when a friend goes home" {
   tab.press_in("Send {leaver} home", "enter")
   expect tab.is_focused("Send {neighbor} home")
 }
+
+test "a name that's still in its field is kept when the page goes" {
+  set_time_limit(120s)
+  tab = open_tab("/")
+  tab.type("Name of friend 2", "Zoe")
+  tab.reload()
+  expect tab.value("Name of friend 2") == "Zoe"
+}
