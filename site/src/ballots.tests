@@ -122,7 +122,13 @@ test "the keyboard keeps its place when a friend goes home" {
 test "a name that's still in its field is kept when the page goes" {
   set_time_limit(120s)
   tab = open_tab("/")
-  tab.type("Name of friend 2", "Zoe")
-  tab.reload()
-  expect tab.value("Name of friend 2") == "Zoe"
+  (typed, kept) = each((" Zoe ", "Zoe"), ("ada", "Ben"))
+  tab.type("Name of friend 2", typed)
+  match each("reload", "close", "hide") {
+    "reload" => tab.reload()
+    "close" => tab.close()
+    else => tab.hide()
+  }
+
+  expect open_tab("/").texts(css(".voter-name"))[..3] == ["Ada", kept, "Cleo"]
 }
