@@ -44,6 +44,21 @@ pub view Ballots() {
 }
 
 view Ballot(friend: Friend, index: Int) {
+  var typed: Text? = none
+
+  // A field sends no change when its page is closed, and a hidden page may be closed unannounced.
+  task keep_typed_name {
+    run while @typed is not none
+
+    await Window.wait_for(["visibilitychange", "pagehide"])
+    if @typed.take() is some(name) { rename_friend(index, name) }
+  }
+
+  fn finish_typing(name: Str) {
+    @typed = none
+    rename_friend(index, name)
+  }
+
   <div class="ballot">
     <div class="owner">
       <svg viewBox="-18 -42 36 46" aria-hidden="true"><Person name={friend.name}/></svg>
@@ -51,8 +66,10 @@ view Ballot(friend: Friend, index: Int) {
         id="friend-{index}"
         aria-label="Name of friend {index + 1}"
         autocomplete="off"
-        value={friend.name}
-        on.change={rename_friend(index, value)}
+        value={@typed else friend.name}
+        on.input={@typed = value}
+        on.change={finish_typing(value)}
+        on.blur={@typed = none}
       />
       <button
         id="send-home-{index}"
