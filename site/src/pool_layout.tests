@@ -20,11 +20,12 @@ test "no score covers another in the busiest pools" {
   expect_scores_apart(AnyParty { dinner_count: 7, friend_count: 10, seed: u32(each(0..50)) })
 }
 
+// A score is drawn 36 wide and 20 high.
 fn expect_scores_apart(any_party: AnyParty) {
   labels = lay_out(any_party.build()).arrows.map(arrow => arrow.label_at)
   for i, label in labels {
     for other in labels[..i] {
-      expect (label.x - other.x).abs() > 32.0 or (label.y - other.y).abs() > 18.0
+      expect (label.x - other.x).abs() >= 36.0 or (label.y - other.y).abs() >= 20.0
     }
   }
 }
