@@ -71,7 +71,8 @@ fn curve_for(vote: Vote, seats: [Seat]) -> Curve {
 
 // Picks the spot nearest the middle that's clear of the other labels, and if it can, of arrowheads.
 fn place_label(curve: Curve, labels: [Point], heads: [Point]) -> Point {
-  spots = [0.5, 0.42, 0.58, 0.34, 0.66, 0.26, 0.74].map(part => curve.point_at(part))
+  steps = List.filled_by(19, i => i - 9).sorted_by(step => step.abs())
+  spots = steps.map(step => curve.point_at(0.5 + 0.04 * F64(step)))
   spots.min_by(spot => (crowding(spot, labels), crowding(spot, heads)))
     else panic("there are no spots")
 }
