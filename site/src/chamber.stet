@@ -56,7 +56,9 @@ view Agenda(meeting: Meeting) {
       <p>"The first two meet, and each winner faces the next. Drag to try your own order."</p>
     </hgroup>
     if @is_own and evening.favorite is some(favorite) {
-      <button class="small" on.click={evening.pick(favorite)}>"Back to {isolated(favorite)}"</button>
+      <button class="small" on.click={evening.pick(favorite)}>
+        "Back to {isolated(favorite)}"
+      </button>
     }
   </header>
   <div class="agenda">

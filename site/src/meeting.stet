@@ -69,8 +69,8 @@ pub fn Meeting.vote_in(self, scene: Scene) -> Vote? {
 pub fn Meeting.after(self, scene: Scene) -> Scene {
   claim if @votes.size > 0 and @has(scene) { @has(result) }
 
-  // Stepping on never skips a vote, or holds one twice.
-  claim result is not :lobby
+  // Stepping on never stalls, skips a vote or holds one twice.
+  claim result is :crossing(_) | :crowned
   claim every round in 0..@votes.size {
     result.has_counted(round) == (scene.has_counted(round) or scene.round() == round)
   }
@@ -84,6 +84,14 @@ pub fn Meeting.after(self, scene: Scene) -> Scene {
 
 pub fn Meeting.before(self, scene: Scene) -> Scene {
   claim if @votes.size > 0 and @has(scene) { @has(result) }
+
+  // Stepping back and then on comes to the same vote again.
+  claim if @votes.size > 0
+      and @has(scene)
+      and scene is not :lobby
+      and @after(result) returns again {
+    again.round() == scene.round()
+  }
 
   match scene {
     :crowned => :crossing(@votes.size - 1)

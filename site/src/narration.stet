@@ -10,6 +10,12 @@ import ./wording { describe_vote }
 const no_regrets = "It would have won in any order."
 
 pub fn narrate(party: Party, meeting: Meeting, scene: Scene) -> Text {
+  // The last words name the meeting's winner, and the regrets are that dinner's.
+  claim if scene is :crowned {
+    result.starts_with("It's {isolated(meeting.winner)} for dinner!")
+      and result.ends_with(regrets(party, meeting.winner))
+  }
+
   (agenda, votes) = (meeting.agenda.map(isolated), meeting.votes)
   match scene {
     :lobby => "Order, order! We'll have {votes.size.with_noun("vote", "votes")}."

@@ -9,6 +9,7 @@ pub data Standing { dinner: Dinner, first_choices: Int, rivals_beaten: Int, agen
 pub Standing is fields.Fields
 
 pub fn standings(party: Party) -> List<Standing> {
+  claim result.map(standing => standing.dinner) == party.menu
   claim every standing in result {
     if standing.agendas_won > 0 { can_win(party, standing.dinner) }
   }

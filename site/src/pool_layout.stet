@@ -22,6 +22,7 @@ pub data Pool { seats: List<Seat>, arrows: List<Arrow> }
 
 pub fn lay_out(party: Party) -> Pool {
   claim are_the_majorities(party, result.arrows.map(arrow => arrow.vote))
+  claim every dinner in party.menu { result.seats.any(seat => seat.dinner == dinner) }
 
   groups = tiers(party)
   seats = seat_in_a_ring(groups.flat_map(tier => tier))
