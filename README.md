@@ -8,8 +8,10 @@ in a whirlpool, whoever sets the order of the votes chooses the dinner.
   you see the dinners that block yours.
 - **Drag the agenda** to see what another order would elect.
 - **Make it your party,** with 2 to 7 dinners and 1 to 12 friends. Drag the rankings and the tie
-  order, or start from an example. Changes can be undone, and are kept in your browser.
-- **Share** copies a link that holds the names, the rankings and your pick.
+  order, or start from an example. The party is kept in your browser, and changes to it can be undone
+  until you leave the page or change it in another tab.
+- **Share** copies a link that holds the names, the rankings and your pick. A link or an example
+  asks before it replaces a party of your own.
 
 It's written in Stet, whose pages are experimental, and has only been tried in Chromium.
 
@@ -17,6 +19,20 @@ It's written in Stet, whose pages are experimental, and has only been tried in C
     stet test
     stet prove
     stet release        # writes site/dist, to be served at the top of a site
+
+## Questions for the owner
+
+The spec leaves these open.
+
+- **Should Shuffle ask first?** It replaces every ranking in one click, and after a reload the old
+  ones are gone. It doesn't ask, since it's meant to be pressed many times. It could ask once, or
+  Undo could be saved.
+- **Should a dragged agenda be kept?** It isn't saved, shared or undone, so a link that's copied
+  under "Your agenda crowns Curry" plays the pick's agenda instead. The link could carry the order.
+- **May two dinners look alike?** Ramen, Pho and Noodles share a picture, so the minutes can read
+  "🍜 4–3 🍜". Long names can be cut to the same words, and on a ballot only a mouse shows the rest. A
+  name can also differ from another, or from a blank, by just an invisible character. Their colors
+  always differ. The signs and minutes could have those colors, and such names could be refused.
 
 ## The rules that are proved
 
@@ -28,14 +44,15 @@ These hold for every party that the page allows. The files are in site/src.
 | A vote counts each friend once, for the dinner that they rank higher. The larger side wins, and a tie goes to the dinner that's earlier in the tie order. | voting.stet |
 | An agenda's votes are all counted from the same rankings. Each winner meets the next dinner, and the last vote's winner is elected. | agenda.stet, meeting.stet |
 | The search answers for any dinner on the menu. An agenda that it offers has every dinner once, and elects the one that was asked for. | search.stet |
-| If it offers none, then no order of the dinners elects that one. The blockers are exactly the dinners that the pick can't reach by following arrows, and each beats all of the rest. With them off the menu, the pick can win. | search.stet |
-| The meeting or wall that the page holds is the one for the current rankings, and the current pick or dragged agenda. A change to any of those starts the meeting over. Stepping on skips no vote. | sitting.stet, meeting.stet |
+| If it offers none, then no order of the dinners elects that one. The blockers are exactly the dinners that the pick can't reach by following arrows, and each beats all of the rest. With them off the menu, the pick can win, if that leaves it a rival. | search.stet |
+| The meeting or wall that the page holds is the one for the current rankings, and the current pick or dragged agenda. A change to any of those starts the meeting over. Stepping on never stalls or skips a vote, and stepping back and then on comes to the same vote. | sitting.stet, meeting.stet |
 | Picking, playing and rearranging an agenda leave the rankings and the tie order alone. The compiler also checks that the pool, the floor, the agenda and the timers can't call an edit. | sitting.stet, app.stet |
 | In a vote, each voter is placed on the side of the dinner that they rank higher, and each side's number is its dinner's count in that vote. | floor_layout.stet |
-| Each pair of dinners has exactly one arrow, which carries that pair's vote. | currents.stet, pool_layout.stet |
+| Every dinner has a seat in the pool. Each pair has exactly one arrow, which carries that pair's vote. | currents.stet, pool_layout.stet |
 | The tiers are always found, and hold every dinner once. Each is one dinner or a circle of majorities, and beats all the later ones. The first is exactly the dinners that can win. | currents.stet, circles.stet |
 | "Any dinner can win", "Only these 3 can win", "wins in any order" and "It would have won in any order" are only said when they're true. The dinner that the first screen suggests can win. | wording.stet, narration.stet, odds.stet |
 | Adding or removing a dinner changes nobody's preference between two others, and so no other vote. A new dinner goes last. An edit to one friend, or to the tie order, changes just that. | party.stet, voting.stet |
+| The compiler checks that a link or an example is only opened by the code that asks first. When that code asks is only tested. | app.stet |
 | If a party's names are valid, its save reads back as the same party, and its link as the same party and pick. | saved.stet, invitation.stet |
 
 The search grows a ladder beneath the pick, in which each dinner beats the one below it. If the
@@ -60,11 +77,17 @@ vote that the meeting doesn't have. That the controls never ask for one of those
 ## What's only tested
 
 - All that's drawn, including where an arrow starts and ends, and that voters and scores keep apart.
-- The other sentences, the minutes, stepping back, and the timing of a meeting.
+- The other sentences, such as the circle that the caption spells out, and that a right-to-left name
+  leaves a sentence in order.
+- The minutes, and the timers that play a meeting.
 - The figures in the table, such as how many agendas each dinner wins, and that the suggestion is the
   least likely winner.
 - The rule for names, and that a name which it accepts is still valid when it's read back.
-- Shuffling, undo, and the browser's part in saves, links and following another tab.
+- That an edit which is begun on a friend's card ends on that friend, and that a name which is still
+  being typed is saved when the page goes.
+- Shuffling, undo, and the browser's part in saves, links and following another tab. A tab that has
+  missed another's save catches up in place of making its change, and says so. A save that can't be
+  read gets a notice, and is set aside under the key "party.unread" at the next change.
 
 ## The code
 
