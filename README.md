@@ -10,8 +10,8 @@ in a whirlpool, whoever sets the order of the votes chooses the dinner.
 - **Make it your party,** with 2 to 7 dinners and 1 to 12 friends. Drag the rankings and the tie
   order, or start from an example. The party is kept in your browser, and changes to it can be undone
   until you leave the page or change it in another tab.
-- **Share** copies a link that holds the names, the rankings and your pick. A link or an example
-  asks before it replaces a party of your own.
+- **Share** copies a link that holds the names, the colors, the rankings, your pick and your own
+  agenda. A link or an example asks before it replaces a party of your own.
 
 It's written in Stet, whose pages are experimental, and has only been tried in Chromium.
 
@@ -20,19 +20,31 @@ It's written in Stet, whose pages are experimental, and has only been tried in C
     stet prove
     stet release        # writes site/dist, to be served at the top of a site
 
-## Questions for the owner
+## What must always hold
 
-The spec leaves these open.
+- No two dinners on one menu have the same mark or the same color, whatever they're called.
+- A link opens the party, the pick and the agenda that its sender saw.
+- Every save and link from an earlier page still opens, with the same party, pick and colors. One
+  that holds no colors has them in the order of its menu.
 
-- **Should Shuffle ask first?** It replaces every ranking in one click, and after a reload the old
-  ones are gone. It doesn't ask, since it's meant to be pressed many times. It could ask once, or
-  Undo could be saved.
-- **Should a dragged agenda be kept?** It isn't saved, shared or undone, so a link that's copied
-  under "Your agenda crowns Curry" plays the pick's agenda instead. The link could carry the order.
-- **May two dinners look alike?** Ramen, Pho and Noodles share a picture, so the minutes can read
-  "🍜 4–3 🍜". Long names can be cut to the same words, and on a ballot only a mouse shows the rest. A
-  name can also differ from another, or from a blank, by just an invisible character. Their colors
-  always differ. The signs and minutes could have those colors, and such names could be refused.
+## How it behaves
+
+- **Marks.** A dinner's mark is its picture, or else the first character of its name that can be
+  seen. Dinners that would share one each add the number of their color, as in T1, T2 and 🍜6. The
+  same mark is on a dinner's plates and tags, and with its color on the signs and in the minutes.
+- **Colors.** A dinner keeps its color for as long as it's on the menu, through a reload, Undo and a
+  link. A new dinner takes the first color that's free.
+- **Names.** Ranking cards and the table show whole names, and only a plate may shorten one. Two
+  names can differ by just an invisible character. They then read alike, in sentences and to a screen
+  reader too, and only their marks and colors tell those dinners apart.
+- **Shuffle** asks first, unless the party is an untouched example, or is exactly as this tab's last
+  Shuffle left it. A reload forgets that Shuffle, as it forgets Undo. Declining changes nothing.
+- **Your own agenda,** whether dragged or from "Try an order anyway", goes in a link and plays when
+  that's opened. A link whose order isn't each dinner of its menu exactly once is refused as damaged.
+  Like the pick, the agenda isn't saved or undone.
+- **After a pick by keyboard,** the answer's heading and the focus are both in view. A plate that's
+  still wholly in view keeps the focus, and otherwise the heading takes it.
+- **Two tabs** that save within milliseconds may lose one change, since the browser has no lock.
 
 ## The rules that are proved
 
