@@ -1,4 +1,4 @@
-import test_tabs { css, open_tab, wait }
+import test_tabs { BrowserTab, css, open_tab, wait }
 import ./gestures { move_by_keys }
 
 with test_tabs
@@ -74,4 +74,22 @@ test "a rearranged agenda outlasts a change of friends, but not a change of menu
   expect tab.is_visible("Your agenda crowns Pizza")
   tab.click("Remove Tacos")
   expect tab.is_visible("No agenda can crown Salad")
+}
+
+// Scrolling stops at whole pixels, so an edge may be out by less than one.
+fn is_in_view(tab: BrowserTab, target: Str, window_height: Int) -> Bool {
+  box = tab.bounding_box(target)
+  box.y > -1.0 and box.y + box.height < F64(window_height) + 1.0
+}
+
+test "a keyboard pick leaves the answer and the focus in view" {
+  set_time_limit(120s)
+  width = each(390, 1280)
+  tab = open_tab("/")
+  tab.resize(width, 800)
+  tab.press_in("Pick Pizza", "enter")
+  wait(2s)
+  expect is_in_view(tab, css("h2", text: "An agenda that crowns Pizza"), 800)
+  expect is_in_view(tab, css(":focus"), 800)
+  expect tab.is_focused("Pick Pizza") == (width == 1280)
 }
