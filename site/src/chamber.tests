@@ -1,5 +1,5 @@
 import test_tabs { BrowserTab, css, open_tab, wait }
-import ./gestures { move_by_keys }
+import ./gestures { move_by_keys, open_example }
 
 with test_tabs
 
@@ -92,4 +92,44 @@ test "a keyboard pick leaves the answer and the focus in view" {
   expect is_in_view(tab, css("h2", text: "An agenda that crowns Pizza"), 800)
   expect is_in_view(tab, css(":focus"), 800)
   expect tab.is_focused("Pick Pizza") == (width == 1280)
+}
+
+fn expect_answer_and_focus_in_view(tab: BrowserTab, window_height: Int) {
+  expect is_in_view(tab, css("#chamber h2"), window_height)
+  expect is_in_view(tab, css(":focus"), window_height)
+}
+
+// The pool is above the answer or beside it, and the answer is shorter than the window or taller.
+const windows = [(320, 480), (390, 1000), (800, 390), (1000, 420), (1280, 800)]
+
+test "in any window, a plate keeps the focus just if it stays in view along with the answer" {
+  set_time_limit(5m)
+  (width, height) = windows[each(0..windows.size)]
+  tab = open_tab("/")
+  tab.resize(width, height)
+  tab.set_reduced_motion(true)
+  open_example(tab, "Stuck behind a wall")
+  for dinner in ["Sushi", "Dumplings", "Omelet"] {
+    for (start, key) in [
+      ("Share", "enter"), ("Name of friend 1", "space"), ("Add dinner", "enter"),
+    ] {
+      tab.focus(start)
+      tab.press_in("Pick {dinner}", key)
+      expect_answer_and_focus_in_view(tab, height)
+      expect tab.is_focused("Pick {dinner}") == is_in_view(tab, "Pick {dinner}", height)
+    }
+  }
+}
+
+test "in any window, the buttons that pick leave the answer and the focus in view" {
+  set_time_limit(5m)
+  (width, height) = windows[each(0..windows.size)]
+  tab = open_tab("/")
+  tab.resize(width, height)
+  tab.set_reduced_motion(true)
+  tab.press_in("Make Salad win", "enter")
+  expect_answer_and_focus_in_view(tab, height)
+  move_by_keys(tab, "Salad in the agenda", "left", 1)
+  tab.press_in("Back to Salad", "space")
+  expect_answer_and_focus_in_view(tab, height)
 }
