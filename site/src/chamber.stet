@@ -9,6 +9,7 @@ import ./names { isolated }
 import ./odds { long_shot }
 import ./playback
 import ./proceedings { Proceedings }
+import ./ranking { Dinner }
 import ./wall { Wall }
 
 pub view Chamber() {
@@ -36,7 +37,7 @@ view Welcome() {
     </p>
   </hgroup>
   <Floor staging={stage(evening.sitting)} can_pick/>
-  <button class="primary suggestion" on.click={evening.pick(@suggestion)}>
+  <button class="primary suggestion" on.click={pick_by_button(@suggestion, event)}>
     <Icon name={icons.crown}/>"Make {isolated(@suggestion)} win"
   </button>
 }
@@ -46,7 +47,7 @@ view Agenda(meeting: Meeting) {
 
   <header>
     <hgroup>
-      <h2>
+      <h2 id="answer" tabindex="-1">
         if @is_own {
           "Your agenda crowns {isolated(meeting.winner)}"
         } else {
@@ -56,7 +57,7 @@ view Agenda(meeting: Meeting) {
       <p>"The first two meet, and each winner faces the next. Drag to try your own order."</p>
     </hgroup>
     if @is_own and evening.favorite is some(favorite) {
-      <button class="small" on.click={evening.pick(favorite)}>
+      <button class="small" on.click={pick_by_button(favorite, event)}>
         "Back to {isolated(favorite)}"
       </button>
     }
@@ -68,4 +69,9 @@ view Agenda(meeting: Meeting) {
       on.reorder={evening.arrange_agenda(value)}
     />
   </div>
+}
+
+// A button that's pressed by a key sends a click whose count is 0.
+fn pick_by_button(dinner: Dinner, click: PointerEvent) {
+  evening.pick(dinner, by_keyboard: click.click_count == 0)
 }

@@ -8,6 +8,7 @@ import ./playback
 import ./ranking { Dinner }
 import ./samples { Sample }
 import ./saved { SavedParty, has_good_names }
+import ./scrolling
 import ./search { Blockade }
 import ./sitting { Sitting }
 
@@ -42,12 +43,10 @@ task report_damaged_save {
   }
 }
 
-pub fn pick(dinner: Dinner) {
+pub fn pick(dinner: Dinner, by_keyboard: Bool = false) {
   @sitting.pick(dinner)
   if @meeting is none { playback.pause() } else { playback.play() }
-
-  // On a phone, or from far down the page, the answer would otherwise play out of sight.
-  Window.scroll_into_view("chamber")
+  if by_keyboard { scrolling.show_answer_and_focus() } else { scrolling.show_answer() }
 }
 
 pub fn arrange_agenda(agenda: [Dinner]) {

@@ -12,7 +12,7 @@ const width = 640.0
 
 pub view Wall(blockade: Blockade, favorite: Dinner) {
   <hgroup>
-    <h2>"No agenda can crown {isolated(favorite)}"</h2>
+    <h2 id="answer" tabindex="-1">"No agenda can crown {isolated(favorite)}"</h2>
     <p role="status">"It's blocked by {listed(blockade.blockers.map(isolated))}."</p>
   </hgroup>
   <svg viewBox="0 0 {width} 320" aria-hidden="true">

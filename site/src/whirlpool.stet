@@ -98,8 +98,8 @@ view SeatedPlate(seat: Seat) {
     aria-label="Pick {seat.dinner}"
     aria-pressed={@is_favorite}
     on.click={evening.pick(seat.dinner)}
-    on.keydown.enter={evening.pick(seat.dinner)}
-    on.keydown.space.prevent={evening.pick(seat.dinner)}
+    on.keydown.enter={evening.pick(seat.dinner, by_keyboard: true)}
+    on.keydown.space.prevent={evening.pick(seat.dinner, by_keyboard: true)}
   >
     <circle class="halo" r="52"/>
     <Plate dinner={seat.dinner}/>

@@ -1,0 +1,29 @@
+// Brings the answer to a pick into view. On a phone, or from far down the page, it would otherwise
+// play out of sight.
+import browser
+
+pub fn show_answer() { Window.scroll_into_view("chamber") }
+
+// If the scroll would hide whatever has the focus, the answer's heading takes it.
+pub action show_answer_and_focus() {
+  restart if running
+
+  await next_draw()
+  (chamber, heading) = (document.element("section#chamber"), document.element("h2#answer"))
+
+  // A smooth scroll can't be measured until it's over, so this one is tried first, between frames.
+  start = window.scroll_y
+  chamber.scroll_into_view(block: :nearest, behavior: :instant)
+  if not is_in_view(heading) { chamber.scroll_into_view(block: :start, behavior: :instant) }
+  if not (document.active_element is some(focused) and is_in_view(focused)) { heading.focus() }
+  end = window.scroll_y
+
+  window.scroll_to(top: start, behavior: :instant)
+  window.scroll_to(top: end)
+}
+
+// Scrolling stops at whole pixels, so an edge may be out by less than one.
+fn is_in_view(element: Element) -> Bool {
+  box = element.get_bounding_client_rect()
+  box.top > -1.0 and box.bottom < F64(window.inner_height) + 1.0
+}
