@@ -1,6 +1,7 @@
 import test_tabs { BrowserTab, css, open_tab }
-import ./fixtures { plain_winner }
+import ./fixtures { AnyParty, plain_winner }
 import ./geometry { Point }
+import ./gestures { open_with }
 import ./party { Party }
 import ./samples { Sample }
 
@@ -26,6 +27,9 @@ fn expect_arrow_points_at_loser(tab: BrowserTab, winner: Str, loser: Str) {
 
   [tip, barb, _, other_barb] = distances else panic("a head has a tip, two barbs and a notch")
   expect tip < barb and tip < other_barb
+
+  // It's aimed at the plate's middle, and stops just short of its rim, whose radius is 45.
+  expect (barb - other_barb).abs() < 0.1 and 45.0 < tip < 60.0
 }
 
 fn expect_arrows_point_at_losers(tab: BrowserTab, party: Party) {
@@ -39,4 +43,10 @@ fn expect_arrows_point_at_losers(tab: BrowserTab, party: Party) {
 
 test "each of Friday's arrows has its tip nearer to the loser's plate than its barbs are" {
   expect_arrows_point_at_losers(open_tab("/"), Sample.friday.party())
+}
+
+test "so does every arrow in a pool of any size, tied or not" {
+  set_time_limit(120s)
+  party = AnyParty { dinner_count: each(2..=7), friend_count: 4, seed: 1 }.build()
+  expect_arrows_point_at_losers(open_with(party), party)
 }
