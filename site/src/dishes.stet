@@ -5,7 +5,7 @@ import ./pantry { picture_of }
 import ./ranking { Dinner }
 
 // The number in the dinner's `dish-` class, which gives it a color of its own.
-pub fn color_of(dinner: Dinner) -> Int { evening.party.menu.find(dinner) else 0 }
+pub fn color_of(dinner: Dinner) -> Int { evening.party.color_of(dinner) }
 
 // A plate for an SVG drawing, centered on the origin.
 pub view Plate(dinner: Dinner) {

@@ -132,3 +132,15 @@ test "nor does a link write over a save that was missed" {
   tab.visit("/#{Invitation { party: Sample.classic.party(), favorite: "Curry" }.write()}")
   expect tab.stored(:local, "party") == zoes_party and tab.count(css(".ballot")) == 1
 }
+
+test "a dinner can be removed by another tab while it's being dragged" {
+  set_time_limit(120s)
+  (first, second) = (open_tab("/"), open_tab("/"))
+  first.resize(1280, 1400)
+  first.hover(css(".ballot:first-child .tag-name", text: "Salad"))
+  first.pointer_down()
+  first.hover("Name of friend 1")
+  second.click("Remove Salad")
+  first.pointer_up()
+  expect first.texts(css(".ballot:first-child .tag-name")) == ["Curry", "Tacos", "Noodles", "Pizza"]
+}

@@ -1,6 +1,6 @@
 // Parties for the tests to use.
 import random
-import ./party { Friend, Party, max_dinners, max_friends, min_dinners }
+import ./party { Friend, Party, first_colors, max_dinners, max_friends, min_dinners }
 import ./ranking { Dinner }
 
 // Each letter is a dinner.
@@ -15,7 +15,8 @@ pub fn friends_who_rank(rankings: [Str]) -> List<Friend> {
 }
 
 pub fn party_of(tie_order: Str, rankings: [Str]) -> Party {
-  Party.from_parts(dinners(tie_order).sorted(), dinners(tie_order), friends_who_rank(rankings))
+  menu = dinners(tie_order).sorted()
+  Party.from_parts(menu, first_colors(menu.size), dinners(tie_order), friends_who_rank(rankings))
     else panic("the test's party isn't valid")
 }
 
@@ -35,7 +36,10 @@ pub fn AnyParty.build(self) -> Party {
   }
 
   rng.shuffle(edit order)
-  Party.from_parts(menu, order, friends) else panic("a shuffled party isn't valid")
+  var colors = first_colors(max_dinners)
+  rng.shuffle(edit colors)
+  Party.from_parts(menu, colors[..menu.size], order, friends)
+    else panic("a shuffled party isn't valid")
 }
 
 pub fn every_order(menu: [Dinner]) -> List<List<Dinner>> {

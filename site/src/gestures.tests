@@ -1,6 +1,6 @@
 // Steps that several page tests take.
 import json
-import test_tabs { BrowserTab, open_blank_tab }
+import test_tabs { BrowserTab, css, open_blank_tab }
 import ./party { Party }
 import ./saved { SavedParty }
 
@@ -26,4 +26,20 @@ pub fn open_example(tab: BrowserTab, title: Str) {
 pub fn enter(tab: BrowserTab, field: Str, text: Str) {
   tab.type(field, text)
   tab.press("enter")
+}
+
+// Presses Share, and returns an address that opens the link.
+pub fn share(tab: BrowserTab) -> Text {
+  tab.click("Share")
+  link = tab.copied() else panic("nothing was copied")
+  (_, fragment) = link.cut('#')
+  "/#{fragment else panic("the link has no fragment")}"
+}
+
+// The colors of these dinners' plates in the pool.
+pub fn plate_colors(tab: BrowserTab, dinners: [Str]) -> List<Int> {
+  dinners.map(dinner => {
+    classes = tab.attribute(css(".seat[aria-label='Pick {dinner}'] .plate"), "class")
+    classes?.cut_text("dish-").1?.first_bytes(1).to_int() else panic("{dinner} has no color")
+  })
 }

@@ -1,5 +1,5 @@
 import test_tabs { css, open_tab, role, wait }
-import ./gestures { move_by_keys }
+import ./gestures { enter, move_by_keys, plate_colors, share }
 
 with test_tabs
 
@@ -48,4 +48,21 @@ test "changing the tie order turns a tied arrow round" {
   expect tab.count(css(".tied[aria-label='Pizza beats Noodles 3–3 by the tie order']")) == 1
   move_by_keys(tab, "Noodles in the tie order", "left", 2)
   expect tab.count(css(".tied[aria-label='Noodles beats Pizza 3–3 by the tie order']")) == 1
+}
+
+test "a dinner keeps its color as others come and go, and through Undo, a reload and a link" {
+  set_time_limit(120s)
+  tab = open_tab("/")
+  menu = ["Pizza", "Noodles", "Tacos", "Salad", "Sushi"]
+  expect plate_colors(tab, menu[..4]) == [0, 2, 3, 4]
+  tab.click("Remove Curry")
+  expect plate_colors(tab, menu[..4]) == [0, 2, 3, 4]
+  enter(tab, "New dinner", "Sushi")
+  expect plate_colors(tab, menu) == [0, 2, 3, 4, 1]
+  tab.click("Remove Noodles")
+  tab.click("Undo")
+  expect plate_colors(tab, menu) == [0, 2, 3, 4, 1]
+  tab.reload()
+  expect plate_colors(tab, menu) == [0, 2, 3, 4, 1]
+  expect plate_colors(open_tab(share(tab), browser: "friend"), menu) == [0, 2, 3, 4, 1]
 }

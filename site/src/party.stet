@@ -10,37 +10,84 @@ pub const max_friends = 12
 // The ranking starts with the dinner that they like best.
 pub data Friend { name: Text, ranking: List<Dinner> }
 
-// A tied vote goes to the dinner that's earlier in `tie_order`.
+// There are as many colors as a full menu has dinners, and they're numbered from 0.
+pub fn are_colors_for(colors: [Int], menu: [Dinner]) -> Bool {
+  colors.size == menu.size
+    and colors.all(color => 0 <= color < max_dinners)
+    and every later in 0..colors.size {
+      every earlier in 0..later { colors[earlier] != colors[later] }
+    }
+}
+
+pub fn first_colors(count: Int) -> List<Int> { List.filled_by(count, color => color) }
+
+// `colors` has one for each dinner, in the menu's order. A tied vote goes to the dinner that's
+// earlier in `tie_order`.
 pub type Party {
   pub readonly menu: List<Dinner>,
+  pub readonly colors: List<Int>,
   pub readonly tie_order: List<Dinner>,
   pub readonly friends: List<Friend>,
 }
   claim min_dinners <= @menu.size <= max_dinners and has_no_repeats(@menu)
+  claim are_colors_for(@colors, @menu)
   claim 1 <= @friends.size <= max_friends
   claim is_order_of(@tie_order, @menu)
   claim every friend in @friends { is_order_of(friend.ranking, @menu) }
   // An edit changes either the friends or the tie order, and leaves the rest alone.
-  claim every method { @menu == old @menu }
+  claim every method { @menu == old @menu and @colors == old @colors }
   claim every method except [set_tie_order] { @tie_order == old @tie_order }
 
 // Returns none unless the parts keep all of a party's rules.
-pub fn Party.from_parts(menu: [Dinner], tie_order: [Dinner], friends: [Friend]) -> Party? {
+pub fn Party.from_parts(
+  menu: [Dinner],
+  colors: [Int],
+  tie_order: [Dinner],
+  friends: [Friend],
+) -> Party? {
   claim (result is not none)
     == (min_dinners <= menu.size <= max_dinners
       and has_no_repeats(menu)
+      and are_colors_for(colors, menu)
       and 1 <= friends.size <= max_friends
       and is_order_of(tie_order, menu)
       and friends.all(friend => is_order_of(friend.ranking, menu)))
   claim if result is some(party) {
-    party.menu == menu and party.tie_order == tie_order and party.friends == friends
+    party.menu == menu
+      and party.colors == colors
+      and party.tie_order == tie_order
+      and party.friends == friends
   }
 
   if not (min_dinners <= menu.size <= max_dinners and has_no_repeats(menu)) { return none }
+  if not are_colors_for(colors, menu) { return none }
   if not (1 <= friends.size <= max_friends) { return none }
   if not is_order_of(tie_order, menu) { return none }
   if not friends.all(friend => is_order_of(friend.ranking, menu)) { return none }
-  Party { menu, tie_order, friends }
+  Party { menu, colors, tie_order, friends }
+}
+
+pub fn Party.color_of(self, dinner: Dinner) -> Int {
+  require @menu.has(dinner)
+
+  @colors[@place_of(dinner)]
+}
+
+pub fn Party.place_of(self, dinner: Dinner) -> Int {
+  require @menu.has(dinner)
+
+  @menu.find(dinner) else panic("{dinner} isn't on the menu")
+}
+
+pub spec fn Party.has_its_colors_in(self, larger: Party) -> Bool {
+  every dinner in @menu {
+    larger.menu.has(dinner) and @color_of(dinner) == larger.color_of(dinner)
+  }
+}
+
+fn Party.free_color(self) -> Int {
+  first_colors(max_dinners).first_where(color => not @colors.has(color))
+    else panic("every color is taken")
 }
 
 pub fn Party.set_ranking(edit self, friend: Int, ranking: [Dinner]) {
@@ -104,12 +151,13 @@ pub spec fn Party.is_part_of(self, larger: Party) -> Bool {
 // A new dinner starts at the bottom of every ranking, and of the tie order.
 pub fn Party.with_dinner(self, dinner: Dinner) -> Party {
   require @menu.size < max_dinners and not @menu.has(dinner)
-  claim @is_part_of(result)
+  claim @is_part_of(result) and @has_its_colors_in(result)
   claim result.menu == @menu + [dinner] and result.tie_order == @tie_order + [dinner]
   claim every i, friend in @friends { result.friends[i].ranking == friend.ranking + [dinner] }
 
   Party {
     menu: appended(@menu, dinner),
+    colors: @colors + [@free_color()],
     tie_order: appended(@tie_order, dinner),
     friends: @friends.map(friend => Friend { ..friend, ranking: appended(friend.ranking, dinner) }),
   }
@@ -117,11 +165,12 @@ pub fn Party.with_dinner(self, dinner: Dinner) -> Party {
 
 pub fn Party.without_dinner(self, dinner: Dinner) -> Party {
   require @menu.size > min_dinners and @menu.has(dinner)
-  claim result.is_part_of(self)
+  claim result.is_part_of(self) and result.has_its_colors_in(self)
   claim every other in @menu { result.menu.has(other) == (other != dinner) }
 
   Party {
     menu: struck_out(@menu, dinner),
+    colors: struck_out(@menu, dinner).map(kept => @color_of(kept)),
     tie_order: struck_out(@tie_order, dinner),
     friends: @friends.map(friend => Friend {
       ..friend,
@@ -131,7 +180,7 @@ pub fn Party.without_dinner(self, dinner: Dinner) -> Party {
 }
 
 pub fn Party.without_dinners(self, dinners: [Dinner]) -> Party {
-  claim result.is_part_of(self)
+  claim result.is_part_of(self) and result.has_its_colors_in(self)
   claim every dinner in @menu { result.menu.has(dinner) != dinners.has(dinner) }
 
   var smaller = copy self

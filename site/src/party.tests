@@ -1,7 +1,9 @@
 import ./fixtures { dinners, friends_who_rank, party_of }
 
 fn is_accepted(menu: Str, tie_order: Str, rankings: [Str]) -> Bool {
-  Party.from_parts(dinners(menu), dinners(tie_order), friends_who_rank(rankings)) is not none
+  colors = first_colors(menu.size)
+  Party.from_parts(dinners(menu), colors, dinners(tie_order), friends_who_rank(rankings))
+    is not none
 }
 
 test "every ranking has each dinner exactly once" {
@@ -43,4 +45,10 @@ test "a change to one friend leaves the others alone" {
   party.rename_friend(0, "Max")
   summary = party.friends.map(friend => "{friend.name} {friend.ranking.join("")}")
   expect summary == ["Max bca", "cab cba", "Zoe abc"]
+}
+
+test "a new dinner takes the first color that's free" {
+  party = party_of("abcdefg", ["abcdefg"]).without_dinners(dinners("eb"))
+  expect party.colors == [0, 2, 3, 5, 6]
+  expect party.with_dinner("x").with_dinner("y").colors == [0, 2, 3, 5, 6, 1, 4]
 }

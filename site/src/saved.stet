@@ -2,15 +2,27 @@
 // full when it's read.
 import json { Json }
 import ./names { check_name }
-import ./party { Friend, Party }
+import ./party { Friend, Party, first_colors }
 import ./ranking { Dinner }
 
-// Orders are positions on the menu, which keeps the text short.
-pub data SavedParty { menu: List<Text>, ties: List<Int>, friends: List<(Text, List<Int>)> }
+// Orders are positions on the menu, which keeps the text short. An earlier page saved no colors,
+// and drew them in the menu's order.
+pub data SavedParty {
+  menu: List<Text>,
+  ties: List<Int>,
+  friends: List<(Text, List<Int>)>,
+  colors: List<Int>? = none,
+}
+
 pub SavedParty is Json
 
 pub spec fn SavedParty.describes(self, party: Party) -> Bool {
   @menu == party.menu
+    and if @colors is some(colors) {
+      colors == party.colors
+    } else {
+      every place, color in party.colors { color == place }
+    }
     and @spells(@ties, party.tie_order)
     and @friends.size == party.friends.size
     and every i, friend in party.friends {
@@ -28,6 +40,7 @@ pub fn SavedParty.new(party: Party) -> SavedParty {
 
   SavedParty {
     menu: party.menu,
+    colors: party.colors,
     ties: positions_of(party.tie_order, party.menu),
     friends: party.friends.map(
       friend => (copy friend.name, positions_of(friend.ranking, party.menu))
@@ -46,8 +59,10 @@ pub fn SavedParty.restore(self) -> Party? {
     friends.push(Friend { name, ranking: try @dinners_at(positions) })
   }
 
+  colors = @colors else first_colors(@menu.size)
+
   // The names come last, since comparing thousands of them would freeze the page.
-  restored = try Party.from_parts(@menu, try @dinners_at(@ties), friends)
+  restored = try Party.from_parts(@menu, colors, try @dinners_at(@ties), friends)
   if has_good_names(restored) { restored } else { none }
 }
 

@@ -12,6 +12,11 @@ test "a party that breaks a rule isn't restored" {
   bad = each(
     SavedParty { ..good, menu: ["a", "A"] },
     SavedParty { ..good, ties: [0, 2] },
+    SavedParty { ..good, colors: some([3, 3]) },
+    SavedParty { ..good, colors: some([0, 7]) },
+    SavedParty { ..good, colors: some([-1, 0]) },
+    SavedParty { ..good, colors: some([0]) },
+    SavedParty { ..good, colors: some([0, 1, 2]) },
     SavedParty { ..good, friends: [("Ada", [1, 1])] },
     SavedParty { ..good, friends: [("Ada", [1, 0, -1])] },
     SavedParty { ..good, friends: [("", [1, 0])] },

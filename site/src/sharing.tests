@@ -1,5 +1,6 @@
 import test_tabs { css, open_tab }
 import ./fixtures { AnyParty }
+import ./gestures { plate_colors, share }
 import ./saved { SavedParty }
 
 with test_tabs
@@ -8,10 +9,7 @@ fn link_without_tacos() -> Text {
   tab = open_tab("/", browser: "sender")
   tab.click("Remove Tacos")
   tab.click("Pick Salad")
-  tab.click("Share")
-  link = tab.copied() else panic("nothing was copied")
-  (_, fragment) = link.cut('#')
-  "/#{fragment else panic("the link has no fragment")}"
+  share(tab)
 }
 
 test "a link opens the party and its pick in another browser, just once" {
@@ -47,4 +45,28 @@ test "the largest party survives a link and a reload" {
   tab.reload()
   expect tab.texts(css(".tie-order .tag-name")) == renamed.tie_order
   expect tab.texts(css(".ballot .tag-name")) == renamed.friends.flat_map(friend => friend.ranking)
+}
+
+// The page made these before it kept colors or shared an agenda, for Friday without Curry.
+const earlier_link = "/#W3sibWVudSI6WyJQaXp6YSIsIk5vb2RsZXMiLCJUYWNvcyIsIlNhbGFkIl0sInRpZXMiOlsw"
+  + "LDEsMiwzXSwiZnJpZW5kcyI6W1siQWRhIixbMiwxLDAsM11dLFsiQmVuIixbMCwyLDMsMV1d"
+  + "LFsiQ2xlbyIsWzIsMSwwLDNdXSxbIkRldiIsWzEsMCwyLDNdXSxbIkVsaSIsWzAsMSwyLDNd"
+  + "XSxbIkZheSIsWzEsMCwyLDNdXSxbIkd1cyIsWzIsMCwzLDFdXV19LCJTYWxhZCJd"
+
+const earlier_save = `{"menu":["Pizza","Noodles","Tacos","Salad"],"ties":[0,1,2,3],"friends":[`
+  + `["Ada",[2,1,0,3]],["Ben",[0,2,3,1]],["Cleo",[2,1,0,3]],["Dev",[1,0,2,3]],`
+  + `["Eli",[0,1,2,3]],["Fay",[1,0,2,3]],["Gus",[2,0,3,1]]]}`
+
+test "an earlier page's link and save open, with the colors that they had" {
+  linked = open_tab(earlier_link)
+  expect linked.is_visible("No agenda can crown Salad")
+  expect linked.is_visible("It's blocked by Pizza, Noodles and Tacos.")
+  loaded = open_tab("/", browser: "other")
+  loaded.store(:local, "party", earlier_save)
+  loaded.reload()
+  for tab in [linked, loaded] {
+    expect not tab.is_visible("Your saved party couldn't be read, so here's an example.")
+    expect tab.texts(css(".ballot:first-child .tag-name")) == ["Tacos", "Noodles", "Pizza", "Salad"]
+    expect plate_colors(tab, ["Pizza", "Noodles", "Tacos", "Salad"]) == [0, 1, 2, 3]
+  }
 }
