@@ -20,6 +20,11 @@ pub fn party_of(tie_order: Str, rankings: [Str]) -> Party {
     else panic("the test's party isn't valid")
 }
 
+pub fn party_with_menu(menu: [Dinner]) -> Party {
+  Party.from_parts(menu, first_colors(menu.size), menu, [Friend { name: "Ada", ranking: menu }])
+    else panic("the test's menu isn't valid")
+}
+
 pub type DinnerCount = Int where min_dinners <= it <= max_dinners
 pub type FriendCount = Int where 1 <= it <= max_friends
 

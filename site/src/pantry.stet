@@ -13,7 +13,8 @@ const pictures: List<(Text, Text)> = [
   ("Rice", "🍚"), ("Fries", "🍟"), ("Potato", "🥔"), ("Cheese", "🧀"), ("Broccoli", "🥦"),
 ]
 
-// An emoji if the name has a dish that's known, and otherwise the name's first character.
+// An emoji if the name has a dish that's known, and otherwise the first character that can be
+// seen.
 pub fn picture_of(dinner: Str) -> Text {
   words = " {unicode.lower(dinner)}"
   for (dish, picture) in pictures {
@@ -21,7 +22,20 @@ pub fn picture_of(dinner: Str) -> Text {
     if words.contains(" {singular}") { return picture }
   }
 
-  unicode.upper(unicode.first_graphemes(dinner, 1))
+  for character in unicode.graphemes(dinner) {
+    for letter in character.chars {
+      if is_seen(letter) { return unicode.upper(character) }
+    }
+  }
+
+  "?"
+}
+
+// U+2800 is the blank in Braille.
+pub fn is_seen(letter: Char) -> Bool {
+  unicode.is_printable(letter)
+    and not unicode.is_default_ignorable(letter)
+    and letter is not ' ' | '\u{2800}'
 }
 
 // A few known dishes that start with what's been typed, and aren't on the menu yet.
@@ -38,3 +52,4 @@ expect picture_of("Chicken CURRY") == "🍛"
 expect picture_of("One big taco") == "🌮"
 expect picture_of("licorice") == "L"
 expect picture_of("🦑 Squid") == "🦑"
+expect picture_of("\u{200b} thai") == "T" and picture_of("\u{2800}") == "?"
