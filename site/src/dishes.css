@@ -4,6 +4,7 @@
 .ribbon { fill: var(--dish) }
 .food, .name { fill: var(--ink); font-weight: 700; text-anchor: middle }
 .food { font-size: 40px }
+.food .numbered { font-size: 32px }
 .name { font-size: 16px }
 
 .tag {
@@ -20,14 +21,18 @@
 }
 
 .saucer {
+  display: inline-block;
   flex: none;
-  width: 1.5em;
-  border-radius: 50%;
+  min-width: 1.5em;
+  border-radius: 0.75em;
   background: #fffdf8d9;
+  box-shadow: 0 0 0 1px var(--dish), inset 0 0 0 1.5px var(--dish);
   color: var(--ink);
   line-height: 1.5;
   text-align: center;
 }
 
+.saucer.numbered { padding-inline: 0.15em }
+.tag .saucer { box-shadow: none }
 .tag-name { overflow: hidden; text-overflow: ellipsis; white-space: nowrap }
 .tag.dimmed { background: var(--muted); color: var(--muted-foreground) }

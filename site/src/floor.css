@@ -18,7 +18,8 @@ text { font-weight: 700; text-anchor: middle }
 .shadow { fill: #0002 }
 .voter-name { fill: var(--foreground); font-size: 12px }
 .sign path { stroke: #8a6a48; stroke-width: 2.5 }
-.sign circle { fill: #fffdf8; stroke: #8a6a48; stroke-width: 1.2 }
+.sign circle { fill: #fffdf8; stroke: var(--dish); stroke-width: 4.5 }
+.sign.wordy circle { stroke: #8a6a48; stroke-width: 1.2 }
 .sign text { fill: var(--ink); font-size: 17px }
 .sign.wordy text { font-size: 12px }
 .legend { fill: var(--foreground); opacity: 0.8; font-size: 12px; font-weight: 400 }

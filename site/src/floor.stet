@@ -1,10 +1,9 @@
 // The room where the votes are held. Things move between scenes by CSS transitions.
 import unicode
-import ./dishes { Plate, color_of }
+import ./dishes { DrawnMark, Plate, color_of }
 import ./evening
 import ./floor_layout { Camp, FriendSpot, PlateSpot, Staging, floor_width, rug_width }
 import ./names { isolated }
-import ./pantry { picture_of }
 import ./party { Friend }
 import ./people { Mood, Person, mood_at }
 import ./ranking { Dinner }
@@ -95,18 +94,20 @@ view Voter(friend: Friend, number: Int, spot: FriendSpot, winner: Dinner?) {
     style.transition-delay="{200 + number * 30}ms"
   >
     <ellipse class="shadow" cy="21" rx="13" ry="3.5"/>
-    if spot.choice is some(dinner) { <Sign text={picture_of(dinner)}/> }
-    if @winners_place is some(place) { <Sign text={ordinal(place + 1)} is_small/> }
+    if spot.choice is some(dinner) {
+      <Sign class="dish-{color_of(dinner)}"><DrawnMark dinner={dinner}/></Sign>
+    }
+    if @winners_place is some(place) { <Sign class="wordy">{ordinal(place + 1)}</Sign> }
     <Person name={friend.name} mood={@mood} is_walking={@is_walking}/>
     <text class="voter-name" y="35">{unicode.truncate(friend.name, 9)}</text>
   </g>
 }
 
-view Sign(text: Text, is_small: Bool = false) {
-  <g class="sign" class.wordy={is_small}>
+view Sign(children: view(), ...g) {
+  <g class="sign" ...>
     <path d="M9 4L23-10"/>
-    <circle cx="27" cy="-17" r="14"/>
-    <text x="27" y="-17" dominant-baseline="central">{text}</text>
+    <circle cx="30" cy="-17" r="17"/>
+    <text x="30" y="-17" dominant-baseline="central">children()</text>
   </g>
 }
 

@@ -22,7 +22,8 @@
   list-style: none;
 }
 
-.minutes li { flex: auto; width: 4.75rem; margin: 0 }
+.minutes li { flex: auto; width: 5rem; min-width: max-content; margin: 0 }
+.minutes.roomy li { width: 6rem }
 
 .minutes button {
   display: grid;
@@ -38,7 +39,7 @@
 
 .minutes button[aria-current] { border-color: var(--primary) }
 .minutes small { color: var(--muted-foreground) }
-.result { font-size: 0.85rem; font-weight: 700; white-space: nowrap }
+.result { font-size: 0.85rem; font-weight: 700; white-space: nowrap; word-spacing: -0.05em }
 
 /* There's room for the longest line, so that the buttons below it don't move between presses. */
 .narration { min-height: 2.6em }

@@ -1,10 +1,9 @@
 // A meeting as it's played: what the chair says, the buttons that step through it, and the minutes.
 import icons { Icon }
+import ./dishes { Saucer }
 import ./evening
 import ./meeting { Meeting }
-import ./names { isolated }
 import ./narration { narrate }
-import ./pantry { picture_of }
 import ./playback
 import ./voting { Vote }
 import ./wording { describe_vote, score }
@@ -13,7 +12,7 @@ pub view Proceedings(meeting: Meeting) {
   <p class="narration" role="status">{narrate(evening.party, meeting, playback.scene)}</p>
   <div class="desk">
     <Controls meeting={meeting}/>
-    <ol class="minutes" aria-label="Minutes">
+    <ol class="minutes" class.roomy={dishes.has_numbered_marks} aria-label="Minutes">
       for round, vote in meeting.votes key round { <Minute round={round} vote={vote}/> }
     </ol>
   </div>
@@ -68,7 +67,7 @@ view Minute(round: Int, vote: Vote) {
       <small>"Vote {round + 1}"</small>
       <span class="result">
         if @is_counted {
-          "{isolated(picture_of(vote.winner))} {score(vote)} {isolated(picture_of(vote.loser))}"
+          <Saucer dinner={vote.winner}/> " {score(vote)} " <Saucer dinner={vote.loser}/>
         } else {
           "…"
         }

@@ -1,0 +1,54 @@
+import test_tabs { BrowserTab, css, wait }
+import ./gestures { enter, open_with, plate_colors }
+import ./saved { SavedParty }
+
+with test_tabs
+
+fn open_three_ts() -> BrowserTab {
+  saved = SavedParty {
+    menu: ["Thai", "Tapas", "Turkish"],
+    ties: [0, 1, 2],
+    friends: [("Ada", [0, 1, 2]), ("Ben", [1, 2, 0]), ("Cleo", [2, 0, 1])],
+  }
+
+  open_with(saved.restore() else panic("the test's party isn't valid"))
+}
+
+fn plate_marks(tab: BrowserTab, dinners: [Str]) -> List<Text> {
+  dinners.flat_map(dinner => tab.texts(css(".seat[aria-label='Pick {dinner}'] .food")))
+}
+
+test "dinners with one initial have different signs and minutes, which match their plates" {
+  tab = open_three_ts()
+  expect plate_marks(tab, ["Thai", "Tapas", "Turkish"]) == ["T1", "T2", "T3"]
+  tab.click("Pick Thai")
+  tab.click("Vote 1")
+  wait(3s)
+  expect tab.is_visible("Tapas beats Turkish 2–1.")
+  expect tab.texts(css(".sign")) == ["T2", "T2", "T3"]
+  expect tab.texts(css(".sign.dish-1")) == ["T2", "T2"] and tab.texts(css(".sign.dish-2")) == ["T3"]
+  tab.click("Vote 2")
+  wait(3s)
+  expect tab.is_visible("Thai beats Tapas 2–1.")
+  expect tab.texts(css(".sign")) == ["T1", "T2", "T1"]
+  expect tab.texts(css(".sign.dish-0")) == ["T1", "T1"] and tab.texts(css(".sign.dish-1")) == ["T2"]
+  expect tab.texts(css(".result")) == ["T2 2–1 T3", "T1 2–1 T2"]
+  expect List.filled_by(3, color => tab.texts(css(".result .dish-{color}")))
+    == [["T1"], ["T2", "T2"], ["T3"]]
+}
+
+test "each of seven dinners wears its own mark and color, on every plate and tag" {
+  set_time_limit(120s)
+  tab = open_three_ts()
+  menu = ["Thai", "Tapas", "Turkish", "Pizza", "Ramen", "Pho", "T"]
+  for dinner in menu[3..] { enter(tab, "New dinner", dinner) }
+  worn = plate_marks(tab, menu)
+  expect worn == ["T1", "T2", "T3", "🍕", "🍜5", "🍜6", "T7"]
+  for i, color in plate_colors(tab, menu) {
+    expect tab.texts(css(".plate.dish-{color} .food")) == List.filled(2, worn[i])
+
+    // The tags are on three cards, the menu, the tie order and the table.
+    expect tab.texts(css(".tag.dish-{color} .saucer")) == List.filled(6, worn[i])
+    expect tab.texts(css(".tag.dish-{color} .tag-name")) == List<Text>.filled(6, menu[i])
+  }
+}
