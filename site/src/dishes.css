@@ -9,6 +9,7 @@
 
 .tag {
   display: inline-flex;
+  align-items: center;
   gap: 0.3em;
   min-width: 0;
   max-width: 100%;
@@ -34,5 +35,5 @@
 
 .saucer.numbered { padding-inline: 0.15em }
 .tag .saucer { box-shadow: none }
-.tag-name { overflow: hidden; text-overflow: ellipsis; white-space: nowrap }
+.tag-name { min-width: 0; line-height: 1.2; overflow-wrap: anywhere; white-space: normal }
 .tag.dimmed { background: var(--muted); color: var(--muted-foreground) }

@@ -1,4 +1,4 @@
-import test_tabs { BrowserTab, css, wait }
+import test_tabs { BrowserTab, css, open_tab, wait }
 import ./gestures { enter, open_with, plate_colors }
 import ./saved { SavedParty }
 
@@ -51,4 +51,34 @@ test "each of seven dinners wears its own mark and color, on every plate and tag
     expect tab.texts(css(".tag.dish-{color} .saucer")) == List.filled(6, worn[i])
     expect tab.texts(css(".tag.dish-{color} .tag-name")) == List<Text>.filled(6, menu[i])
   }
+}
+
+// Each name is inside its tag, and each tag is inside its card or its cell.
+fn expect_whole_names(tab: BrowserTab) {
+  for holder in [".ballot li", ".odds td:first-child"] {
+    boxes = tab.bounding_boxes(css(holder))
+    for i, name in tab.bounding_boxes(css("{holder} .tag-name")) {
+      box = boxes[i]
+      expect box.x <= name.x and name.x + name.width <= box.x + box.width
+      expect box.y <= name.y and name.y + name.height <= box.y + box.height
+    }
+  }
+
+  expect not tab.overflows_horizontally(css(".tag-name, .tag, .ballot, .odds :has(table), html"))
+}
+
+test "the cards and the table show whole names, also in a vote, and nothing scrolls sideways" {
+  set_time_limit(120s)
+  tab = open_tab("/")
+  tab.resize(each(1280, 390), 800)
+  tab.set_reduced_motion(true)
+  (first, second): (Text, Text) =
+    each(("Thai Palace Downtown", "Thai Palace Riverside"), ("W".repeat(24), "🦑".repeat(24)))
+  for dinner in [first, second] { enter(tab, "New dinner", dinner) }
+  expect tab.count(css(".ballot .tag-name, .odds .tag-name", text: second)) == 8
+  expect_whole_names(tab)
+  tab.click("Pick Salad")
+  tab.click("Vote 6")
+  expect tab.count(css(".dimmed .tag-name", text: first)) == 7
+  expect_whole_names(tab)
 }

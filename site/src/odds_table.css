@@ -2,4 +2,3 @@
 .track { height: 0.7rem; overflow: hidden; border-radius: 3px; background: var(--muted) }
 .bar { display: block; height: 100%; background: var(--dish) }
 .odds { --background: var(--panel) }
-.odds :global(.tag) { max-width: 8.5rem }
