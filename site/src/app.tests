@@ -39,6 +39,10 @@ test "a full table with a long name fits a phone" {
     tab.press_in("Pick {dinner}", "enter")
     expect not tab.overflows_horizontally(css("html"))
   }
+
+  tab.click("Pick {"W".repeat(24)}")
+  tab.click("Try an order anyway")
+  expect not tab.overflows_horizontally(css("html"))
 }
 
 test "the keyboard can undo and redo" {
