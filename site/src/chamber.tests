@@ -1,5 +1,6 @@
 import test_tabs { BrowserTab, css, open_tab, wait }
-import ./gestures { move_by_keys, open_example }
+import ./fixtures { party_with_menu }
+import ./gestures { move_by_keys, open_example, open_with }
 
 with test_tabs
 
@@ -132,4 +133,23 @@ test "in any window, the buttons that pick leave the answer and the focus in vie
   move_by_keys(tab, "Salad in the agenda", "left", 1)
   tab.press_in("Back to Salad", "space")
   expect_answer_and_focus_in_view(tab, height)
+}
+
+test "when every name is as wide as can be, each of the chamber's screens fits a phone" {
+  set_time_limit(120s)
+  (first, second) = ("W".repeat(24), "W".repeat(23))
+  tab = open_with(party_with_menu([first, second]))
+  tab.resize(320, 800)
+  tab.set_reduced_motion(true)
+  expect not tab.overflows_horizontally(css("#chamber, html"))
+  for button in [
+    "Make {first} win",
+    "Pick {second}",
+    "Try an order anyway",
+    "Vote 1",
+    "Next vote",
+  ] {
+    tab.click(button)
+    expect not tab.overflows_horizontally(css("#chamber, html"))
+  }
 }
