@@ -57,7 +57,7 @@ view Agenda(meeting: Meeting) {
       <p>"The first two meet, and each winner faces the next. Drag to try your own order."</p>
     </hgroup>
     if @is_own and evening.favorite is some(favorite) {
-      <button class="small" on.click={pick_by_button(favorite, event)}>
+      <button class="small back" on.click={pick_by_button(favorite, event)}>
         "Back to {isolated(favorite)}"
       </button>
     }
