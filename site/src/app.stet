@@ -1,12 +1,13 @@
 import widgets/shortcuts { Command }
 import widgets/toasts
 import widgets/tooltips
+import ./asking { QuestionDialog }
 import ./ballots { Ballots }
 import ./chamber { Chamber }
 import ./evening
 import ./menu { MenuPanel }
 import ./odds_table { OddsTable }
-import ./sharing { InvitationDialog }
+import ./party { Party }
 import ./sitting { Sitting }
 import ./toolbar { Toolbar }
 import ./wall
@@ -22,13 +23,15 @@ claim never uses Sitting.set_party except [
   MenuPanel,
   Toolbar,
   run,
-  sharing.accept,
+  asking.accept,
+  asking.shuffle,
   wall.remove_dinners,
   evening.follow_other_tab,
 ]
 
-// Another party is only opened by the code that asks first.
-claim never uses evening.open_party except [sharing.offer, InvitationDialog]
+// Another party is only opened, and the rankings are only shuffled, by the code that asks first.
+claim never uses evening.open_party except [asking.offer, QuestionDialog]
+claim never uses Party.shuffle_rankings except [asking.offer_shuffle, QuestionDialog]
 
 type Shortcut = undo | redo
 
@@ -67,7 +70,7 @@ view Page() {
         <OddsTable/>
       </div>
     </main>
-    <InvitationDialog/>
+    <QuestionDialog/>
     <toasts.ToastList/>
     <tooltips.Tooltips/>
   </div>

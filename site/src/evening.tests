@@ -107,6 +107,7 @@ test "a tab that missed another's save catches up, whichever change is tried" {
     "the tie order",
     "Ada's ranking",
   ) {
+    "Shuffle" => for button in ["Shuffle", "Shuffle them"] { tab.click(button) }
     "New dinner" => enter(tab, "New dinner", "Gumbo")
     "Name of friend 1" => enter(tab, "Name of friend 1", "Max")
     "the tie order" => move_by_keys(tab, "Pizza in the tie order", "right", 1)

@@ -1,6 +1,7 @@
 // The buttons that act on the whole party.
 import icons { Icon }
 import widgets/menus
+import ./asking
 import ./evening
 import ./invitation { Invitation }
 import ./samples { Sample }
@@ -14,7 +15,7 @@ pub view Toolbar() {
         <menus.MenuItem on.click={offer_example(sample)}>{sample.title}</menus.MenuItem>
       }
     </menus.Menu>
-    <button data-tip="Give everyone a random ranking" on.click={shuffle()}>
+    <button data-tip="Give everyone a random ranking" on.click={asking.offer_shuffle()}>
       <Icon name={icons.shuffle}/>"Shuffle"
     </button>
     <button
@@ -42,10 +43,5 @@ pub view Toolbar() {
 }
 
 fn offer_example(sample: Sample) {
-  sharing.offer("this example", Invitation { party: sample.party(), favorite: none })
-}
-
-fn shuffle() {
-  seed = Random.below(1 << 32)
-  evening.change_party(party => party.shuffle_rankings(seed))
+  asking.offer("this example", Invitation { party: sample.party(), favorite: none })
 }

@@ -1,5 +1,8 @@
-import test_tabs { css, open_tab, wait }
-import ./gestures { open_example }
+import json
+import test_tabs { BrowserTab, css, open_tab, wait }
+import ./fixtures { party_of }
+import ./gestures { enter, move_by_keys, open_example }
+import ./saved { SavedParty }
 
 with test_tabs
 
@@ -57,4 +60,94 @@ test "every example asks before it replaces someone's own party" {
   expect tab.count(css(".ballot")) == sample.party().friends.size
   tab.click("Undo")
   expect tab.stored(:local, "party") == mine
+}
+
+const question = "Shuffle everyone's rankings?"
+
+fn rankings(tab: BrowserTab) -> List<Text> { tab.texts(css(".ballot .tag-name")) }
+
+fn expect_shuffle_at_once(tab: BrowserTab) {
+  before = rankings(tab)
+  tab.click("Shuffle")
+  expect not tab.is_visible(question) and rankings(tab) != before
+}
+
+fn expect_shuffle_to_ask(tab: BrowserTab) {
+  (before, saved) = (rankings(tab), tab.stored(:local, "party"))
+  tab.click("Shuffle")
+  expect tab.is_visible(question)
+  tab.click("Keep mine")
+  expect rankings(tab) == before and tab.stored(:local, "party") == saved
+}
+
+test "Shuffle asks once for a party of one's own, and not again while it's as Shuffle left it" {
+  set_time_limit(120s)
+  tab = open_tab("/")
+  for _ in 0..3 { expect_shuffle_at_once(tab) }
+  enter(tab, "Name of friend 1", "Zoe")
+  mine = rankings(tab)
+  expect_shuffle_to_ask(tab)
+  for button in ["Shuffle", "Shuffle them"] { tab.click(button) }
+  expect rankings(tab) != mine
+  tab.click("Undo")
+  expect rankings(tab) == mine and tab.value("Name of friend 1") == "Zoe"
+  expect_shuffle_to_ask(tab)
+  tab.click("Redo")
+  expect_shuffle_at_once(tab)
+}
+
+test "no untouched example needs asking about, even with a pick" {
+  set_time_limit(120s)
+  tab = open_tab("/")
+  for sample in Sample.all {
+    open_example(tab, sample.title)
+    tab.click("Pick {sample.party().menu[0]}")
+    expect_shuffle_at_once(tab)
+    tab.click("Undo")
+  }
+}
+
+test "after anything else has changed the party, Shuffle asks again" {
+  set_time_limit(120s)
+  tab = open_tab("/")
+  for _ in 0..2 { tab.click("Shuffle") }
+  match each("Remove Tacos", "Add a friend", "Undo", "tie", "ranking", "other tab", "reload") {
+    "tie" => move_by_keys(tab, "Pizza in the tie order", "right", 1)
+    "ranking" => move_by_keys(tab, "{rankings(tab)[0]} in Ada's ranking", "down", 1)
+    "other tab" => {
+      other = open_tab("/")
+      for button in ["Shuffle", "Shuffle them"] { other.click(button) }
+    }
+    "reload" => tab.reload()
+    button => tab.click(button)
+  }
+
+  expect_shuffle_to_ask(tab)
+}
+
+test "a Shuffle that only caught up with another tab doesn't count as this tab's last" {
+  tab = open_tab("/")
+  theirs = json.encode(SavedParty(party_of("abc", ["cab", "bca"])))
+  tab.store(:local, "party", theirs, is_heard: false)
+  tab.click("Shuffle")
+  expect_shuffle_to_ask(tab)
+  expect tab.stored(:local, "party") == theirs
+}
+
+test "declining a shuffle leaves the pick, the meeting, Undo and Redo alone" {
+  set_time_limit(120s)
+  tab = open_tab("/")
+  for button in ["Remove Tacos", "Add a friend", "Undo", "Pick Salad", "Vote 2"] {
+    tab.click(button)
+  }
+
+  wait(3s)
+  tab.click("Shuffle")
+  if each(true, false) { tab.click("Keep mine") } else { tab.press("escape") }
+  expect tab.is_visible("An agenda that crowns Salad")
+    and tab.is_visible("Curry beats Noodles 5–2.")
+  tab.click("Undo")
+  expect tab.count(css(".seat")) == 5 and tab.is_disabled("Undo")
+  for _ in 0..2 { tab.click("Redo") }
+  expect tab.count(css(".ballot")) == 8
 }
