@@ -30,7 +30,7 @@ fn is_an_example(party: Party) -> Bool { Sample.all.any(sample => sample.party()
 
 fn accept(invitation: Invitation) {
   @unanswered = none
-  evening.open_party(invitation.party, invitation.favorite)
+  evening.open_party(invitation)
 }
 
 fn shuffle() {

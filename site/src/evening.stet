@@ -2,6 +2,7 @@
 import storage
 import extra/undo { History }
 import widgets/toasts
+import ./invitation { Invitation }
 import ./meeting { Meeting, Scene }
 import ./party { Party }
 import ./playback
@@ -45,6 +46,10 @@ task report_damaged_save {
 
 pub fn pick(dinner: Dinner, by_keyboard: Bool = false) {
   @sitting.pick(dinner)
+  play_answer(by_keyboard)
+}
+
+fn play_answer(by_keyboard: Bool = false) {
   if @meeting is none { playback.pause() } else { playback.play() }
   if by_keyboard { scrolling.show_answer_and_focus() } else { scrolling.show_answer() }
 }
@@ -68,11 +73,14 @@ pub fn set_party(next: Party) {
   save_party(next)
 }
 
-pub fn open_party(next: Party, wanted: Dinner?) {
-  set_party(next)
+pub fn open_party(invitation: Invitation) {
+  set_party(invitation.party)
   @sitting.pick(none)
   playback.pause()
-  if @party == next and wanted is some(dinner) { pick(dinner) }
+  if @party != invitation.party { return }
+  @sitting.pick(invitation.favorite)
+  if invitation.own_agenda is some(agenda) { @sitting.arrange(agenda) }
+  if @favorite is not none or @own_agenda is not none { play_answer() }
 }
 
 pub fn undo_change() {

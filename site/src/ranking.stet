@@ -12,8 +12,9 @@ pub fn has_no_repeats(dinners: [Dinner]) -> Bool {
 
 // Whether `order` has every dinner on the menu exactly once, and nothing else.
 pub fn is_order_of(order: [Dinner], menu: [Dinner]) -> Bool {
-  has_no_repeats(order)
-    and order.all(dinner => menu.has(dinner))
+  // Strangers are ruled out first, since comparing thousands of them would freeze the page.
+  order.all(dinner => menu.has(dinner))
+    and has_no_repeats(order)
     and menu.all(dinner => order.has(dinner))
 }
 

@@ -9,7 +9,7 @@ import ./invitation { Invitation }
 pub action copy_link() {
   skip if running
 
-  invitation = Invitation { party: evening.party, favorite: evening.favorite }
+  invitation = Invitation.to(evening.sitting)
   if await Clipboard.write("{window.origin}/#{invitation.write()}") {
     toasts.show("The link is copied. Send it to your friends!", kind: :success)
   } else {

@@ -1,9 +1,12 @@
-import test_tabs { css, open_tab }
+import test_tabs { BrowserTab, css, open_tab, wait }
 import ./fixtures { AnyParty }
-import ./gestures { plate_colors, share }
+import ./gestures { move_by_keys, open_example, plate_colors, share }
+import ./samples { Sample }
 import ./saved { SavedParty }
 
 with test_tabs
+
+fn agenda_in(tab: BrowserTab) -> List<Text> { tab.texts(css(".agenda .tag-name")) }
 
 fn link_without_tacos() -> Text {
   tab = open_tab("/", browser: "sender")
@@ -41,7 +44,9 @@ test "the largest party survives a link and a reload" {
   var saved = SavedParty(party)
   for i, edit dinner in saved.menu { dinner = "{i}\"#%{"🦑".repeat(20)}" }
   renamed = saved.restore() else panic("the long names were refused")
-  tab = open_tab("/#{Invitation { party: renamed, favorite: none }.write()}")
+  invitation = Invitation { party: renamed, favorite: none, own_agenda: renamed.tie_order }
+  tab = open_tab("/#{invitation.write()}")
+  expect agenda_in(tab) == renamed.tie_order and tab.is_visible("Pause")
   tab.reload()
   expect tab.texts(css(".tie-order .tag-name")) == renamed.tie_order
   expect tab.texts(css(".ballot .tag-name")) == renamed.friends.flat_map(friend => friend.ranking)
@@ -69,4 +74,51 @@ test "an earlier page's link and save open, with the colors that they had" {
     expect tab.texts(css(".ballot:first-child .tag-name")) == ["Tacos", "Noodles", "Pizza", "Salad"]
     expect plate_colors(tab, ["Pizza", "Noodles", "Tacos", "Salad"]) == [0, 1, 2, 3]
   }
+}
+
+test "a link plays the sender's own agenda, which isn't saved, and keeps their pick" {
+  set_time_limit(120s)
+  sender = open_tab("/", browser: "sender")
+  sender.click("Pick Salad")
+  move_by_keys(sender, "Salad in the agenda", "left", 1)
+  link = share(sender)
+  tab = open_tab(link)
+  expect tab.is_visible("Your agenda crowns Curry")
+  expect agenda_in(tab) == ["Tacos", "Pizza", "Noodles", "Salad", "Curry"]
+  wait(20s)
+  expect tab.texts(css(".result")) == ["🍕 4–3 🌮", "🍜 4–3 🍕", "🍜 5–2 🥗", "🍛 5–2 🍜"]
+  tab.click("Back to Salad")
+  expect tab.is_visible("An agenda that crowns Salad")
+  sender.reload()
+  expect sender.is_visible("You're in the chair")
+}
+
+test "an order that's tried anyway is shared too, and a link without one takes it away" {
+  set_time_limit(120s)
+  sender = open_tab("/", browser: "sender")
+  open_example(sender, "Stuck behind a wall")
+  sender.click("Pick Omelet")
+  link_to_wall = share(sender)
+  sender.click("Try an order anyway")
+  tab = open_tab("/")
+  tab.click("Add a friend")
+  tab.visit(share(sender))
+  tab.click("Open it")
+  expect tab.is_visible("Your agenda crowns Dumplings") and tab.is_visible("Back to Omelet")
+  expect agenda_in(tab) == agenda_in(sender) and tab.is_visible("Pause")
+  tab.visit(link_to_wall)
+  expect tab.is_visible("No agenda can crown Omelet")
+}
+
+test "a link whose order lacks a dinner, or has one twice, is refused and changes nothing" {
+  var order: List<Text> = ["Tacos", "Pizza", "Noodles", "Salad"]
+  if each(false, true) { order.extend(["Curry", "Salad"]) }
+  invitation = Invitation { party: Sample.friday.party(), favorite: "Salad", own_agenda: order }
+  tab = open_tab("/")
+  open_example(tab, "The smallest whirlpool")
+  tab.click("Pick Pizza")
+  saved = tab.stored(:local, "party")
+  tab.visit("/#{invitation.write()}")
+  expect tab.is_visible("That link is damaged, so it wasn't opened.")
+  expect tab.is_visible("An agenda that crowns Pizza") and tab.stored(:local, "party") == saved
 }
