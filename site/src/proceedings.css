@@ -22,7 +22,7 @@
   list-style: none;
 }
 
-.minutes li { flex: auto; width: 5rem; min-width: max-content; margin: 0 }
+.minutes li { flex: auto; width: 4.75rem; min-width: max-content; margin: 0 }
 .minutes.roomy li { width: 6rem }
 
 .minutes button {
