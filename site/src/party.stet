@@ -79,6 +79,12 @@ pub fn Party.place_of(self, dinner: Dinner) -> Int {
   @menu.find(dinner) else panic("{dinner} isn't on the menu")
 }
 
+pub proof fn no_two_share_a_color(party: Party, dinner: Dinner, other: Dinner) {
+  require party.menu.has(dinner) and party.menu.has(other) and dinner != other
+  claim party.color_of(dinner) != party.color_of(other)
+}
+
+// Each dinner on the smaller menu has the same color in both parties.
 pub spec fn Party.has_its_colors_in(self, larger: Party) -> Bool {
   every dinner in @menu {
     larger.menu.has(dinner) and @color_of(dinner) == larger.color_of(dinner)
