@@ -30,8 +30,9 @@ It's written in Stet, whose pages are experimental, and has only been tried in C
 ## How it behaves
 
 - **Marks.** A dinner's mark is its picture, or else the first character of its name that can be
-  seen. Dinners that would share one each add the number of their color, as in T1, T2 and 🍜6. The
-  same mark is on a dinner's plates and tags, and with its color on the signs and in the minutes.
+  seen, or "?" if none can. Dinners that would share one each add the number of their color, as in
+  T1, T2 and 🍜6. The same mark is on a dinner's plates and tags, and with its color on the signs and
+  in the minutes.
 - **Colors.** A dinner keeps its color for as long as it's on the menu, through a reload, Undo and a
   link. A new dinner takes the first color that's free.
 - **Names.** Ranking cards and the table show whole names, and only a plate may shorten one. Two
@@ -64,8 +65,10 @@ These hold for every party that the page allows. The files are in site/src.
 | The tiers are always found, and hold every dinner once. Each is one dinner or a circle of majorities, and beats all the later ones. The first is exactly the dinners that can win. | currents.stet, circles.stet |
 | "Any dinner can win", "Only these 3 can win", "wins in any order" and "It would have won in any order" are only said when they're true. The dinner that the first screen suggests can win. | wording.stet, narration.stet, odds.stet |
 | Adding or removing a dinner changes nobody's preference between two others, and so no other vote. A new dinner goes last. An edit to one friend, or to the tie order, changes just that. | party.stet, voting.stet |
-| The compiler checks that a link or an example is only opened by the code that asks first. When that code asks is only tested. | app.stet |
-| If a party's names are valid, its save reads back as the same party, and its link as the same party and pick. | saved.stet, invitation.stet |
+| No two dinners on a menu have the same color. No edit changes a color, and nor does adding or removing another dinner. | party.stet |
+| No two dinners on a menu have both the same picture and the same number. A dinner has a number exactly when another's picture is like its own. Finding the pictures, and judging which are alike, is only tested. | marks.stet |
+| The compiler checks that a link or an example is only opened, and the rankings are only shuffled, by the code that asks first. When that code asks is only tested. | app.stet |
+| If a party's names are valid, its save reads back as the same party, colors included, and its link as the same party, pick and own agenda. A link is only read if any order in it has each dinner exactly once. | saved.stet, invitation.stet |
 
 The search grows a ladder beneath the pick, in which each dinner beats the one below it. If the
 ladder takes in the whole menu, it's the agenda. Otherwise the dinners that are left are the
@@ -88,7 +91,13 @@ vote that the meeting doesn't have. That the controls never ask for one of those
 
 ## What's only tested
 
-- All that's drawn, including where an arrow starts and ends, and that voters and scores keep apart.
+- All that's drawn, including where an arrow starts and ends, which way its head points, which mark
+  and color a dinner wears, that names are whole, and that voters and scores keep apart.
+- Which pictures are alike. Invisible characters and other spellings of a letter are seen through,
+  and so are the common Greek and Cyrillic twins of a capital. Other near twins, such as O and 0,
+  count as different.
+- What's in view, and what has the focus, after a pick by keyboard.
+- That an earlier page's saves and links open, and that the page plays what a link holds.
 - The other sentences, such as the circle that the caption spells out, and that a right-to-left name
   leaves a sentence in order.
 - The minutes, and the timers that play a meeting.
