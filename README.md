@@ -5,13 +5,14 @@ in a whirlpool, whoever sets the order of the votes chooses the dinner.
 
 - **Pick a plate.** The page finds an *agenda*, a series of two-way votes in which each winner meets
   the next challenger, and little voters cross the floor to carry it out. If no agenda would work,
-  you see the dinners that block yours.
+  you see the dinners that block yours, and the way through that wall if there is one.
+- **Let friends step out** of the room and come back, without losing their rankings.
 - **Drag the agenda** to see what another order would elect.
 - **Make it your party,** with 2 to 7 dinners and 1 to 12 friends. Drag the rankings and the tie
   order, or start from an example. The party is kept in your browser, and changes to it can be undone
   until you leave the page or change it in another tab.
-- **Share** copies a link that holds the names, the colors, the rankings, your pick and your own
-  agenda. A link or an example asks before it replaces a party of your own.
+- **Share** copies a link that holds the names, the colors, the rankings, who's out, your pick and
+  your own agenda. A link or an example asks before it replaces a party of your own.
 
 It's written in Stet, whose pages are experimental, and has only been tried in Chromium.
 
@@ -23,12 +24,29 @@ It's written in Stet, whose pages are experimental, and has only been tried in C
 ## What must always hold
 
 - No two dinners on one menu have the same mark or the same color, whatever they're called.
+- Every count and answer is what it would be if only the friends in the room existed. Stepping out
+  and coming back changes nobody's ranking.
+- Someone is always in the room.
+- A way that's offered really lets the pick win, and no way moves fewer friends. The page says that
+  there's none only when there's none.
 - A link opens the party, the pick and the agenda that its sender saw.
-- Every save and link from an earlier page still opens, with the same party, pick and colors. One
-  that holds no colors has them in the order of its menu.
+- Every save and link from an earlier page still opens, with the same party, pick and colors, and
+  with everyone in the room. One that holds no colors has them in the order of its menu.
 
 ## How it behaves
 
+- **A friend who's out** isn't counted anywhere, but is one of the twelve. Their card is marked, can
+  be edited and highlights no vote. Shuffle and changes to the menu reach their ranking, and leave
+  them out. On the floor they wait by a door, with no sign. The last one in the room can neither step
+  out nor be sent home, and a new friend starts in the room.
+- **Who's out is part of the party,** so it's saved, undone, shared and followed by another tab. A
+  save or a link in which everyone's out is damaged.
+- **The way through** a wall has friends step out or come back, changes the tie order, or both. It's
+  the one that moves the fewest friends, then one that keeps the tie order, and then the one whose
+  movers have the earliest cards. The same party and pick always get the same new tie order. After a
+  pick, the way and its button are in view with the heading.
+- **Open the way** makes it one change, for one Undo, and plays an agenda that crowns the pick. A wall
+  with no way has no door and no such button.
 - **Marks.** A dinner's mark is its picture, or else the first character of its name that can be
   seen, or "?" if none can. Dinners that would share one each add the number of their color, as in
   T1, T2 and 🍜6. The same mark is on a dinner's plates and tags, and with its color on the signs and
