@@ -20,6 +20,13 @@ pub fn party_of(tie_order: Str, rankings: [Str]) -> Party {
     else panic("the test's party isn't valid")
 }
 
+// The friends are given by their cards, which are numbered from 0.
+pub fn with_out(party: Party, friends: [Int]) -> Party {
+  var smaller = copy party
+  for friend in friends { smaller.set_out(friend, true) }
+  smaller
+}
+
 pub fn party_with_menu(menu: [Dinner]) -> Party {
   Party.from_parts(menu, first_colors(menu.size), menu, [Friend { name: "Ada", ranking: menu }])
     else panic("the test's menu isn't valid")
@@ -28,8 +35,9 @@ pub fn party_with_menu(menu: [Dinner]) -> Party {
 pub type DinnerCount = Int where min_dinners <= it <= max_dinners
 pub type FriendCount = Int where 1 <= it <= max_friends
 
-// A test takes one of these as a parameter, to be tried on parties of every size.
-pub data AnyParty { dinner_count: DinnerCount, friend_count: FriendCount, seed: u32 }
+// A test takes one of these as a parameter, to be tried on parties of every size. `out` has a bit
+// for each friend, who steps out if it's set, unless they're the last in the room.
+pub data AnyParty { dinner_count: DinnerCount, friend_count: FriendCount, seed: u32, out: u16 = 0 }
 
 pub fn AnyParty.build(self) -> Party {
   var rng = random.new(@seed)
@@ -43,9 +51,16 @@ pub fn AnyParty.build(self) -> Party {
   rng.shuffle(edit order)
   var colors = first_colors(max_dinners)
   rng.shuffle(edit colors)
-  Party.from_parts(menu, colors[..menu.size], order, friends)
+  var party = Party.from_parts(menu, colors[..menu.size], order, friends)
     else panic("a shuffled party isn't valid")
+  for friend in 0..@friend_count {
+    party.set_out(friend, has_bit(@out, friend) and not party.is_last_in_room(friend))
+  }
+
+  party
 }
+
+pub fn has_bit(bits: Int, place: Int) -> Bool { ((bits >> place) & 1) == 1 }
 
 pub fn every_order(menu: [Dinner]) -> List<List<Dinner>> {
   if menu.is_empty() { return [[]] }
@@ -63,7 +78,10 @@ pub fn plain_winner(party: Party, agenda: [Dinner]) -> Dinner {
   for challenger in agenda[1..] {
     // The tie order is worth half a friend.
     var lead = lean(party.tie_order, challenger, holder)
-    for friend in party.friends { lead += 2 * lean(friend.ranking, challenger, holder) }
+    for friend in party.friends {
+      if not friend.is_out { lead += 2 * lean(friend.ranking, challenger, holder) }
+    }
+
     if lead > 0 { holder = challenger }
   }
 

@@ -7,6 +7,10 @@ import ./sitting { Sitting }
 import ./voting { Vote }
 
 pub const floor_width = 640.0
+pub const floor_height = 380.0
+
+// Those who are out wait in a hall, which is drawn below the floor.
+pub const hall_height = 100.0
 pub const rug_width = 292.0
 const middle = floor_width / 2.0
 const plate_y = 66.0
@@ -33,6 +37,10 @@ pub data Staging {
 
 pub fn stage(sitting: Sitting) -> Staging {
   claim result.friends.size == sitting.party.friends.size
+  claim every i, friend in sitting.party.friends {
+    if friend.is_out { result.friends[i].is_waiting() }
+  }
+
   claim if sitting.current_vote() is some(vote) {
     result.shows(sitting.party, vote, sitting.scene is :counted(_))
   } else {
@@ -64,7 +72,9 @@ pub spec fn Staging.shows(self, party: Party, vote: Vote, is_counted: Bool) -> B
     and @camps.all(camp => camp.reports(vote, is_counted) and @serves(camp))
     and @friends.size == party.friends.size
     and every i, friend in party.friends {
-      if ranks_above(friend.ranking, left.dinner, right.dinner) {
+      if friend.is_out {
+        @friends[i].is_waiting()
+      } else if ranks_above(friend.ranking, left.dinner, right.dinner) {
         @friends[i].is_at(:left, left.dinner)
       } else {
         @friends[i].is_at(:right, right.dinner)
@@ -88,6 +98,9 @@ spec fn Staging.serves(self, camp: Camp) -> Bool {
 spec fn FriendSpot.is_at(self, side: Side, dinner: Dinner) -> Bool {
   @choice == dinner and (@at.x - side.x).abs() < rug_width / 2.0
 }
+
+// The friend is off the floor, and holds up no dinner's sign.
+spec fn FriendSpot.is_waiting(self) -> Bool { @choice is none and @at.y > floor_height }
 
 // The two rugs don't overlap.
 claim Side.left.x + rug_width < Side.right.x
@@ -140,7 +153,7 @@ fn Staging.send_supporters(edit self, party: Party, side: Side, dinner: Dinner, 
   claim identical(self, Staging { ..old self, friends: @friends })
     and @friends.size == party.friends.size
   claim every i, friend in party.friends {
-    if ranks_above(friend.ranking, dinner, rival) {
+    if friend.votes_for(dinner, rival) {
       @friends[i].is_at(side, dinner)
     } else {
       identical(@friends[i], (old @friends)[i])
@@ -150,11 +163,10 @@ fn Staging.send_supporters(edit self, party: Party, side: Side, dinner: Dinner, 
   var supporters = List<Int>()
   for i, friend in party.friends {
     invariant every other in 0..party.friends.size {
-      supporters.has(other)
-        == (other < i and ranks_above(party.friends[other].ranking, dinner, rival))
+      supporters.has(other) == (other < i and party.friends[other].votes_for(dinner, rival))
     }
 
-    if ranks_above(friend.ranking, dinner, rival) { supporters.push(i) }
+    if friend.votes_for(dinner, rival) { supporters.push(i) }
   }
 
   // A crowd of three rows has to be smaller to fit on its rug.
@@ -218,10 +230,28 @@ fn line_up(dinners: [Dinner], scale: F64) -> List<PlateSpot> {
   })
 }
 
-// With the whole floor to stand on, the friends can be drawn larger.
 fn gather(party: Party) -> List<FriendSpot> {
-  (count, scale) = (party.friends.size, 1.3)
-  List.filled_by(count, i => FriendSpot { at: place_in_crowd(i, count, middle, 6, scale), scale })
+  (friends, voters) = (party.friends, party.voter_count())
+  List.filled_by(friends.size, i => {
+    place = friends[..i].count(earlier => earlier.is_out == friends[i].is_out)
+    if friends[i].is_out {
+      spot_in_hall(place, friends.size - voters)
+    } else {
+      spot_on_floor(place, voters)
+    }
+  })
+}
+
+// With the whole floor to stand on, the friends can be drawn larger.
+fn spot_on_floor(place: Int, count: Int) -> FriendSpot {
+  scale = 1.3
+  FriendSpot { at: place_in_crowd(place, count, middle, 6, scale), scale }
+}
+
+// They line up from the door, and a long line has to be smaller to fit.
+fn spot_in_hall(place: Int, count: Int) -> FriendSpot {
+  scale = if count > 8 { 0.72 } else { 1.0 }
+  FriendSpot { at: Point { x: 112.0 + F64(place) * 68.0 * scale, y: floor_height + 56.0 }, scale }
 }
 
 fn place_in_crowd(

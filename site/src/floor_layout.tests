@@ -16,9 +16,17 @@ test "each side's crowd is those who prefer its dinner, and matches its count" (
     sitting.show(:counted(round))
     staging = stage(sitting)
     [left, right] = staging.camps else panic("a vote has two sides")
-    expect left.count == staging.friends.count(spot => spot.at.x < middle)
-    expect right.count == staging.friends.count(spot => spot.at.x > middle)
+    on_floor = staging.friends.filter(spot => spot.at.y < floor_height)
+    expect left.count == on_floor.count(spot => spot.at.x < middle)
+    expect right.count == on_floor.count(spot => spot.at.x > middle)
     for i, spot in staging.friends {
+      if party.friends[i].is_out {
+        expect spot.choice is none and spot.at.y > floor_height and spot.at.x < floor_width - 30.0
+        expect staging.friends.count(other => other.at.distance_to(spot.at) < 60.0 * spot.scale)
+          == 1
+        continue
+      }
+
       preferred =
         party.friends[i].ranking.first_where(it => it == left.dinner or it == right.dinner)
       expect spot.choice == preferred and (spot.at.x < middle) == (preferred == left.dinner)

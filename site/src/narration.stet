@@ -41,5 +41,5 @@ fn regrets(party: Party, winner: Dinner) -> Text {
     return "And yet every single friend would rather have {preferred}."
   }
 
-  "And yet {vote.for_winner} of the {party.friends.size} friends would rather have {preferred}."
+  "And yet {vote.for_winner} of the {party.voter_count()} friends would rather have {preferred}."
 }

@@ -21,7 +21,7 @@ pub fn standings(party: Party) -> List<Standing> {
 
   party.menu.map(dinner => Standing {
     dinner,
-    first_choices: party.friends.count(friend => friend.ranking[0] == dinner),
+    first_choices: party.friends.count(friend => not friend.is_out and friend.ranking[0] == dinner),
     rivals_beaten: party.menu.count(rival => beats(party, dinner, rival)),
     agendas_won: endings.get(Position { holder: dinner, waiting: [] }) else 0,
   })

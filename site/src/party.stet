@@ -1,14 +1,21 @@
 // The dinners, the friends and how they rank them.
 import random
-import ./ranking { Dinner, agree_on, has_no_repeats, is_order_of, appended, struck_out }
+import ./ranking {
+  Dinner, agree_on, has_no_repeats, is_order_of, appended, ranks_above, struck_out,
+}
 
 // The upper limits are what the drawings have room for.
 pub const min_dinners = 2
 pub const max_dinners = 7
 pub const max_friends = 12
 
-// The ranking starts with the dinner that they like best.
-pub data Friend { name: Text, ranking: List<Dinner> }
+// The ranking starts with the dinner that they like best. A friend who's out of the room keeps it,
+// but has no vote.
+pub data Friend { name: Text, ranking: List<Dinner>, is_out: Bool = false }
+
+pub fn Friend.votes_for(self, dinner: Dinner, rival: Dinner) -> Bool {
+  not @is_out and ranks_above(@ranking, dinner, rival)
+}
 
 // There are as many colors as a full menu has dinners, and they're numbered from 0.
 pub fn are_colors_for(colors: [Int], menu: [Dinner]) -> Bool {
@@ -32,6 +39,7 @@ pub type Party {
   claim min_dinners <= @menu.size <= max_dinners and has_no_repeats(@menu)
   claim are_colors_for(@colors, @menu)
   claim 1 <= @friends.size <= max_friends
+  claim any friend in @friends { not friend.is_out }
   claim is_order_of(@tie_order, @menu)
   claim every friend in @friends { is_order_of(friend.ranking, @menu) }
   // An edit changes either the friends or the tie order, and leaves the rest alone.
@@ -50,6 +58,7 @@ pub fn Party.from_parts(
       and has_no_repeats(menu)
       and are_colors_for(colors, menu)
       and 1 <= friends.size <= max_friends
+      and friends.any(friend => not friend.is_out)
       and is_order_of(tie_order, menu)
       and friends.all(friend => is_order_of(friend.ranking, menu)))
   claim if result is some(party) {
@@ -62,9 +71,24 @@ pub fn Party.from_parts(
   if not (min_dinners <= menu.size <= max_dinners and has_no_repeats(menu)) { return none }
   if not are_colors_for(colors, menu) { return none }
   if not (1 <= friends.size <= max_friends) { return none }
+  if friends.all(friend => friend.is_out) { return none }
   if not is_order_of(tie_order, menu) { return none }
   if not friends.all(friend => is_order_of(friend.ranking, menu)) { return none }
   Party { menu, colors, tie_order, friends }
+}
+
+pub spec fn Party.voters(self) -> List<Friend> { @friends.filter(friend => not friend.is_out) }
+
+pub fn Party.voter_count(self) -> Int {
+  claim result == @voters().size
+
+  @friends.count(friend => not friend.is_out)
+}
+
+pub fn Party.is_anyone_out(self) -> Bool { @friends.any(friend => friend.is_out) }
+
+pub fn Party.is_last_in_room(self, friend: Int) -> Bool {
+  every i, other in @friends { i == friend or other.is_out }
 }
 
 pub fn Party.color_of(self, dinner: Dinner) -> Int {
@@ -106,7 +130,9 @@ pub fn Party.set_ranking(edit self, friend: Int, ranking: [Dinner]) {
 
 pub fn Party.shuffle_rankings(edit self, seed: Int) {
   claim @friends.size == old @friends.size
-  claim every i, friend in old @friends { @friends[i].name == friend.name }
+  claim every i, friend in old @friends {
+    @friends[i].name == friend.name and @friends[i].is_out == friend.is_out
+  }
 
   var generator = random.new(seed), ranking = copy @menu
   for friend in 0..@friends.size {
@@ -124,7 +150,7 @@ pub fn Party.set_tie_order(edit self, order: [Dinner]) {
 
 pub fn Party.add_friend(edit self, name: Str) {
   require @friends.size < max_friends
-  claim @friends == old @friends + [Friend { name, ranking: @menu }]
+  claim @friends == old @friends + [Friend { name, ranking: @menu, is_out: false }]
 
   @friends.push(Friend { name, ranking: @menu })
 }
@@ -135,21 +161,29 @@ pub fn Party.rename_friend(edit self, friend: Int, name: Str) {
   @friends[friend].name = name
 }
 
+pub fn Party.set_out(edit self, friend: Int, is_out: Bool) {
+  require not (is_out and @is_last_in_room(friend))
+  claim @friends == (old @friends).with_item_at(friend, Friend { ..(old @friends)[friend], is_out })
+
+  @friends[friend].is_out = is_out
+}
+
 pub fn Party.remove_friend(edit self, friend: Int) {
-  require @friends.size > 1
+  require not @is_last_in_room(friend)
   claim @friends == (old @friends).without(friend)
 
   _ = @friends.remove(friend)
 }
 
-// The parties have the same friends, and neither they nor the tie order have changed their minds
-// about any two dinners on the smaller menu.
+// The parties have the same friends, in the room and out of it, and neither they nor the tie order
+// have changed their minds about any two dinners on the smaller menu.
 pub spec fn Party.is_part_of(self, larger: Party) -> Bool {
   @menu.all(dinner => larger.menu.has(dinner))
     and agree_on(@menu, @tie_order, larger.tie_order)
     and @friends.size == larger.friends.size
     and every i, friend in @friends {
       friend.name == larger.friends[i].name
+        and friend.is_out == larger.friends[i].is_out
         and agree_on(@menu, friend.ranking, larger.friends[i].ranking)
     }
 }

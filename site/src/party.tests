@@ -1,4 +1,4 @@
-import ./fixtures { dinners, friends_who_rank, party_of }
+import ./fixtures { dinners, friends_who_rank, party_of, with_out }
 
 fn is_accepted(menu: Str, tie_order: Str, rankings: [Str]) -> Bool {
   colors = first_colors(menu.size)
@@ -51,4 +51,31 @@ test "a new dinner takes the first color that's free" {
   party = party_of("abcdefg", ["abcdefg"]).without_dinners(dinners("eb"))
   expect party.colors == [0, 2, 3, 5, 6]
   expect party.with_dinner("x").with_dinner("y").colors == [0, 2, 3, 5, 6, 1, 4]
+}
+
+fn who_is_out(party: Party) -> List<Text> {
+  party.friends.filter(friend => friend.is_out).map(friend => copy friend.name)
+}
+
+test "stepping out and coming back leaves the party as it was" {
+  party = party_of("abc", ["acb", "bca", "cab"])
+  var changed = with_out(party, [1])
+  expect changed != party and changed.voter_count() == 2 and who_is_out(changed) == ["bca"]
+  changed.set_out(1, false)
+  expect changed == party
+}
+
+test "someone is always in the room" {
+  party = with_out(party_of("abc", ["acb", "bca", "cab"]), [0, 2])
+  expect List.filled_by(3, friend => party.is_last_in_room(friend)) == [false, true, false]
+  nobody = party.friends.map(friend => Friend { ..friend, is_out: true })
+  expect Party.from_parts(party.menu, party.colors, party.tie_order, nobody) is none
+}
+
+test "changes reach a friend who's out and leave them out, and a new friend is in the room" {
+  var party = with_out(party_of("abcd", ["cbad", "abcd"]), [0]).with_dinner("e").without_dinner("b")
+  expect party.friends[0].ranking == dinners("cade")
+  party.shuffle_rankings(1)
+  party.add_friend("Zoe")
+  expect party.friends[0].ranking != dinners("cade") and who_is_out(party) == ["cbad"]
 }

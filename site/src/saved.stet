@@ -6,12 +6,14 @@ import ./party { Friend, Party, first_colors }
 import ./ranking { Dinner }
 
 // Orders are positions on the menu, which keeps the text short. An earlier page saved no colors,
-// and drew them in the menu's order.
+// and drew them in the menu's order. `out` says of each friend whether they're out of the room,
+// which on an earlier page nobody was.
 pub data SavedParty {
   menu: List<Text>,
   ties: List<Int>,
   friends: List<(Text, List<Int>)>,
   colors: List<Int>? = none,
+  out: List<Bool>? = none,
 }
 
 pub SavedParty is Json
@@ -22,6 +24,11 @@ pub spec fn SavedParty.describes(self, party: Party) -> Bool {
       colors == party.colors
     } else {
       every place, color in party.colors { color == place }
+    }
+    and if @out is some(out) {
+      out == party.friends.map(friend => friend.is_out)
+    } else {
+      not party.is_anyone_out()
     }
     and @spells(@ties, party.tie_order)
     and @friends.size == party.friends.size
@@ -41,6 +48,7 @@ pub fn SavedParty.new(party: Party) -> SavedParty {
   SavedParty {
     menu: party.menu,
     colors: party.colors,
+    out: party.friends.map(friend => friend.is_out),
     ties: positions_of(party.tie_order, party.menu),
     friends: party.friends.map(
       friend => (copy friend.name, positions_of(friend.ranking, party.menu))
@@ -54,9 +62,11 @@ pub fn SavedParty.restore(self) -> Party? {
     if @describes(party) and has_good_names(party) { result == party }
   }
 
+  out = @out else List.filled(@friends.size, false)
+  if out.size != @friends.size { return none }
   var friends = List<Friend>()
-  for (name, positions) in @friends {
-    friends.push(Friend { name, ranking: try @dinners_at(positions) })
+  for i, (name, positions) in @friends {
+    friends.push(Friend { name, ranking: try @dinners_at(positions), is_out: out[i] })
   }
 
   colors = @colors else first_colors(@menu.size)

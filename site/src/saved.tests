@@ -17,6 +17,9 @@ test "a party that breaks a rule isn't restored" {
     SavedParty { ..good, colors: some([-1, 0]) },
     SavedParty { ..good, colors: some([0]) },
     SavedParty { ..good, colors: some([0, 1, 2]) },
+    SavedParty { ..good, out: some([true]) },
+    SavedParty { ..good, out: some([]) },
+    SavedParty { ..good, out: some([false, false]) },
     SavedParty { ..good, friends: [("Ada", [1, 1])] },
     SavedParty { ..good, friends: [("Ada", [1, 0, -1])] },
     SavedParty { ..good, friends: [("", [1, 0])] },

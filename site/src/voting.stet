@@ -15,9 +15,9 @@ pub spec fn Vote.is_true_of(self, party: Party) -> Bool {
   are_rivals(party, @winner, @loser) and self == hold_vote(party, @winner, @loser)
 }
 
-// How many friends would rather have `dinner` than `rival`.
+// How many friends in the room would rather have `dinner` than `rival`.
 fn support(party: Party, dinner: Dinner, rival: Dinner) -> Int {
-  party.friends.count(friend => ranks_above(friend.ranking, dinner, rival))
+  party.friends.count(friend => friend.votes_for(dinner, rival))
 }
 
 pub fn beats(party: Party, dinner: Dinner, rival: Dinner) -> Bool {
@@ -29,15 +29,15 @@ pub fn hold_vote(party: Party, first: Dinner, second: Dinner) -> Vote {
   spec won = result.winner
   spec lost = result.loser
   claim (won == first and lost == second) or (won == second and lost == first)
-  claim result.for_winner == party.friends.count(friend => ranks_above(friend.ranking, won, lost))
-  claim result.for_loser == party.friends.count(friend => ranks_above(friend.ranking, lost, won))
+  claim result.for_winner == party.voters().count(friend => ranks_above(friend.ranking, won, lost))
+  claim result.for_loser == party.voters().count(friend => ranks_above(friend.ranking, lost, won))
 
   // A minority never wins.
   claim result.for_winner >= result.for_loser
 
-  // Nobody is left out or counted twice, and only the declared order settles a tie.
+  // Nobody in the room is missed or counted twice, and only the declared order settles a tie.
   claim if are_rivals(party, first, second) {
-    result.for_winner + result.for_loser == party.friends.size
+    result.for_winner + result.for_loser == party.voters().size
       and (result.for_winner > result.for_loser or ranks_above(party.tie_order, won, lost))
   }
 

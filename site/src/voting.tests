@@ -1,4 +1,10 @@
-import ./fixtures { party_of }
+import ./fixtures { AnyParty, party_of }
+import ./meeting { Meeting }
+import ./narration { narrate }
+import ./odds { long_shot, standings }
+import ./pool_layout { lay_out }
+import ./search { find_agenda }
+import ./wording { describe_waters }
 
 test "majorities can go round in a circle" {
   party = party_of("abc", ["abc", "bca", "cab"])
@@ -15,4 +21,19 @@ test "a tie goes by the declared order, whichever dinner is named first" {
   tie = Vote { winner: "b", loser: "a", for_winner: 1, for_loser: 1 }
   expect hold_vote(party, "a", "b") == tie and hold_vote(party, "b", "a") == tie
   expect tie.is_tied()
+}
+
+test "every count and answer is what it would be if those who are out had gone home" (
+  any_party: AnyParty,
+) {
+  party = AnyParty { ..any_party, dinner_count: min(any_party.dinner_count, 5) }.build()
+  voters = party.friends.filter(friend => not friend.is_out)
+  room = Party.from_parts(party.menu, party.colors, party.tie_order, voters)
+    else panic("nobody is in the room")
+  expect lay_out(party) == lay_out(room) and describe_waters(party) == describe_waters(room)
+  expect standings(party) == standings(room) and long_shot(party) == long_shot(room)
+  expect party.menu.all(dinner => find_agenda(party, dinner) == find_agenda(room, dinner))
+  meeting = Meeting(party, party.menu)
+  expect meeting == Meeting(room, party.menu)
+  expect narrate(party, meeting, :crowned) == narrate(room, meeting, :crowned)
 }
