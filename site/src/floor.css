@@ -3,6 +3,7 @@ text { font-weight: 700; text-anchor: middle }
 
 .wall { fill: light-dark(#12566b, #0c3747) }
 .boards { fill: light-dark(#f3e2c3, #4d5560) }
+.tiles { fill: light-dark(#d9e4e6, #2c333b) }
 .seam { stroke: #0000000f; stroke-width: 2 }
 .check { fill: #d9483b80 }
 .bunting, .confetti { fill: var(--dish) }

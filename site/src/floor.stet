@@ -1,8 +1,11 @@
 // The room where the votes are held. Things move between scenes by CSS transitions.
 import unicode
 import ./dishes { DrawnMark, Plate, color_of }
+import ./door { Door }
 import ./evening
-import ./floor_layout { Camp, FriendSpot, PlateSpot, Staging, floor_width, rug_width }
+import ./floor_layout {
+  Camp, FriendSpot, PlateSpot, Staging, floor_height, floor_width, hall_height, rug_width,
+}
 import ./names { isolated }
 import ./party { Friend }
 import ./people { Mood, Person, mood_at }
@@ -10,8 +13,16 @@ import ./ranking { Dinner }
 import ./wording { ordinal }
 
 pub view Floor(staging: Staging, can_pick: Bool = false) {
-  <svg viewBox="0 0 {floor_width} 380" role="img" aria-label="The friends on the voting floor">
+  live has_hall = evening.party.is_anyone_out()
+  live height = if @has_hall { floor_height + hall_height } else { floor_height }
+
+  <svg
+    viewBox="0 0 {floor_width} {@height}"
+    role="img"
+    aria-label="The friends on the voting floor"
+  >
     <Room/>
+    if @has_hall { <Hall/> }
     for camp in staging.camps { <CampSite camp={camp}/> }
     // The plates keep one order, since an element that's moved in the document loses its
     // transition.
@@ -38,6 +49,14 @@ view Room() {
     <rect class="check" width="16" height="8"/>
   </pattern>
   <rect x="12" y="108" width={floor_width - 24.0} height="36" rx="6" fill="url(#gingham)"/>
+}
+
+view Hall() {
+  <g class="hall" transform="translate(0 {floor_height})">
+    <rect class="tiles" width={floor_width} height={hall_height}/>
+    <rect class="wall" width={floor_width} height="12"/>
+    <g transform="translate(42 82)"><Door/></g>
+  </g>
 }
 
 view CampSite(camp: Camp) {
@@ -73,11 +92,17 @@ view ServedPlate(spot: PlateSpot, can_pick: Bool) {
   </g>
 }
 
-// A voter's sign shows their vote, or at the end, where they ranked the winner.
+// A voter's sign shows their vote, or at the end, where they ranked the winner. A friend who's out
+// has no sign.
 view Voter(friend: Friend, number: Int, spot: FriendSpot, winner: Dinner?) {
   var is_walking = false
   live destination = spot.at
-  live winners_place = if winner is some(dinner) { friend.ranking.find(dinner) } else { none }
+  live winners_place = if not friend.is_out and winner is some(dinner) {
+    friend.ranking.find(dinner)
+  } else {
+    none
+  }
+
   live mood: Mood = @winners_place.map(place => mood_at(place, friend.ranking.size)) else :pleased
 
   task walk {
@@ -90,6 +115,7 @@ view Voter(friend: Friend, number: Int, spot: FriendSpot, winner: Dinner?) {
 
   <g
     class="voter"
+    class.waiting={friend.is_out}
     style.transform="translate({spot.at.x}px, {spot.at.y}px) scale({spot.scale})"
     style.transition-delay="{200 + number * 30}ms"
   >
@@ -115,16 +141,20 @@ view Crowning(winner: Dinner) {
   <text class="legend" x={floor_width / 2.0} y="374">
     "The signs show where each friend ranked {isolated(winner)}."
   </text>
-  for i in 0..42 {
-    <rect
-      class="confetti dish-{i % 7}"
-      x={i * 15 + 6}
-      y="-14"
-      width="7"
-      height="11"
-      style.animation-delay="{500 + i * 577 % 1500}ms"
-    />
-  }
+
+  // A drawing of its own keeps the confetti out of the hall.
+  <svg width={floor_width} height={floor_height}>
+    for i in 0..42 {
+      <rect
+        class="confetti dish-{i % 7}"
+        x={i * 15 + 6}
+        y="-14"
+        width="7"
+        height="11"
+        style.animation-delay="{500 + i * 577 % 1500}ms"
+      />
+    }
+  </svg>
   <g transform="translate({floor_width / 2.0} 44)">
     <path class="crown" d="M-24 0L-30-30L-13-16L0-36L13-16L30-30L24 0Z"/>
   </g>

@@ -1,4 +1,7 @@
 import test_tabs { css, open_tab, wait }
+import ./fixtures { AnyParty, with_out }
+import ./gestures { expect_door_clear, open_with }
+import ./samples { Sample }
 
 with test_tabs
 
@@ -45,4 +48,35 @@ test "at the crowning, each friend shows where they ranked the winner" {
   expect tab.count(css(".crown")) == 1 and tab.texts(css(".served .name")) == ["Salad"]
   expect tab.texts(css(".sign")) == ["5th", "3rd", "4th", "5th", "5th", "4th", "3rd"]
   expect tab.count(css(".voter .glum")) == 3
+}
+
+test "a friend who's out waits by the door in every scene, and holds no sign" {
+  set_time_limit(120s)
+  expect open_tab("/", browser: "other").count(css(".door")) == 0
+  tab = open_with(with_out(Sample.friday.party(), [0]))
+  tab.set_reduced_motion(true)
+  for (button, signs) in [("Pick Pizza", 0), ("Vote 4", 6), ("Next vote", 6)] {
+    tab.click(button)
+    expect tab.texts(css(".waiting .voter-name")) == ["Ada"]
+    expect tab.count(css(".sign")) == signs and tab.count(css(".waiting .sign")) == 0
+    (door, ada) = (tab.bounding_box(css(".door")), tab.bounding_box(css(".waiting")))
+    expect door.x < ada.x < door.x + 2.0 * door.width and door.y < ada.y < door.y + door.height
+    expect_door_clear(tab)
+  }
+
+  expect tab.count(css(".crown")) == 1
+}
+
+test "however many are out, they fit in the hall and cover nothing" {
+  set_time_limit(120s)
+  count = each(1, 8, 9, 11)
+  party = AnyParty { dinner_count: 7, friend_count: 12, seed: 1 }.build()
+  tab = open_with(with_out(party, List.filled_by(count, friend => friend)))
+  tab.resize(320, 800)
+  tab.set_reduced_motion(true)
+  tab.click(css(".suggestion"))
+  tab.click("Vote 1")
+  wait(3s)
+  expect tab.count(css(".waiting")) == count and tab.count(css(".count")) == 2
+  expect_door_clear(tab)
 }

@@ -43,3 +43,16 @@ pub fn plate_colors(tab: BrowserTab, dinners: [Str]) -> List<Int> {
     classes?.cut_text("dish-").1?.first_bytes(1).to_int() else panic("{dinner} has no color")
   })
 }
+
+// Those by the door are wholly in the hall and cover nothing, and the page doesn't scroll sideways.
+pub fn expect_door_clear(tab: BrowserTab) {
+  hall = tab.bounding_box(css(".hall"))
+  others = tab.bounding_boxes(css(".voter:not(.waiting), .served, .count, .rug, .legend, .door"))
+  for box in tab.bounding_boxes(css(".waiting")) {
+    expect not others.any(other => other.overlaps(box))
+    expect hall.x < box.x and box.x + box.width < hall.x + hall.width
+    expect hall.y < box.y and box.y + box.height < hall.y + hall.height
+  }
+
+  expect not tab.overflows_horizontally(css("#chamber, html"))
+}
