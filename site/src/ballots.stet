@@ -9,6 +9,7 @@ import ./party { Friend, max_friends }
 import ./people { Person }
 import ./playback
 import ./samples { friend_names }
+import ./wording { describe_room }
 
 // A card has to follow its friend, or what's begun on it would end on someone else. So its key is
 // the friend's name, or after a rename, the key that it had before.
@@ -30,6 +31,9 @@ pub view Ballots() {
     <hgroup>
       <h2>"Everyone's rankings"</h2>
       <p>"Favorites are at the top. Drag a dinner up or down, and watch the arrows turn."</p>
+      <p class="head-count" role="status">
+        if evening.party.is_anyone_out() { {describe_room(evening.party)} }
+      </p>
     </hgroup>
     <div class="ballots">
       for i, friend in evening.party.friends key card_key(friend.name) {
@@ -37,7 +41,13 @@ pub view Ballots() {
       }
       <button class="plain invite" disabled={@is_full} on.click={invite_friend()}>
         <Icon name={icons.user_plus}/>
-        if @is_full { "The room is full" } else { "Add a friend" }
+        if not @is_full {
+          "Add a friend"
+        } else if evening.party.is_anyone_out() {
+          "The party is full"
+        } else {
+          "The room is full"
+        }
       </button>
     </div>
   </section>
@@ -59,7 +69,8 @@ view Ballot(friend: Friend, index: Int) {
     rename_friend(index, name)
   }
 
-  <div class="ballot">
+  <div class="ballot" class.away={friend.is_out}>
+    if friend.is_out { <small class="away-mark">"Out of the room"</small> }
     <div class="owner">
       <svg viewBox="-18 -42 36 46" aria-hidden="true"><Person name={friend.name}/></svg>
       <input
@@ -75,7 +86,7 @@ view Ballot(friend: Friend, index: Int) {
         id="send-home-{index}"
         class="ghost icon small"
         aria-label="Send {friend.name} home"
-        disabled={evening.party.friends.size == 1}
+        disabled={evening.party.is_last_in_room(index)}
         on.click={send_home(index)}
       >
         <Icon name={icons.x}/>
@@ -85,10 +96,24 @@ view Ballot(friend: Friend, index: Int) {
       dinners={friend.ranking}
       label="{friend.name}'s ranking"
       flow={:down}
-      vote={playback.current_vote}
+      vote={if friend.is_out { none } else { playback.current_vote }}
       on.reorder={evening.change_party(party => party.set_ranking(index, value))}
     />
+    <DoorButton friend={friend} index={index}/>
   </div>
+}
+
+// It has words, and is at the far end of the card from the cross that sends a friend home.
+view DoorButton(friend: Friend, index: Int) {
+  <button
+    class="small door-button"
+    aria-label="Let {friend.name} {if friend.is_out { "come back" } else { "step out" }}"
+    disabled={evening.party.is_last_in_room(index)}
+    on.click={evening.change_party(party => party.set_out(index, not friend.is_out))}
+  >
+    <Icon name={icons.door_open}/>
+    if friend.is_out { "Come back" } else { "Step out" }
+  </button>
 }
 
 fn invite_friend() {
@@ -101,7 +126,15 @@ fn invite_friend() {
 
 fn send_home(index: Int) {
   evening.change_party(party => party.remove_friend(index))
-  Window.focus("send-home-{min(index, evening.party.friends.size - 1)}")
+  last = evening.party.friends.size - 1
+  var next = min(index, last)
+
+  // That friend's button is disabled, and so can't take the focus.
+  if last > 0 and evening.party.is_last_in_room(next) {
+    next += if next < last { 1 } else { -1 }
+  }
+
+  Window.focus("send-home-{next}")
 }
 
 fn rename_friend(index: Int, typed: Str) {

@@ -1,5 +1,5 @@
 import test_tabs { BrowserTab, css, open_tab, wait }
-import ./gestures { move_by_keys }
+import ./gestures { enter, has_arrow, move_by_keys, open_example, share, who_is_out }
 
 with test_tabs
 
@@ -131,4 +131,81 @@ test "a name that's still in its field is kept when the page goes" {
   }
 
   expect open_tab("/").texts(css(".voter-name"))[..3] == ["Ada", kept, "Cleo"]
+}
+
+test "a friend who steps out isn't counted, even after a reload or by a link, until they're back" {
+  set_time_limit(120s)
+  tab = open_tab("/")
+  tab.click("Let Ada step out")
+  expect tab.texts(css(".head-count")) == ["6 of 7 are in the room."]
+  expect has_arrow(tab, "Pizza beats Curry 5–1")
+  expect has_arrow(tab, "Pizza beats Noodles 3–3 by the tie order")
+  expect tab.texts(css(".odds .tag-name")) == ["Pizza", "Curry", "Noodles", "Tacos", "Salad"]
+  expect tab.texts(css(".odds .share")) == ["120", "0", "0", "0", "0"]
+  expect tab.texts(css(".odds td:nth-child(2)")) == ["2", "1", "1", "2", "0"]
+  for button in ["Pick Pizza", "Vote 1"] { tab.click(button) }
+  expect tab.count(css(".sign")) == 6 and tab.texts(css(".waiting .voter-name")) == ["Ada"]
+  expect tab.count(css(".ballot:nth-child(1) .dimmed")) == 0
+  expect tab.count(css(".ballot:nth-child(2) .dimmed")) == 3
+  tab.reload()
+  expect who_is_out(tab) == ["Ada"]
+  expect who_is_out(open_tab(share(tab), browser: "other")) == ["Ada"]
+  tab.click("Let Ada come back")
+  expect who_is_out(tab).is_empty() and not tab.has_text(css("main"), "in the room")
+  expect has_arrow(tab, "Noodles beats Pizza 4–3")
+  before = cards(tab)
+  tab.click("Shuffle")
+  expect cards(tab) != before
+}
+
+test "the last one in the room stays, and those who are out can be edited or sent home" {
+  set_time_limit(120s)
+  tab = open_tab("/")
+  open_example(tab, "The smallest whirlpool")
+  for name in ["Ada", "Ben"] { tab.click("Let {name} step out") }
+  expect has_arrow(tab, "Noodles beats Pizza 1–0") and tab.is_visible("1 of 3 is in the room.")
+  expect tab.is_disabled("Let Cleo step out") and tab.is_disabled("Send Cleo home")
+  tab.press_in("Send Ben home", "enter")
+  expect tab.is_focused("Send Ada home")
+  enter(tab, "New dinner", "Sushi")
+  expect ranking_of(tab, 1) == "Pizza Curry Noodles Sushi"
+  move_by_keys(tab, "Sushi in Ada's ranking", "up", 3)
+  expect ranking_of(tab, 1) == "Sushi Pizza Curry Noodles"
+  cleos = ["Noodles", "Pizza", "Curry", "Sushi"]
+  for place, winner in cleos {
+    expect cleos[place + 1..].all(loser => has_arrow(tab, "{winner} beats {loser} 1–0"))
+  }
+
+  for button in ["Shuffle", "Shuffle them", "Add a friend"] { tab.click(button) }
+  expect ranking_of(tab, 1) != "Sushi Pizza Curry Noodles" and who_is_out(tab) == ["Ada"]
+  expect tab.is_visible("2 of 3 are in the room.")
+}
+
+test "a friend who's out is one of the twelve, and stays out through a rename" {
+  tab = open_tab("/")
+  tab.press_in("Let Ben step out", "enter")
+  expect tab.is_focused("Let Ben come back")
+  enter(tab, "Name of friend 2", "Zoe")
+  for _ in 0..5 { tab.click("Add a friend") }
+  expect tab.is_disabled("The party is full") and who_is_out(tab) == ["Zoe"]
+}
+
+test "stepping out starts the meeting over, keeps the pick and the agenda, and can be undone" {
+  set_time_limit(120s)
+  (tab, other) = (open_tab("/"), open_tab("/"))
+  tab.click("Pick Salad")
+  move_by_keys(tab, "Salad in the agenda", "left", 4)
+  for button in ["Vote 3", "Let Ada step out"] { tab.click(button) }
+  expect tab.is_visible("Your agenda crowns Pizza") and tab.is_visible("Back to Salad")
+  expect tab.texts(css(".result")) == ["…", "…", "…", "…"] and who_is_out(other) == ["Ada"]
+  tab.click("Undo")
+  expect tab.is_visible("Your agenda crowns Curry") and who_is_out(other).is_empty()
+}
+
+test "an example with someone out is no longer untouched" {
+  tab = open_tab("/")
+  tab.click("Let Ada step out")
+  if each(true, false) { tab.click("Shuffle") } else { open_example(tab, "Friday night") }
+  tab.click("Keep mine")
+  expect who_is_out(tab) == ["Ada"]
 }

@@ -99,6 +99,7 @@ test "a tab that missed another's save catches up, whichever change is tried" {
     "Remove Tacos",
     "Add a friend",
     "Send Ben home",
+    "Let Ben step out",
     "Shuffle",
     "Undo",
     "Redo",

@@ -56,3 +56,18 @@ pub fn expect_door_clear(tab: BrowserTab) {
 
   expect not tab.overflows_horizontally(css("#chamber, html"))
 }
+
+pub fn who_is_out(tab: BrowserTab) -> List<Text> {
+  var names = List<Text>()
+  for card in 1..=tab.count(css(".ballot")) {
+    if tab.has_text(css(".ballot:nth-child({card})"), "Out of the room") {
+      names.push(tab.value("Name of friend {card}"))
+    }
+  }
+
+  names
+}
+
+pub fn has_arrow(tab: BrowserTab, vote: Str) -> Bool {
+  tab.count(css(".current[aria-label='{vote}']")) == 1
+}

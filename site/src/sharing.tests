@@ -1,6 +1,8 @@
+import codec
+import json
 import test_tabs { BrowserTab, css, open_tab, wait }
 import ./fixtures { AnyParty }
-import ./gestures { move_by_keys, open_example, plate_colors, share }
+import ./gestures { move_by_keys, open_example, plate_colors, share, who_is_out }
 import ./samples { Sample }
 import ./saved { SavedParty }
 
@@ -73,6 +75,7 @@ test "an earlier page's link and save open, with the colors that they had" {
     expect not tab.is_visible("Your saved party couldn't be read, so here's an example.")
     expect tab.texts(css(".ballot:first-child .tag-name")) == ["Tacos", "Noodles", "Pizza", "Salad"]
     expect plate_colors(tab, ["Pizza", "Noodles", "Tacos", "Salad"]) == [0, 1, 2, 3]
+    expect tab.count(css(".ballot")) == 7 and who_is_out(tab).is_empty()
   }
 }
 
@@ -121,4 +124,12 @@ test "a link whose order lacks a dinner, or has one twice, is refused and change
   tab.visit("/#{invitation.write()}")
   expect tab.is_visible("That link is damaged, so it wasn't opened.")
   expect tab.is_visible("An agenda that crowns Pizza") and tab.stored(:local, "party") == saved
+}
+
+test "a link in which everyone's out is refused as damaged" {
+  is_cleo_out = each(true, false)
+  saved = SavedParty { ..SavedParty(Sample.classic.party()), out: some([true, true, is_cleo_out]) }
+  tab = open_tab("/#{codec.base64_url("[{json.encode(saved)},null,null]")}")
+  expect tab.is_visible("That link is damaged, so it wasn't opened.") == is_cleo_out
+  expect tab.count(css(".ballot")) == if is_cleo_out { 7 } else { 3 }
 }

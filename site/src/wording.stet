@@ -21,6 +21,11 @@ fn describe_loss(vote: Vote) -> Text {
   "{isolated(vote.loser)} {score(vote)}{how}"
 }
 
+pub fn describe_room(party: Party) -> Text {
+  verb = if party.voter_count() == 1 { "is" } else { "are" }
+  "{party.voter_count()} of {party.friends.size} {verb} in the room."
+}
+
 pub fn describe_waters(party: Party) -> Text {
   spec winners = party.menu.count(dinner => can_win(party, dinner))
   claim if winners == party.menu.size {
