@@ -88,6 +88,10 @@ pub fn plain_winner(party: Party, agenda: [Dinner]) -> Dinner {
   holder
 }
 
+pub fn plain_can_win(party: Party, favorite: Dinner) -> Bool {
+  every_order(party.menu).any(agenda => plain_winner(party, agenda) == favorite)
+}
+
 fn lean(ranking: [Dinner], toward: Dinner, against: Dinner) -> Int {
   if ranking.first_where(dinner => dinner == toward or dinner == against) == toward {
     1

@@ -25,6 +25,11 @@ pub fn beats(party: Party, dinner: Dinner, rival: Dinner) -> Bool {
   ayes > noes or (ayes == noes and ranks_above(party.tie_order, dinner, rival))
 }
 
+// Whether `dinner` would beat `rival` if the tie order were on its side.
+pub fn holds_its_own(party: Party, dinner: Dinner, rival: Dinner) -> Bool {
+  support(party, dinner, rival) >= support(party, rival, dinner)
+}
+
 pub fn hold_vote(party: Party, first: Dinner, second: Dinner) -> Vote {
   spec won = result.winner
   spec lost = result.loser
