@@ -2,6 +2,7 @@
 import random
 import ./party { Friend, Party, first_colors, max_dinners, max_friends, min_dinners }
 import ./ranking { Dinner }
+import ./samples { Sample, friend_names }
 
 // Each letter is a dinner.
 pub fn dinners(letters: Str) -> List<Dinner> {
@@ -30,6 +31,18 @@ pub fn with_out(party: Party, friends: [Int]) -> Party {
 pub fn party_with_menu(menu: [Dinner]) -> Party {
   Party.from_parts(menu, first_colors(menu.size), menu, [Friend { name: "Ada", ranking: menu }])
     else panic("the test's menu isn't valid")
+}
+
+// Twelve friends rank the banquet's dinners in its order, apart from the last few, who reverse it.
+pub fn full_party(dissenters: Int) -> Party {
+  menu = Sample.banquet.party().menu
+  friends = List.filled_by(max_friends, i => Friend {
+    name: friend_names[i],
+    ranking: if i < max_friends - dissenters { menu } else { menu.reversed() },
+  })
+
+  Party.from_parts(menu, first_colors(menu.size), menu, friends)
+    else panic("the full party isn't valid")
 }
 
 pub type DinnerCount = Int where min_dinners <= it <= max_dinners

@@ -175,6 +175,12 @@ pub fn Party.remove_friend(edit self, friend: Int) {
   _ = @friends.remove(friend)
 }
 
+// Each mover steps out, or comes back if they're out. Returns none if that would empty the room.
+pub fn Party.with_moved(self, movers: [Int]) -> Party? {
+  friends = List.filled_by(@friends.size, i => Friend { ..@friends[i], is_out: @friends[i].is_out != movers.has(i) })
+  if friends.all(friend => friend.is_out) { none } else { Party { ..self, friends } }
+}
+
 // The parties have the same friends, in the room and out of it, and neither they nor the tie order
 // have changed their minds about any two dinners on the smaller menu.
 pub spec fn Party.is_part_of(self, larger: Party) -> Bool {
