@@ -26,12 +26,16 @@ claim never uses Sitting.set_party except [
   asking.accept,
   asking.shuffle,
   wall.remove_dinners,
+  evening.open_way,
   evening.follow_other_tab,
 ]
 
 // Another party is only opened, and the rankings are only shuffled, by the code that asks first.
 claim never uses evening.open_party except [asking.offer, QuestionDialog]
 claim never uses Party.shuffle_rankings except [asking.offer_shuffle, QuestionDialog]
+
+// Showing a way changes nothing, and only its button opens it.
+claim never uses evening.open_way except [wall.WayThrough]
 
 type Shortcut = undo | redo
 

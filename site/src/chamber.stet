@@ -15,7 +15,7 @@ import ./wall { Wall }
 pub view Chamber() {
   <section id="chamber" class="panel" tabindex="-1">
     if evening.blockade is some(blockade) and evening.favorite is some(favorite) {
-      <Wall blockade={blockade} favorite={favorite}/>
+      <Wall blockade={blockade} favorite={favorite} way={evening.way}/>
     } else if evening.meeting is some(meeting) {
       <Agenda meeting={meeting}/>
       <Floor staging={stage(evening.sitting)}/>

@@ -12,6 +12,7 @@ import ./saved { SavedParty, has_good_names }
 import ./scrolling
 import ./search { Blockade }
 import ./sitting { Sitting }
+import ./way { Way }
 
 const first_party = Sample.friday.party()
 
@@ -31,6 +32,7 @@ pub live favorite: Dinner? = @sitting.favorite
 pub live own_agenda: List<Dinner>? = @sitting.own_agenda
 pub live meeting: Meeting? = @sitting.meeting
 pub live blockade: Blockade? = @sitting.blockade
+pub live way: Way? = @sitting.way
 
 fn first_sitting() -> Sitting { Sitting(saved_party()) }
 
@@ -81,6 +83,14 @@ pub fn open_party(invitation: Invitation) {
   @sitting.pick(invitation.favorite)
   if invitation.own_agenda is some(agenda) { @sitting.arrange(agenda) }
   if @favorite is not none or @own_agenda is not none { play_answer() }
+}
+
+pub fn open_way() {
+  opened = copy (@way else return).opened
+  set_party(opened)
+
+  // If this tab had missed a save, it now shows another tab's work instead.
+  if @party == opened { play_answer() }
 }
 
 pub fn undo_change() {

@@ -5,6 +5,7 @@ import ./party { Party }
 import ./ranking { Dinner, is_order_of }
 import ./search { Blockade, can_never_win, find_agenda, is_blockade }
 import ./voting
+import ./way { Way, find_way }
 
 pub type Sitting {
   pub readonly party: Party,
@@ -13,6 +14,7 @@ pub type Sitting {
   pub readonly own_agenda: List<Dinner>?,
   pub readonly meeting: Meeting? = none,
   pub readonly blockade: Blockade? = none,
+  pub readonly way: Way? = none,
   pub readonly scene: Scene = :lobby,
 }
   claim if @favorite is some(dinner) { @party.menu.has(dinner) }
@@ -103,6 +105,6 @@ fn convene(take party: Party, take favorite: Dinner?, take own_agenda: List<Dinn
   wanted = favorite else return Sitting { party, favorite, own_agenda }
   match find_agenda(party, wanted) {
     :agenda(agenda) => Sitting { party, favorite, own_agenda, meeting: Meeting(party, agenda) }
-    :blocked(blockade) => Sitting { party, favorite, own_agenda, blockade }
+    :blocked(blockade) => Sitting { party, favorite, own_agenda, blockade, way: find_way(party, wanted) }
   }
 }

@@ -1,5 +1,11 @@
-import test_tabs { BrowserTab, css, open_tab }
-import ./gestures { open_example }
+import json
+import test_tabs { BrowserTab, css, open_tab, wait }
+import ./fixtures { full_party, with_out }
+import ./gestures {
+  expect_door_clear, has_arrow, open_example, open_with, plate_colors, who_is_out,
+}
+import ./samples { Sample }
+import ./saved { SavedParty }
 
 with test_tabs
 
@@ -40,4 +46,115 @@ test "the blockers can be removed, unless that would leave nothing to vote on" {
   tab.click("Take the blockers off the menu")
   expect tab.is_visible("An agenda that crowns Omelet")
   expect tab.texts(css(".agenda .tag-name")) == ["Fondue", "Lobster", "Omelet"]
+}
+
+fn way_in(tab: BrowserTab) -> Text { tab.texts(css(".way p")).join("") }
+
+fn tie_order_in(tab: BrowserTab) -> List<Text> { tab.texts(css(".tie-order .tag-name")) }
+
+fn expect_no_way(tab: BrowserTab, favorite: Str) {
+  expect tab.is_visible(
+    "There's no way through. {favorite} can't win on this menu, whoever's in the room and "
+      + "whatever the tie order."
+  )
+  expect tab.count(css(".door")) == 0 and not tab.is_visible("Open the way")
+}
+
+test "a way that's only a new tie order moves nobody, and its agenda plays" {
+  tab = open_with(with_out(Sample.friday.party(), [0]))
+  tab.click("Pick Salad")
+  expect tab.is_visible("It's blocked by Pizza.") and tab.count(css(".door")) == 1
+  expect way_in(tab) == "Nobody moves. The tie order becomes:"
+  offered = tab.texts(css(".way .tag-name"))
+  tab.click("Open the way")
+  expect who_is_out(tab) == ["Ada"] and tie_order_in(tab) == offered
+  expect has_arrow(tab, "Noodles beats Pizza 3–3 by the tie order")
+  expect tab.is_visible("An agenda that crowns Salad")
+  wait(1m)
+  expect tab.count(css(".crown")) == 1 and tab.texts(css(".served .name")) == ["Salad"]
+}
+
+test "showing a way changes nothing, and opening it is one step to undo" {
+  tab = pick_behind_the_wall("Omelet")
+  untouched = json.encode(SavedParty(Sample.wall.party()))
+  expect way_in(tab) == "Ada steps out. The tie order becomes:"
+  expect who_is_out(tab).is_empty() and tab.stored(:local, "party") == untouched
+  tab.click("Open the way")
+  expect tab.is_visible("An agenda that crowns Omelet") and tab.count(css(".agenda .tag")) == 6
+  for vote in 1..=5 {
+    tab.click("Vote {vote}")
+    expect tab.count(css(".sign")) == 4 and who_is_out(tab) == ["Ada"]
+  }
+
+  tab.click("Undo")
+  expect who_is_out(tab).is_empty() and tie_order_in(tab) == Sample.wall.party().tie_order
+  expect tab.is_visible("No agenda can crown Omelet") and tab.stored(:local, "party") == untouched
+}
+
+test "a way may keep the tie order, and may bring someone back" {
+  tab = open_with(with_out(Sample.friday.party(), [1, 3]))
+  tab.click("Pick Pizza")
+  expect way_in(tab) == "Ada steps out. The tie order stays."
+  tab.click("Pick Curry")
+  expect tab.is_visible("It's blocked by Tacos.")
+  expect way_in(tab) == "Dev comes back. The tie order stays." and tab.count(css(".way .tag")) == 0
+  tab.click("Open the way")
+  expect who_is_out(tab) == ["Ben"] and tie_order_in(tab) == Sample.friday.party().tie_order
+}
+
+// The page made this before anyone could step out, for Friday without Curry and with Salad picked.
+const earlier_link = "/#W3sibWVudSI6WyJQaXp6YSIsIk5vb2RsZXMiLCJUYWNvcyIsIlNhbGFkIl0sInRpZXMiOl"
+  + "swLDEsMiwzXSwiZnJpZW5kcyI6W1siQWRhIixbMiwxLDAsM11dLFsiQmVuIixbMCwyLDMsMV"
+  + "1dLFsiQ2xlbyIsWzIsMSwwLDNdXSxbIkRldiIsWzEsMCwyLDNdXSxbIkVsaSIsWzAsMSwyLD"
+  + "NdXSxbIkZheSIsWzEsMCwyLDNdXSxbIkd1cyIsWzIsMCwzLDFdXV0sImNvbG9ycyI6WzAsMi"
+  + "wzLDRdfSwiU2FsYWQiLG51bGxd"
+
+test "an earlier page's link has a way through, until the menu leaves none" {
+  tab = open_tab(earlier_link)
+  expect tab.count(css(".ballot")) == 7 and who_is_out(tab).is_empty()
+  expect plate_colors(tab, ["Pizza", "Noodles", "Tacos", "Salad"]) == [0, 2, 3, 4]
+  expect way_in(tab) == "Ada, Cleo and Eli step out. The tie order becomes:"
+  tab.click("Remove Noodles")
+  expect tab.is_visible("It's blocked by Pizza and Tacos.")
+  expect_no_way(tab, "Salad")
+}
+
+test "a way can send ten friends to the door, where they cover nothing" {
+  set_time_limit(120s)
+  tab = open_with(full_party(1))
+  tab.resize(each(390, 1280), 800)
+  tab.set_reduced_motion(true)
+  tab.click("Pick Dumplings")
+  expect way_in(tab)
+    == "Ada, Ben, Cleo, Dev, Eli, Fay, Gus, Hana, Ivo and Jun step out. The tie order becomes:"
+  tab.click("Open the way")
+  for _ in 0..6 {
+    tab.click("Next vote")
+    wait(2.5s)
+    expect tab.texts(css(".count")) == ["1", "1"] and tab.count(css(".waiting")) == 10
+    expect_door_clear(tab)
+  }
+
+  tab.click("Next vote")
+  expect tab.has_text(css(".narration"), "It's Dumplings for dinner!")
+  expect_door_clear(tab)
+}
+
+test "with no way through, the blockers can still be taken off the menu" {
+  set_time_limit(120s)
+  tab = open_with(full_party(0))
+  tab.click("Pick Curry")
+  expect tab.is_visible("It's blocked by Pizza.")
+  expect_no_way(tab, "Curry")
+  tab.click("Take the blockers off the menu")
+  expect tab.is_visible("An agenda that crowns Curry")
+}
+
+test "a way doesn't write over a save that was missed" {
+  tab = pick_behind_the_wall("Omelet")
+  theirs = json.encode(SavedParty(with_out(Sample.wall.party(), [0, 2, 3])))
+  tab.store(:local, "party", theirs, is_heard: false)
+  tab.click("Open the way")
+  expect tab.is_visible("The party had changed in another tab, so your change wasn't made.")
+  expect tab.stored(:local, "party") == theirs and tab.is_visible("Play")
 }

@@ -6,6 +6,7 @@ import ./party { Party }
 import ./ranking { Dinner }
 import ./search { Blockade }
 import ./voting { Vote }
+import ./way { Way }
 
 pub fn listed(items: [Text]) -> Text {
   if items.size < 2 { return items.join("") }
@@ -76,6 +77,19 @@ pub fn describe_blockade(blockade: Blockade, favorite: Dinner) -> Text {
 
   "Every dinner on the wall beats {isolated(favorite)}, and beats {listed(allies)} too. "
     + "So once one of them enters, only another dinner on the wall can knock it out."
+}
+
+pub fn describe_movers(way: Way) -> Text {
+  movers = way.movers.map(card => copy way.opened.friends[card])
+  if movers.is_empty() { return "Nobody moves." }
+  var sentences = List<Text>()
+  for (is_out, one, many) in [(true, "steps out", "step out"), (false, "comes back", "come back")] {
+    group = movers.filter(friend => friend.is_out == is_out).map(friend => isolated(friend.name))
+    if group.is_empty() { continue }
+    sentences.push("{listed(group)} {if group.size == 1 { one } else { many }}.")
+  }
+
+  sentences.join(" ")
 }
 
 // This is only for places on a menu, so it needn't know about "21st".

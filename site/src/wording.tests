@@ -1,3 +1,5 @@
+import ./fixtures { party_of, with_out }
+
 expect listed(["a"]) == "a" and listed(["a", "b", "c"]) == "a, b and c"
 
 test "the waters are described by who can win" {
@@ -19,4 +21,11 @@ test "a blockade names the dinners that can't help" {
 test "a name that's read from right to left is kept apart from the score" {
   vote = Vote { winner: "Pizza", loser: "קארי", for_winner: 2, for_loser: 1 }
   expect describe_vote(vote) == "Pizza beats \u{2068}קארי\u{2069} 2–1"
+}
+
+test "a way names who'd step out and who'd come back" {
+  var opened = with_out(party_of("ab", ["ab"; 5]), [1, 2])
+  for card, name in ["Ada", "דן", "Cleo", "Dev", "Eli"] { opened.rename_friend(card, name) }
+  expect describe_movers(Way { movers: [0, 1, 4], has_new_tie_order: false, opened })
+    == "\u{2068}דן\u{2069} steps out. Ada and Eli come back."
 }
