@@ -10,6 +10,7 @@ import ./odds { long_shot }
 import ./playback
 import ./proceedings { Proceedings }
 import ./ranking { Dinner }
+import ./scrolling { is_by_keyboard }
 import ./wall { Wall }
 
 pub view Chamber() {
@@ -71,7 +72,6 @@ view Agenda(meeting: Meeting) {
   </div>
 }
 
-// A button that's pressed by a key sends a click whose count is 0.
 fn pick_by_button(dinner: Dinner, click: PointerEvent) {
-  evening.pick(dinner, by_keyboard: click.click_count == 0)
+  evening.pick(dinner, by_keyboard: is_by_keyboard(click))
 }

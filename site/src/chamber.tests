@@ -1,6 +1,7 @@
 import test_tabs { BrowserTab, css, open_tab, wait }
-import ./fixtures { party_with_menu }
+import ./fixtures { full_party, party_with_menu }
 import ./gestures { move_by_keys, open_example, open_with }
+import ./saved { SavedParty }
 
 with test_tabs
 
@@ -152,4 +153,56 @@ test "when every name is as wide as can be, each of the chamber's screens fits a
     tab.click(button)
     expect not tab.overflows_horizontally(css("#chamber, html"))
   }
+}
+
+fn expect_way_in_view(tab: BrowserTab, window_height: Int) {
+  for target in [css("#chamber h2"), css(".way"), "Open the way"] {
+    expect is_in_view(tab, target, window_height)
+  }
+}
+
+test "in any window, and from anywhere on the page, a pick shows the heading and the way" {
+  set_time_limit(5m)
+  (width, height) = windows[each(0..windows.size)]
+  tab = open_tab("/")
+  tab.resize(width, height)
+  tab.set_reduced_motion(true)
+  open_example(tab, "Stuck behind a wall")
+  for start in ["Share", "Add dinner"] {
+    for by_keyboard in [false, true] {
+      tab.focus(start)
+      if by_keyboard { tab.press_in("Pick Omelet", "enter") } else { tab.click("Pick Omelet") }
+      expect_way_in_view(tab, height)
+    }
+  }
+
+  tab.press_in("Open the way", "space")
+  expect_answer_and_focus_in_view(tab, height)
+}
+
+test "on a phone, opening the way by keyboard leaves the answer and the focus in view" {
+  set_time_limit(120s)
+  tab = open_tab("/")
+  tab.resize(390, 800)
+  open_example(tab, "Stuck behind a wall")
+  for button in ["Pick Omelet", "Open the way"] {
+    tab.press_in(button, "enter")
+    wait(2s)
+    expect_answer_and_focus_in_view(tab, 800)
+  }
+
+  expect tab.is_visible("An agenda that crowns Omelet")
+}
+
+test "a way with ten movers and six blockers fits a phone, even with the widest names" {
+  set_time_limit(120s)
+  var saved = SavedParty(full_party(1))
+  for i, edit dinner in saved.menu { dinner = "{"W".repeat(23)}{i}" }
+  for i, edit friend in saved.friends { friend.0 = "{"W".repeat(22)}{10 + i}" }
+  tab = open_with(saved.restore() else panic("the long names were refused"))
+  tab.resize(390, 800)
+  tab.set_reduced_motion(true)
+  tab.click("Pick {saved.menu[6]}")
+  expect_way_in_view(tab, 800)
+  expect not tab.overflows_horizontally(css(".way, #chamber, html"))
 }

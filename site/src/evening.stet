@@ -53,7 +53,9 @@ pub fn pick(dinner: Dinner, by_keyboard: Bool = false) {
 
 fn play_answer(by_keyboard: Bool = false) {
   if @meeting is none { playback.pause() } else { playback.play() }
-  if by_keyboard { scrolling.show_answer_and_focus() } else { scrolling.show_answer() }
+
+  // A wall's way through is just below its heading.
+  if by_keyboard or @blockade is not none { scrolling.show_heading(by_keyboard) } else { scrolling.show_answer() }
 }
 
 pub fn arrange_agenda(agenda: [Dinner]) {
@@ -85,12 +87,12 @@ pub fn open_party(invitation: Invitation) {
   if @favorite is not none or @own_agenda is not none { play_answer() }
 }
 
-pub fn open_way() {
+pub fn open_way(by_keyboard: Bool) {
   opened = copy (@way else return).opened
   set_party(opened)
 
   // If this tab had missed a save, it now shows another tab's work instead.
-  if @party == opened { play_answer() }
+  if @party == opened { play_answer(by_keyboard) }
 }
 
 pub fn undo_change() {

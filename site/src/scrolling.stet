@@ -2,10 +2,14 @@
 // play out of sight.
 import browser
 
+// A button that's pressed by a key sends a click whose count is 0.
+pub fn is_by_keyboard(click: PointerEvent) -> Bool { click.click_count == 0 }
+
 pub fn show_answer() { Window.scroll_into_view("chamber") }
 
-// If the scroll would hide whatever has the focus, the answer's heading takes it.
-pub action show_answer_and_focus() {
+// Shows the top of the answer, even if it's taller than the window. If the scroll would hide the
+// keyboard's focus, the answer's heading takes it.
+pub action show_heading(by_keyboard: Bool) {
   restart if running
 
   await next_draw()
@@ -15,7 +19,8 @@ pub action show_answer_and_focus() {
   start = window.scroll_y
   chamber.scroll_into_view(block: :nearest, behavior: :instant)
   if not is_in_view(heading) { chamber.scroll_into_view(block: :start, behavior: :instant) }
-  if not (document.active_element is some(focused) and is_in_view(focused)) { heading.focus() }
+  is_focus_in_view = document.active_element is some(focused) and is_in_view(focused)
+  if by_keyboard and not is_focus_in_view { heading.focus() }
   end = window.scroll_y
 
   window.scroll_to(top: start, behavior: :instant)

@@ -22,3 +22,10 @@ svg { width: 100%; border-radius: var(--radius); background: light-dark(#d5eef7,
 .way ol { flex-wrap: wrap; padding: 0; list-style: none }
 .way li { display: flex; max-width: 100% }
 .way :is(h3, p, ol, li) { margin: 0 }
+
+/* Even the longest way has to fit a phone's screen, along with the heading. */
+@media (max-width: 30rem) {
+  .way { padding: 0.5rem }
+  .way p { line-height: 1.3 }
+  .way :global(.tag) { font-size: 0.75rem }
+}

@@ -7,6 +7,7 @@ import ./evening
 import ./names { isolated }
 import ./party { min_dinners }
 import ./ranking { Dinner }
+import ./scrolling { is_by_keyboard }
 import ./search { Blockade }
 import ./voting { hold_vote }
 import ./way { Way }
@@ -67,8 +68,8 @@ pub view Wall(blockade: Blockade, favorite: Dinner, way: Way?) {
 pub view WayThrough(way: Way) {
   <div class="way">
     <header>
-      <h3>"There's a way through"</h3>
-      <button class="primary" on.click={evening.open_way()}>
+      <h3>"The way through"</h3>
+      <button class="primary" on.click={evening.open_way(is_by_keyboard(event))}>
         <Icon name={icons.door_open}/>"Open the way"
       </button>
     </header>
