@@ -27,7 +27,7 @@ pub fn beats(party: Party, dinner: Dinner, rival: Dinner) -> Bool {
 
 // Whether `dinner` would beat `rival` if the tie order were on its side.
 pub fn holds_its_own(party: Party, dinner: Dinner, rival: Dinner) -> Bool {
-  support(party, dinner, rival) >= support(party, rival, dinner)
+  2 * support(party, dinner, rival) >= party.voter_count()
 }
 
 pub fn hold_vote(party: Party, first: Dinner, second: Dinner) -> Vote {
