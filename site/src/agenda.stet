@@ -1,7 +1,7 @@
 // An agenda is a list of dinners. The first two meet in a vote, and each winner meets the next.
 import ./party { Party }
 import ./ranking { Dinner, is_order_of }
-import ./voting { Vote, beats, hold_vote }
+import ./voting { Vote, beats, hold_vote, is_room_of, only_the_room_votes }
 
 // The dinner that's left when the agenda's last vote is over.
 pub fn elected(party: Party, agenda: [Dinner]) -> Dinner {
@@ -37,6 +37,17 @@ pub fn hold_votes(party: Party, agenda: [Dinner]) -> List<Vote> {
   }
 
   votes
+}
+
+pub proof fn only_the_room_elects(room: Party, party: Party, agenda: [Dinner]) {
+  require is_room_of(room, party) and agenda.size > 0
+  claim elected(room, agenda) == elected(party, agenda)
+
+  spec last = agenda.size - 1
+  if last > 0 {
+    only_the_room_elects(room, party, agenda[..last])
+    only_the_room_votes(room, party, elected(party, agenda[..last]), agenda[last])
+  }
 }
 
 pub spec fn can_win(party: Party, dinner: Dinner) -> Bool {

@@ -177,7 +177,11 @@ pub fn Party.remove_friend(edit self, friend: Int) {
 
 // Each mover steps out, or comes back if they're out. Returns none if that would empty the room.
 pub fn Party.with_moved(self, movers: [Int]) -> Party? {
-  friends = List.filled_by(@friends.size, i => Friend { ..@friends[i], is_out: @friends[i].is_out != movers.has(i) })
+  friends = List.filled_by(@friends.size, i => Friend {
+    ..@friends[i],
+    is_out: @friends[i].is_out != movers.has(i),
+  })
+
   if friends.all(friend => friend.is_out) { none } else { Party { ..self, friends } }
 }
 

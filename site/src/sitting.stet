@@ -105,6 +105,12 @@ fn convene(take party: Party, take favorite: Dinner?, take own_agenda: List<Dinn
   wanted = favorite else return Sitting { party, favorite, own_agenda }
   match find_agenda(party, wanted) {
     :agenda(agenda) => Sitting { party, favorite, own_agenda, meeting: Meeting(party, agenda) }
-    :blocked(blockade) => Sitting { party, favorite, own_agenda, blockade, way: find_way(party, wanted) }
+    :blocked(blockade) => Sitting {
+      party,
+      favorite,
+      own_agenda,
+      blockade,
+      way: find_way(party, wanted),
+    }
   }
 }

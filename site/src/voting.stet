@@ -46,6 +46,7 @@ pub fn hold_vote(party: Party, first: Dinner, second: Dinner) -> Vote {
       and (result.for_winner > result.for_loser or ranks_above(party.tie_order, won, lost))
   }
 
+  proof each_voter_takes_a_side(party, first, second)
   (winner, loser) = if beats(party, second, first) { (second, first) } else { (first, second) }
   Vote {
     winner,
@@ -57,6 +58,12 @@ pub fn hold_vote(party: Party, first: Dinner, second: Dinner) -> Vote {
 
 pub spec fn are_rivals(party: Party, first: Dinner, second: Dinner) -> Bool {
   first != second and party.menu.has(first) and party.menu.has(second)
+}
+
+proof fn each_voter_takes_a_side(party: Party, first: Dinner, second: Dinner) {
+  claim if are_rivals(party, first, second) {
+    support(party, first, second) + support(party, second, first) == party.voter_count()
+  }
 }
 
 // Of any two dinners, exactly one beats the other, so it doesn't matter which is named first.
@@ -72,4 +79,15 @@ pub proof fn other_votes_stay(smaller: Party, larger: Party, first: Dinner, seco
   require smaller.is_part_of(larger) and smaller.menu.has(first) and smaller.menu.has(second)
   claim beats(smaller, first, second) == beats(larger, first, second)
   claim hold_vote(smaller, first, second) == hold_vote(larger, first, second)
+}
+
+// `room` is the party as it would be if those who are out didn't exist.
+pub spec fn is_room_of(room: Party, party: Party) -> Bool {
+  room.menu == party.menu and room.tie_order == party.tie_order and room.friends == party.voters()
+}
+
+pub proof fn only_the_room_votes(room: Party, party: Party, first: Dinner, second: Dinner) {
+  require is_room_of(room, party)
+  claim beats(room, first, second) == beats(party, first, second)
+  claim hold_vote(room, first, second) == hold_vote(party, first, second)
 }
