@@ -148,6 +148,10 @@ pub fn Party.set_tie_order(edit self, order: [Dinner]) {
   @tie_order = order
 }
 
+pub spec fn Party.differs_only_in_ties(self, other: Party) -> Bool {
+  @menu == other.menu and @colors == other.colors and @friends == other.friends
+}
+
 pub fn Party.add_friend(edit self, name: Str) {
   require @friends.size < max_friends
   claim @friends == old @friends + [Friend { name, ranking: @menu, is_out: false }]

@@ -74,6 +74,20 @@ pub proof fn one_beats_the_other(party: Party, first: Dinner, second: Dinner) {
   }
 }
 
+// Under any tie order, a dinner has to hold its own to win. If it comes first, that's enough.
+pub proof fn only_ties_can_turn(party: Party, other: Party, dinner: Dinner, rival: Dinner) {
+  require other.differs_only_in_ties(party)
+  claim if are_rivals(party, dinner, rival) {
+    if not holds_its_own(party, dinner, rival) {
+      not beats(other, dinner, rival)
+    } else if ranks_above(other.tie_order, dinner, rival) {
+      not beats(other, rival, dinner)
+    }
+  }
+
+  each_voter_takes_a_side(party, dinner, rival)
+}
+
 // Adding or removing a dinner never changes the vote between two others.
 pub proof fn other_votes_stay(smaller: Party, larger: Party, first: Dinner, second: Dinner) {
   require smaller.is_part_of(larger) and smaller.menu.has(first) and smaller.menu.has(second)
