@@ -179,8 +179,27 @@ pub fn Party.remove_friend(edit self, friend: Int) {
   _ = @friends.remove(friend)
 }
 
-// Each mover steps out, or comes back if they're out. Returns none if that would empty the room.
+// Each mover has stepped out, or come back if they were out. The menu and the rankings are the
+// same.
+pub spec fn Party.has_moved(self, earlier: Party, movers: [Int]) -> Bool {
+  @menu == earlier.menu
+    and @colors == earlier.colors
+    and @friends.size == earlier.friends.size
+    and every i, friend in earlier.friends {
+      @friends[i] == Friend { ..friend, is_out: friend.is_out != movers.has(i) }
+    }
+}
+
+// Returns none if the room would be empty.
 pub fn Party.with_moved(self, movers: [Int]) -> Party? {
+  claim if result is some(moved) {
+    moved.has_moved(self, movers) and moved.tie_order == @tie_order
+  }
+
+  claim every other: Party {
+    if other.has_moved(self, movers) { result is some(moved) and other.differs_only_in_ties(moved) }
+  }
+
   friends = List.filled_by(@friends.size, i => Friend {
     ..@friends[i],
     is_out: @friends[i].is_out != movers.has(i),

@@ -5,7 +5,7 @@ import ./party { Party }
 import ./ranking { Dinner, is_order_of }
 import ./search { Blockade, can_never_win, find_agenda, is_blockade }
 import ./voting
-import ./way { Way, find_way }
+import ./way { Way, find_way, is_best_way }
 
 pub type Sitting {
   pub readonly party: Party,
@@ -31,12 +31,15 @@ pub type Sitting {
         @favorite == meeting.winner
       }
   }
-  // A wall is the one that blocks this pick, under these rankings.
+  // A wall is the one that blocks this pick, under these rankings, and has the best way through.
   claim if @blockade is some(blockade) {
     @own_agenda is none
       and @favorite is some(dinner)
       and is_blockade(@party, blockade, dinner)
       and can_never_win(@party, dinner)
+      and is_best_way(@way, @party, dinner)
+  } else {
+    @way is none
   }
   claim @scene is :lobby or (@meeting is some(meeting) and meeting.has(@scene))
   // Picking, playing and rearranging change no ranking, and nor the tie order.
@@ -77,6 +80,11 @@ pub fn Sitting.set_party(edit self, party: Party) {
     @own_agenda == agenda
   } else {
     @own_agenda is none
+  }
+
+  // Opening a way gives a meeting that crowns the pick.
+  claim if old @way is some(way) and party == way.opened {
+    @meeting is some(meeting) and old @favorite == meeting.winner
   }
 
   var favorite = copy @favorite, own_agenda = copy @own_agenda
