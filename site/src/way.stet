@@ -50,6 +50,7 @@ pub fn find_way(party: Party, favorite: Dinner) -> Way? {
   groups = every_group(party.friends.size)
   var best: Way? = none
   for tried, movers in groups {
+    // The best so far works, and is as good as any way that moves a group that's been tried.
     invariant best is not some(known) or known.works(party, favorite)
     invariant every other: Way {
       if other.works(party, favorite) and groups[..tried].has(other.movers) {
