@@ -38,13 +38,15 @@ It's written in Stet, whose pages are experimental, and has only been tried in C
 - **A friend who's out** isn't counted anywhere, but is one of the twelve. Their card is marked, can
   be edited and highlights no vote. Shuffle and changes to the menu reach their ranking, and leave
   them out. On the floor they wait by a door, with no sign. The last one in the room can neither step
-  out nor be sent home, and a new friend starts in the room.
+  out nor be sent home, and a new friend starts in the room. With twelve friends and someone out,
+  "The room is full" reads "The party is full".
 - **Who's out is part of the party,** so it's saved, undone, shared and followed by another tab. A
   save or a link in which everyone's out is damaged.
 - **The way through** a wall has friends step out or come back, changes the tie order, or both. It's
   the one that moves the fewest friends, then one that keeps the tie order, and then the one whose
   movers have the earliest cards. The same party and pick always get the same new tie order. After a
-  pick, the way and its button are in view with the heading.
+  pick, the way and its button are in view with the heading. With many long names in a window
+  smaller than 390 by 800, the end of the way may need a scroll, so the button comes first.
 - **Open the way** makes it one change, for one Undo, and plays an agenda that crowns the pick. A wall
   with no way has no door and no such button.
 - **Marks.** A dinner's mark is its picture, or else the first character of its name that can be
@@ -71,32 +73,42 @@ These hold for every party that the page allows. The files are in site/src.
 
 | Rule | Where |
 |-|-|
-| Every ranking, and the tie order, has each dinner exactly once. | party.stet |
-| A vote counts each friend once, for the dinner that they rank higher. The larger side wins, and a tie goes to the dinner that's earlier in the tie order. | voting.stet |
+| Every ranking, and the tie order, has each dinner exactly once, and someone is in the room. | party.stet |
+| A vote counts each friend in the room once, for the dinner that they rank higher. The larger side wins, and a tie goes to the dinner that's earlier in the tie order. | voting.stet |
+| Every vote, and the winner of every agenda, is what it would be if only the friends in the room existed. | voting.stet, agenda.stet |
+| Stepping out or coming back changes nothing else. Shuffle, and a change to the menu, a name or a ranking, leave the same friends out. A new friend is in the room. | party.stet |
 | An agenda's votes are all counted from the same rankings. Each winner meets the next dinner, and the last vote's winner is elected. | agenda.stet, meeting.stet |
 | The search answers for any dinner on the menu. An agenda that it offers has every dinner once, and elects the one that was asked for. | search.stet |
 | If it offers none, then no order of the dinners elects that one. The blockers are exactly the dinners that the pick can't reach by following arrows, and each beats all of the rest. With them off the menu, the pick can win, if that leaves it a rival. | search.stet |
-| The meeting or wall that the page holds is the one for the current rankings, and the current pick or dragged agenda. A change to any of those starts the meeting over. Stepping on never stalls or skips a vote, and stepping back and then on comes to the same vote. | sitting.stet, meeting.stet |
+| A way changes only who's in the room and the tie order, and then the pick can win. No way that works comes before it by the three rules. The search always answers, and finds none only if no room and no tie order would let the pick win. | way.stet, ties.stet |
+| The party that a way leads to gets a meeting that crowns the pick. | sitting.stet |
+| The meeting, or the wall and its way, that the page holds is the one for the current rankings, and the current pick or dragged agenda. A change to any of those starts the meeting over. Stepping on never stalls or skips a vote, and stepping back and then on comes to the same vote. | sitting.stet, meeting.stet |
 | Picking, playing and rearranging an agenda leave the rankings and the tie order alone. The compiler also checks that the pool, the floor, the agenda and the timers can't call an edit. | sitting.stet, app.stet |
-| In a vote, each voter is placed on the side of the dinner that they rank higher, and each side's number is its dinner's count in that vote. | floor_layout.stet |
+| In a vote, each voter is placed on the side of the dinner that they rank higher, and each side's number is its dinner's count in that vote. In every scene, a friend who's out is placed off the floor, with no vote to hold up. | floor_layout.stet |
 | Every dinner has a seat in the pool. Each pair has exactly one arrow, which carries that pair's vote. | currents.stet, pool_layout.stet |
 | The tiers are always found, and hold every dinner once. Each is one dinner or a circle of majorities, and beats all the later ones. The first is exactly the dinners that can win. | currents.stet, circles.stet |
 | "Any dinner can win", "Only these 3 can win", "wins in any order" and "It would have won in any order" are only said when they're true. The dinner that the first screen suggests can win. | wording.stet, narration.stet, odds.stet |
 | Adding or removing a dinner changes nobody's preference between two others, and so no other vote. A new dinner goes last. An edit to one friend, or to the tie order, changes just that. | party.stet, voting.stet |
 | No two dinners on a menu have the same color. No edit changes a color, and nor does adding or removing another dinner. | party.stet |
 | No two dinners on a menu have both the same picture and the same number. A dinner has a number exactly when another's picture is like its own. Finding the pictures, and judging which are alike, is only tested. | marks.stet |
-| The compiler checks that a link or an example is only opened, and the rankings are only shuffled, by the code that asks first. When that code asks is only tested. | app.stet |
-| If a party's names are valid, its save reads back as the same party, colors included, and its link as the same party, pick and own agenda. A link is only read if any order in it has each dinner exactly once. | saved.stet, invitation.stet |
+| The compiler checks that a link or an example is only opened, and the rankings are only shuffled, by the code that asks first. When that code asks is only tested. It also checks that only the wall's way box opens a way. | app.stet |
+| If a party's names are valid, its save reads back as the same party, with its colors and who's out, and its link as the same party, pick and own agenda. A link is only read if any order in it has each dinner exactly once. | saved.stet, invitation.stet |
 
 The search grows a ladder beneath the pick, in which each dinner beats the one below it. If the
 ladder takes in the whole menu, it's the agenda. Otherwise the dinners that are left are the
 blockers, some of which may be blocked in their turn.
 
+The search for a way goes through every group of movers, of which there are at most 4,096. It needn't
+try every tie order: one helps exactly when wins and ties lead from the pick to all the other
+dinners, and the order in which they're reached is then such an order. With 7 dinners and 12
+friends, `stet profile` put the slowest pick that was found at about 0.1 s, drawing included. That
+wasn't on a phone, and no test times it.
+
 ## Where the proofs stop
 
 - They end at the values that the views are given. No claim says what a view draws, or that a control
   passes on the dinner or the order that it shows.
-- Only the search and the tiers are proved to end without a panic. The other rules are about calls
+- Only the searches and the tiers are proved to end without a panic. The other rules are about calls
   that return. The tiers and the meeting assume that there's stack for a recursion seven calls deep.
 - `ranks_above`, `is_order_of`, `beats` and `elected` define the words that the claims use, and the
   code calls them too. So the tests compare them with an election that shares no code with them.
@@ -104,17 +116,21 @@ blockers, some of which may be blocked in their turn.
 ## What's checked as it runs
 
 A change is refused, by a panic that undoes it, if it would save a bad name, break the limits on a
-party's size, pick a dinner that's not on the menu, use an order that isn't the whole menu, or show a
-vote that the meeting doesn't have. That the controls never ask for one of those is only tested.
+party's size, empty the room, pick a dinner that's not on the menu, use an order that isn't the whole
+menu, or show a vote that the meeting doesn't have. That the controls never ask for one of those is
+only tested.
 
 ## What's only tested
 
 - All that's drawn, including where an arrow starts and ends, which way its head points, which mark
-  and color a dinner wears, that names are whole, and that voters and scores keep apart.
+  and color a dinner wears, that names are whole, and that voters, scores and those by the door keep
+  apart.
 - Which pictures are alike. Invisible characters and other spellings of a letter are seen through,
   and so are the common Greek and Cyrillic twins of a capital. Other near twins, such as O and 0,
   count as different.
-- What's in view, and what has the focus, after a pick by keyboard.
+- What's in view, and what has the focus, after a pick or "Open the way".
+- The words that describe a way, and that its button makes that change as one step.
+- That the captions, the suggestion and the table's figures leave out the friends who are out.
 - That an earlier page's saves and links open, and that the page plays what a link holds.
 - The other sentences, such as the circle that the caption spells out, and that a right-to-left name
   leaves a sentence in order.
