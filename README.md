@@ -8,11 +8,11 @@ in a whirlpool, whoever sets the order of the votes chooses the dinner.
   you see the dinners that block yours, and the way through that wall if there is one.
 - **Let friends step out** of the room and come back, without losing their rankings.
 - **Drag the agenda** to see what another order would elect.
-- **Make it your party,** with 2 to 7 dinners and 1 to 12 friends. Drag the rankings and the tie
-  order, or start from an example. The party is kept in your browser, and changes to it can be undone
-  until you leave the page or change it in another tab.
-- **Share** copies a link that holds the names, the colors, the rankings, who's out, your pick and
-  your own agenda. A link or an example asks before it replaces a party of your own.
+- **Make it your party,** with 2 to 7 dinners and 1 to 12 friends. Rename them, drag the rankings
+  and the tie order, or start from an example. The party is kept in your browser, and changes to it
+  can be undone until you leave the page or change it in another tab.
+- **Share** copies a link that holds the names, the colors, the pictures, the rankings, who's out,
+  your pick and your own agenda. A link or an example asks before it replaces a party of your own.
 
 It's written in Stet, whose pages are experimental, and has only been tried in Chromium.
 
@@ -27,6 +27,7 @@ It's written in Stet, whose pages are experimental, and has only been tried in C
 - Every count and answer is what it would be if only the friends in the room existed. Stepping out
   and coming back changes nobody's ranking.
 - Someone is always in the room.
+- A rename changes no vote, and no agenda's winner, apart from the name.
 - A way that's offered really lets the pick win, and no way moves fewer friends. The page says that
   there's none only when there's none.
 - A link opens the party, the pick and the agenda that its sender saw.
@@ -58,6 +59,19 @@ It's written in Stet, whose pages are experimental, and has only been tried in C
 - **Names.** Ranking cards and the table show whole names, and only a plate may shorten one. Two
   names can differ by just an invisible character. They then read alike, in sentences and to a screen
   reader too, and only their marks and colors tell those dinners apart.
+- **Renaming a dinner** starts from its entry in the menu, whose cross is hidden meanwhile. Enter,
+  leaving the field or leaving the page accepts the name, and Escape gives it up. The rules are those
+  for a new dinner, except that its own name isn't taken. A name that's refused at Enter stays in the
+  field to be corrected, and one that's refused on leaving is dropped, with a notice. A rename is one
+  change, and a refused or unchanged name is none.
+- **A renamed dinner is the same dinner,** with its color and all of its places. It stays the pick and
+  keeps its place in your own agenda, also through Undo and Redo, and in another tab, however many
+  changes that tab has missed. A dinner that's added or renamed in place of a removed one doesn't
+  take over its pick, unless it's added under that very name.
+- **A renamed dinner's picture** is the new name's, if that has a known dish or starts with an emoji
+  or another symbol. Otherwise it keeps the picture that it had, or if it had none, takes its new
+  initial. A symbol is what Unicode calls one, such as ★, $ or +, or one of # % & * @. Digits and
+  other punctuation, as in 'Nduja, count as initials.
 - **Shuffle** asks first, unless the party is an untouched example, or is exactly as this tab's last
   Shuffle left it. A reload forgets that Shuffle, as it forgets Undo. Declining changes nothing.
 - **Your own agenda,** whether dragged or from "Try an order anyway", goes in a link and plays when
