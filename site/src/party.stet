@@ -1,7 +1,7 @@
 // The dinners, the friends and how they rank them.
 import random
 import ./ranking {
-  Dinner, agree_on, has_no_repeats, is_order_of, appended, ranks_above, struck_out,
+  Dinner, agree_on, has_no_repeats, is_order_of, appended, ranks_above, renamed_in, struck_out,
 }
 
 // The upper limits are what the drawings have room for.
@@ -260,4 +260,18 @@ pub fn Party.without_dinners(self, dinners: [Dinner]) -> Party {
   for dinner in dinners { smaller = smaller.without_dinner(dinner) }
 
   smaller
+}
+
+pub fn Party.with_dinner_renamed(self, dinner: Dinner, name: Dinner) -> Party {
+  require @menu.has(dinner) and not @menu.has(name)
+
+  Party {
+    menu: renamed_in(@menu, dinner, name),
+    colors: @colors,
+    tie_order: renamed_in(@tie_order, dinner, name),
+    friends: @friends.map(friend => Friend {
+      ..friend,
+      ranking: renamed_in(friend.ranking, dinner, name),
+    }),
+  }
 }

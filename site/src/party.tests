@@ -1,4 +1,6 @@
-import ./fixtures { dinners, friends_who_rank, party_of, with_out }
+import ./fixtures {
+  AnyParty, dinners, every_order, friends_who_rank, party_of, plain_winner, with_out,
+}
 
 fn is_accepted(menu: Str, tie_order: Str, rankings: [Str]) -> Bool {
   colors = first_colors(menu.size)
@@ -78,4 +80,21 @@ test "changes reach a friend who's out and leave them out, and a new friend is i
   party.shuffle_rankings(1)
   party.add_friend("Zoe")
   expect party.friends[0].ranking != dinners("cade") and who_is_out(party) == ["cbad"]
+}
+
+test "a renamed dinner keeps its color and its places, even with a friend who's out" {
+  party = with_out(party_of("cab", ["abc", "bca"]), [1]).with_dinner_renamed("a", "z")
+  expect party.menu == dinners("zbc") and party.tie_order == dinners("czb")
+  expect party.friends.map(friend => friend.ranking.join("")) == ["zbc", "bcz"]
+  expect party.colors == [0, 1, 2] and who_is_out(party) == ["bca"]
+}
+
+test "a rename changes no agenda's winner, apart from the name" (any_party: AnyParty, place: u8) {
+  party = AnyParty { ..any_party, dinner_count: min(any_party.dinner_count, 4) }.build()
+  dinner = party.menu[place % party.menu.size]
+  changed = party.with_dinner_renamed(dinner, "z")
+  for agenda in every_order(party.menu) {
+    expect plain_winner(changed, dinners(agenda.join("").replace(dinner, "z")))
+      == plain_winner(party, agenda).replace(dinner, "z")
+  }
 }

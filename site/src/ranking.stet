@@ -77,6 +77,15 @@ pub fn struck_out(order: [Dinner], dinner: Dinner) -> List<Dinner> {
   shorter
 }
 
+// What `dinner` is called once `from` has been renamed `to`.
+pub fn renamed(dinner: Dinner, from: Dinner, to: Dinner) -> Dinner {
+  if dinner == from { to } else { dinner }
+}
+
+pub fn renamed_in(order: [Dinner], from: Dinner, to: Dinner) -> List<Dinner> {
+  order.map(dinner => renamed(dinner, from, to))
+}
+
 pub proof fn orders_are_as_long(order: [Dinner], menu: [Dinner]) {
   require has_no_repeats(menu) and is_order_of(order, menu)
   claim order.size == menu.size
