@@ -1,6 +1,6 @@
 // Parties for the tests to use.
 import random
-import ./party { Friend, Party, first_colors, max_dinners, max_friends, min_dinners }
+import ./party { Friend, Party, first_colors, max_dinners, max_friends, min_dinners, new_lineages }
 import ./ranking { Dinner }
 import ./samples { Sample, friend_names }
 
@@ -17,7 +17,7 @@ pub fn friends_who_rank(rankings: [Str]) -> List<Friend> {
 
 pub fn party_of(tie_order: Str, rankings: [Str]) -> Party {
   menu = dinners(tie_order).sorted()
-  Party.from_parts(menu, first_colors(menu.size), dinners(tie_order), friends_who_rank(rankings))
+  Party.from_parts(menu, first_colors(menu.size), new_lineages(menu), dinners(tie_order), friends_who_rank(rankings))
     else panic("the test's party isn't valid")
 }
 
@@ -29,7 +29,7 @@ pub fn with_out(party: Party, friends: [Int]) -> Party {
 }
 
 pub fn party_with_menu(menu: [Dinner]) -> Party {
-  Party.from_parts(menu, first_colors(menu.size), menu, [Friend { name: "Ada", ranking: menu }])
+  Party.from_parts(menu, first_colors(menu.size), new_lineages(menu), menu, [Friend { name: "Ada", ranking: menu }])
     else panic("the test's menu isn't valid")
 }
 
@@ -41,7 +41,7 @@ pub fn full_party(dissenters: Int) -> Party {
     ranking: if i < max_friends - dissenters { menu } else { menu.reversed() },
   })
 
-  Party.from_parts(menu, first_colors(menu.size), menu, friends)
+  Party.from_parts(menu, first_colors(menu.size), new_lineages(menu), menu, friends)
     else panic("the full party isn't valid")
 }
 
@@ -64,7 +64,7 @@ pub fn AnyParty.build(self) -> Party {
   rng.shuffle(edit order)
   var colors = first_colors(max_dinners)
   rng.shuffle(edit colors)
-  var party = Party.from_parts(menu, colors[..menu.size], order, friends)
+  var party = Party.from_parts(menu, colors[..menu.size], new_lineages(menu), order, friends)
     else panic("a shuffled party isn't valid")
   for friend in 0..@friend_count {
     party.set_out(friend, has_bit(@out, friend) and not party.is_last_in_room(friend))

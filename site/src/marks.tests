@@ -35,13 +35,20 @@ const keys: List<(Text, Text)> = [
 
 type Presses = List<u8> where it.size <= 3
 
-test "whatever is typed, every mark can be seen, and no two read alike" (entries: List<Presses>) {
+test "whatever is typed, every mark can be seen, and no two read alike" (
+  entries: List<(Presses, u8?)>,
+) {
   var party = party_with_menu(["Gumbo", "Pizza"])
-  for presses in entries {
+  for (presses, renaming) in entries {
     typed = presses.map(press => keys[press % keys.size].0).join("")
     name = check_name(typed, party.menu) catch _ { continue }
-    if party.menu.size == max_dinners { party = party.without_dinner(party.menu[0]) }
-    party = party.with_dinner(name)
+    if renaming is some(place) {
+      party = party.with_dinner_renamed(party.menu[place % party.menu.size], name)
+    } else {
+      if party.menu.size == max_dinners { party = party.without_dinner(party.menu[0]) }
+      party = party.with_dinner(name)
+    }
+
     var seen = written(party)
     for edit mark in seen {
       for (key, look) in keys { mark = mark.replace(key, look) }
@@ -49,4 +56,23 @@ test "whatever is typed, every mark can be seen, and no two read alike" (entries
 
     expect not seen.has("") and Set.of(seen).size == party.menu.size
   }
+}
+
+test "a renamed dinner keeps its picture, unless its new name has one or it had only an initial" {
+  var party = party_with_menu(["Goulash", "Pizza"])
+  for (name, mark) in [
+    ("Moussaka", "M"), ("'Nduja", "'"), ("5 Guys", "5"), ("Fish soup", "🥣"), ("Grandma's", "🥣"),
+    ("Nana's", "🥣"), ("🦑 Squid", "🦑"), ("Calamari", "🦑"), ("★ Stew", "🍲"), ("★ Special", "★"),
+    ("Goulash", "★"),
+  ] {
+    party = party.with_dinner_renamed(party.menu[0], name)
+    expect written(party) == [mark, "🍕"]
+  }
+}
+
+test "a kept picture is numbered like any other, and goes with its dinner" {
+  party = party_with_menu(["Gumbo", "Pizza", "Thai"]).with_dinner_renamed("Pizza", "Luigi's")
+  expect written(party.with_dinner("Pizza")) == ["G", "🍕2", "T", "🍕4"]
+  expect written(party.without_dinner("Gumbo")) == ["🍕", "T"]
+  expect written(party.without_dinner("Luigi's").with_dinner("Luigi's")) == ["G", "T", "L"]
 }

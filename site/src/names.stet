@@ -1,7 +1,7 @@
 // What a dinner or a friend may be called.
 import unicode
 
-const max_length = 24
+pub const max_length = 24
 
 pub table NameProblem | message: Str {
   blank               | "Type a name first."

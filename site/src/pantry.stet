@@ -13,22 +13,41 @@ const pictures: List<(Text, Text)> = [
   ("Rice", "🍚"), ("Fries", "🍟"), ("Potato", "🥔"), ("Cheese", "🧀"), ("Broccoli", "🥦"),
 ]
 
-// An emoji if the name has a dish that's known, and otherwise the first character that can be
-// seen.
-pub fn picture_of(dinner: Str) -> Text {
-  words = " {unicode.lower(dinner)}"
+// The name's own picture, or else one that's kept from an earlier name, or else its initial.
+pub fn picture_of(dinner: Str, kept: Text? = none) -> Text {
+  unicode.upper(own_picture(dinner) else kept else first_seen(dinner) else "?")
+}
+
+// The emoji of a known dish that's in the name, or else the symbol that it starts with.
+pub fn own_picture(name: Str) -> Text? {
+  words = " {unicode.lower(name)}"
   for (dish, picture) in pictures {
     singular = unicode.lower(dish.strip_suffix("s") else dish)
     if words.contains(" {singular}") { return picture }
   }
 
-  for character in unicode.graphemes(dinner) {
+  first = try first_seen(name)
+  for letter in first.chars {
+    if is_symbol(letter) { return first }
+  }
+
+  none
+}
+
+fn first_seen(name: Str) -> Text? {
+  for character in unicode.graphemes(name) {
     for letter in character.chars {
-      if is_seen(letter) { return unicode.upper(character) }
+      if is_seen(letter) { return character }
     }
   }
 
-  "?"
+  none
+}
+
+// Unicode files a few everyday symbols and emoji elsewhere. U+20E3 makes a keycap of a digit.
+fn is_symbol(letter: Char) -> Bool {
+  unicode.category(letter) is :math_symbol | :currency_symbol | :modifier_symbol | :other_symbol
+    or letter is '#' | '%' | '&' | '*' | '@' | '‼' | '⁉' | 'ℹ' | '〰' | '〽' | '\u{20e3}'
 }
 
 // U+2800 is the blank in Braille.
@@ -53,3 +72,13 @@ expect picture_of("One big taco") == "🌮"
 expect picture_of("licorice") == "L"
 expect picture_of("🦑 Squid") == "🦑"
 expect picture_of("\u{200b} thai") == "T" and picture_of("\u{2800}") == "?"
+expect picture_of("Luigi's", kept: "🍕") == "🍕" and picture_of("Fish soup", kept: "🍕") == "🥣"
+expect own_picture(each("'Nduja", "¡Olé!", "\"Joe's\"", "5 Guys", "寿司", "Squid 🦑")) is none
+
+test "an emoji or another symbol that starts a name is its own picture" {
+  symbol = each("🦑", "🇮🇹", "👩🏽‍🍳", "1️⃣", "‼️", "★", "$", "+", "#")
+  expect own_picture("{symbol} night") == symbol and own_picture("\u{200b}{symbol}") == symbol
+}
+
+// Otherwise a save in which one of these is kept would be refused.
+expect pictures.all(entry => own_picture(entry.1) == entry.1)

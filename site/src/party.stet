@@ -1,5 +1,6 @@
 // The dinners, the friends and how they rank them.
 import random
+import ./lineage { Lineage }
 import ./ranking {
   Dinner, agree_on, has_no_repeats, is_order_of, appended, ranks_above, renamed_in, struck_out,
 }
@@ -28,28 +29,35 @@ pub fn are_colors_for(colors: [Int], menu: [Dinner]) -> Bool {
 
 pub fn first_colors(count: Int) -> List<Int> { List.filled_by(count, color => color) }
 
-// `colors` has one for each dinner, in the menu's order. A tied vote goes to the dinner that's
-// earlier in `tie_order`.
+pub fn new_lineages(menu: [Dinner]) -> List<Lineage> { menu.map(_ => Lineage {}) }
+
+// `colors` and `lineages` have one for each dinner, in the menu's order. A tied vote goes to the
+// dinner that's earlier in `tie_order`.
 pub type Party {
   pub readonly menu: List<Dinner>,
   pub readonly colors: List<Int>,
+  pub readonly lineages: List<Lineage>,
   pub readonly tie_order: List<Dinner>,
   pub readonly friends: List<Friend>,
 }
   claim min_dinners <= @menu.size <= max_dinners and has_no_repeats(@menu)
   claim are_colors_for(@colors, @menu)
+  claim @lineages.size == @menu.size
   claim 1 <= @friends.size <= max_friends
   claim any friend in @friends { not friend.is_out }
   claim is_order_of(@tie_order, @menu)
   claim every friend in @friends { is_order_of(friend.ranking, @menu) }
   // An edit changes either the friends or the tie order, and leaves the rest alone.
-  claim every method { @menu == old @menu and @colors == old @colors }
+  claim every method {
+    @menu == old @menu and @colors == old @colors and @lineages == old @lineages
+  }
   claim every method except [set_tie_order] { @tie_order == old @tie_order }
 
 // Returns none unless the parts keep all of a party's rules.
 pub fn Party.from_parts(
   menu: [Dinner],
   colors: [Int],
+  lineages: [Lineage],
   tie_order: [Dinner],
   friends: [Friend],
 ) -> Party? {
@@ -57,6 +65,7 @@ pub fn Party.from_parts(
     == (min_dinners <= menu.size <= max_dinners
       and has_no_repeats(menu)
       and are_colors_for(colors, menu)
+      and lineages.size == menu.size
       and 1 <= friends.size <= max_friends
       and friends.any(friend => not friend.is_out)
       and is_order_of(tie_order, menu)
@@ -64,17 +73,18 @@ pub fn Party.from_parts(
   claim if result is some(party) {
     party.menu == menu
       and party.colors == colors
+      and party.lineages == lineages
       and party.tie_order == tie_order
       and party.friends == friends
   }
 
   if not (min_dinners <= menu.size <= max_dinners and has_no_repeats(menu)) { return none }
-  if not are_colors_for(colors, menu) { return none }
+  if not (are_colors_for(colors, menu) and lineages.size == menu.size) { return none }
   if not (1 <= friends.size <= max_friends) { return none }
   if friends.all(friend => friend.is_out) { return none }
   if not is_order_of(tie_order, menu) { return none }
   if not friends.all(friend => is_order_of(friend.ranking, menu)) { return none }
-  Party { menu, colors, tie_order, friends }
+  Party { menu, colors, lineages, tie_order, friends }
 }
 
 pub spec fn Party.voters(self) -> List<Friend> { @friends.filter(friend => not friend.is_out) }
@@ -97,6 +107,12 @@ pub fn Party.color_of(self, dinner: Dinner) -> Int {
   @colors[@place_of(dinner)]
 }
 
+pub fn Party.lineage_of(self, dinner: Dinner) -> Lineage {
+  require @menu.has(dinner)
+
+  @lineages[@place_of(dinner)]
+}
+
 pub fn Party.place_of(self, dinner: Dinner) -> Int {
   require @menu.has(dinner)
 
@@ -112,6 +128,12 @@ pub proof fn no_two_share_a_color(party: Party, dinner: Dinner, other: Dinner) {
 pub spec fn Party.has_its_colors_in(self, larger: Party) -> Bool {
   every dinner in @menu {
     larger.menu.has(dinner) and @color_of(dinner) == larger.color_of(dinner)
+  }
+}
+
+pub spec fn Party.has_its_lineages_in(self, larger: Party) -> Bool {
+  every dinner in @menu {
+    larger.menu.has(dinner) and @lineage_of(dinner) == larger.lineage_of(dinner)
   }
 }
 
@@ -149,7 +171,10 @@ pub fn Party.set_tie_order(edit self, order: [Dinner]) {
 }
 
 pub spec fn Party.differs_only_in_ties(self, other: Party) -> Bool {
-  @menu == other.menu and @colors == other.colors and @friends == other.friends
+  @menu == other.menu
+    and @colors == other.colors
+    and @lineages == other.lineages
+    and @friends == other.friends
 }
 
 pub fn Party.add_friend(edit self, name: Str) {
@@ -184,6 +209,7 @@ pub fn Party.remove_friend(edit self, friend: Int) {
 pub spec fn Party.has_moved(self, earlier: Party, movers: [Int]) -> Bool {
   @menu == earlier.menu
     and @colors == earlier.colors
+    and @lineages == earlier.lineages
     and @friends.size == earlier.friends.size
     and every i, friend in earlier.friends {
       @friends[i] == Friend { ..friend, is_out: friend.is_out != movers.has(i) }
@@ -225,12 +251,14 @@ pub spec fn Party.is_part_of(self, larger: Party) -> Bool {
 pub fn Party.with_dinner(self, dinner: Dinner) -> Party {
   require @menu.size < max_dinners and not @menu.has(dinner)
   claim @is_part_of(result) and @has_its_colors_in(result)
+  claim @has_its_lineages_in(result)
   claim result.menu == @menu + [dinner] and result.tie_order == @tie_order + [dinner]
   claim every i, friend in @friends { result.friends[i].ranking == friend.ranking + [dinner] }
 
   Party {
     menu: appended(@menu, dinner),
     colors: @colors + [@free_color()],
+    lineages: @lineages + [Lineage {}],
     tie_order: appended(@tie_order, dinner),
     friends: @friends.map(friend => Friend { ..friend, ranking: appended(friend.ranking, dinner) }),
   }
@@ -239,11 +267,13 @@ pub fn Party.with_dinner(self, dinner: Dinner) -> Party {
 pub fn Party.without_dinner(self, dinner: Dinner) -> Party {
   require @menu.size > min_dinners and @menu.has(dinner)
   claim result.is_part_of(self) and result.has_its_colors_in(self)
+  claim result.has_its_lineages_in(self)
   claim every other in @menu { result.menu.has(other) == (other != dinner) }
 
   Party {
     menu: struck_out(@menu, dinner),
     colors: struck_out(@menu, dinner).map(kept => @color_of(kept)),
+    lineages: struck_out(@menu, dinner).map(kept => @lineage_of(kept)),
     tie_order: struck_out(@tie_order, dinner),
     friends: @friends.map(friend => Friend {
       ..friend,
@@ -254,6 +284,7 @@ pub fn Party.without_dinner(self, dinner: Dinner) -> Party {
 
 pub fn Party.without_dinners(self, dinners: [Dinner]) -> Party {
   claim result.is_part_of(self) and result.has_its_colors_in(self)
+  claim result.has_its_lineages_in(self)
   claim every dinner in @menu { result.menu.has(dinner) != dinners.has(dinner) }
 
   var smaller = copy self
@@ -265,9 +296,12 @@ pub fn Party.without_dinners(self, dinners: [Dinner]) -> Party {
 pub fn Party.with_dinner_renamed(self, dinner: Dinner, name: Dinner) -> Party {
   require @menu.has(dinner) and not @menu.has(name)
 
+  var lineages = copy @lineages
+  lineages[@place_of(dinner)] = @lineage_of(dinner).after_rename(dinner, name)
   Party {
     menu: renamed_in(@menu, dinner, name),
     colors: @colors,
+    lineages,
     tie_order: renamed_in(@tie_order, dinner, name),
     friends: @friends.map(friend => Friend {
       ..friend,

@@ -3,8 +3,8 @@ import ./fixtures {
 }
 
 fn is_accepted(menu: Str, tie_order: Str, rankings: [Str]) -> Bool {
-  colors = first_colors(menu.size)
-  Party.from_parts(dinners(menu), colors, dinners(tie_order), friends_who_rank(rankings))
+  (colors, lineages) = (first_colors(menu.size), new_lineages(dinners(menu)))
+  Party.from_parts(dinners(menu), colors, lineages, dinners(tie_order), friends_who_rank(rankings))
     is not none
 }
 
@@ -71,7 +71,7 @@ test "someone is always in the room" {
   party = with_out(party_of("abc", ["acb", "bca", "cab"]), [0, 2])
   expect List.filled_by(3, friend => party.is_last_in_room(friend)) == [false, true, false]
   nobody = party.friends.map(friend => Friend { ..friend, is_out: true })
-  expect Party.from_parts(party.menu, party.colors, party.tie_order, nobody) is none
+  expect Party.from_parts(party.menu, party.colors, party.lineages, party.tie_order, nobody) is none
 }
 
 test "changes reach a friend who's out and leave them out, and a new friend is in the room" {

@@ -1,19 +1,21 @@
 // A party in the form that's kept in the browser. That can be edited by hand, so it's checked in
 // full when it's read.
 import json { Json }
+import ./lineage { Lineage }
 import ./names { check_name }
-import ./party { Friend, Party, first_colors }
+import ./party { Friend, Party, first_colors, new_lineages }
 import ./ranking { Dinner }
 
 // Orders are positions on the menu, which keeps the text short. An earlier page saved no colors,
 // and drew them in the menu's order. `out` says of each friend whether they're out of the room,
-// which on an earlier page nobody was.
+// which on an earlier page nobody was. Nor had it any `lineages`, since it renamed no dinner.
 pub data SavedParty {
   menu: List<Text>,
   ties: List<Int>,
   friends: List<(Text, List<Int>)>,
   colors: List<Int>? = none,
   out: List<Bool>? = none,
+  lineages: List<Lineage>? = none,
 }
 
 pub SavedParty is Json
@@ -30,6 +32,7 @@ pub spec fn SavedParty.describes(self, party: Party) -> Bool {
     } else {
       not party.is_anyone_out()
     }
+    and (@lineages else new_lineages(@menu)) == party.lineages
     and @spells(@ties, party.tie_order)
     and @friends.size == party.friends.size
     and every i, friend in party.friends {
@@ -48,6 +51,7 @@ pub fn SavedParty.new(party: Party) -> SavedParty {
   SavedParty {
     menu: party.menu,
     colors: party.colors,
+    lineages: party.lineages,
     out: party.friends.map(friend => friend.is_out),
     ties: positions_of(party.tie_order, party.menu),
     friends: party.friends.map(
@@ -70,9 +74,10 @@ pub fn SavedParty.restore(self) -> Party? {
   }
 
   colors = @colors else first_colors(@menu.size)
+  lineages = @lineages else new_lineages(@menu)
 
   // The names come last, since comparing thousands of them would freeze the page.
-  restored = try Party.from_parts(@menu, colors, try @dinners_at(@ties), friends)
+  restored = try Party.from_parts(@menu, colors, lineages, try @dinners_at(@ties), friends)
   if has_good_names(restored) { restored } else { none }
 }
 
@@ -89,8 +94,11 @@ pub proof fn a_save_reads_back(party: Party) {
   claim SavedParty.read(json.encode(SavedParty(party)))?.restore() == party
 }
 
+// A picture that's kept is what's left of an earlier name, so it's checked with the names.
 pub fn has_good_names(party: Party) -> Bool {
-  are_good_names(party.menu) and are_good_names(party.friends.map(friend => copy friend.name))
+  are_good_names(party.menu)
+    and are_good_names(party.friends.map(friend => copy friend.name))
+    and party.lineages.all(lineage => lineage.has_good_picture())
 }
 
 fn positions_of(order: [Dinner], menu: [Dinner]) -> List<Int> {

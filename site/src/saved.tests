@@ -1,4 +1,4 @@
-import ./fixtures { AnyParty }
+import ./fixtures { AnyParty, party_with_menu }
 import ./samples { Sample }
 
 test "a party reads back as it was" (any_party: AnyParty) {
@@ -17,6 +17,8 @@ test "a party that breaks a rule isn't restored" {
     SavedParty { ..good, colors: some([-1, 0]) },
     SavedParty { ..good, colors: some([0]) },
     SavedParty { ..good, colors: some([0, 1, 2]) },
+    SavedParty { ..good, lineages: new_lineages(["a"]) },
+    SavedParty { ..good, lineages: new_lineages(["a", "b", "c"]) },
     SavedParty { ..good, out: some([true]) },
     SavedParty { ..good, out: some([]) },
     SavedParty { ..good, out: some([false, false]) },
@@ -53,4 +55,39 @@ test "names that were accepted one by one are good in any order" (entries: List<
   }
 
   expect are_good_names(names) and are_good_names(names.reversed())
+}
+
+test "a kept picture that no name could have left is refused" {
+  var lineages = new_lineages(["a", "b"])
+  picture: Text = each("🍕", "", "T", "🍕1", "Pizza", "\u{200b}", "★{"\u{301}".repeat(24)}")
+  lineages[0].picture = picture
+  saved = SavedParty { menu: ["a", "b"], ties: [0, 1], friends: [("Ada", [1, 0])], lineages }
+  expect (saved.restore() is not none) == (picture == "🍕")
+}
+
+// These join their neighbors into one character, or change when they're put in capitals.
+const picture_keys: List<Text> = [
+  "a",
+  " ",
+  " pho",
+  "★",
+  "ⓐ",
+  "🦑",
+  "🇮",
+  "🏽",
+  "\u{200b}",
+  "\u{200d}",
+  "\u{20e3}",
+  "\u{345}",
+  "\u{600}",
+]
+
+test "a party reads back after any renames" (entries: List<Keys>) {
+  var party = party_with_menu(["Gumbo", "Pizza"])
+  for keys in entries {
+    typed = keys.map(key => picture_keys[key % picture_keys.size]).join("")
+    name = check_name(typed, party.menu) catch _ { continue }
+    party = party.with_dinner_renamed(party.menu[0], name)
+    expect SavedParty.read(json.encode(SavedParty(party)))?.restore() == party
+  }
 }
