@@ -66,8 +66,8 @@ It's written in Stet, whose pages are experimental, and has only been tried in C
   change, and a refused or unchanged name is none.
 - **A renamed dinner is the same dinner,** with its color and all of its places. It stays the pick and
   keeps its place in your own agenda, also through Undo and Redo, and in another tab, however many
-  changes that tab has missed. A dinner that's added or renamed in place of a removed one doesn't
-  take over its pick, unless it's added under that very name.
+  changes that tab has missed. If the pick has left the menu, only a newcomer of the very same name
+  stands in for it, as when two examples both have Pizza.
 - **A renamed dinner's picture** is the new name's, if that has a known dish or starts with an emoji
   or another symbol. Otherwise it keeps the picture that it had, or if it had none, takes its new
   initial. A symbol is what Unicode calls one, such as ★, $ or +, or one of # % & * @. Digits and

@@ -1,16 +1,21 @@
 // What a dinner keeps from the names that it has had.
+import crc
 import json { Json }
 import ./names { max_length }
 import ./pantry { own_picture }
 
-// A picture is only kept while the name has none of its own. So a dinner that's renamed from Pizza
-// and back is just as it was.
-pub data Lineage { picture: Text? = none }
+// `origin` is a checksum of the dinner's first name, which a link shouldn't spell out. A picture is
+// only kept while the name has none of its own. So a dinner that's renamed from Pizza and back is
+// just as it was.
+pub data Lineage { origin: u32, picture: Text? = none }
 
 pub Lineage is Json
 
+pub fn Lineage.new(name: Str) -> Lineage { Lineage { origin: crc.crc32(0, name) } }
+
 pub fn Lineage.after_rename(self, from: Str, to: Str) -> Lineage {
-  Lineage { picture: if own_picture(to) is none { own_picture(from) else @picture } else { none } }
+  picture = if own_picture(to) is none { own_picture(from) else @picture } else { none }
+  Lineage { ..self, picture }
 }
 
 // Whether a name could have left this picture. Any other, such as "T1", might pass for another

@@ -29,7 +29,7 @@ pub fn are_colors_for(colors: [Int], menu: [Dinner]) -> Bool {
 
 pub fn first_colors(count: Int) -> List<Int> { List.filled_by(count, color => color) }
 
-pub fn new_lineages(menu: [Dinner]) -> List<Lineage> { menu.map(_ => Lineage {}) }
+pub fn new_lineages(menu: [Dinner]) -> List<Lineage> { menu.map(dinner => Lineage(dinner)) }
 
 // `colors` and `lineages` have one for each dinner, in the menu's order. A tied vote goes to the
 // dinner that's earlier in `tie_order`.
@@ -258,7 +258,7 @@ pub fn Party.with_dinner(self, dinner: Dinner) -> Party {
   Party {
     menu: appended(@menu, dinner),
     colors: @colors + [@free_color()],
-    lineages: @lineages + [Lineage {}],
+    lineages: @lineages + [Lineage(dinner)],
     tie_order: appended(@tie_order, dinner),
     friends: @friends.map(friend => Friend { ..friend, ranking: appended(friend.ranking, dinner) }),
   }

@@ -1,7 +1,7 @@
 // Lists of dinners in some order. A friend's ranking, the order that breaks ties and an agenda are
 // all such lists.
 
-// A dinner is known by its name.
+// Within one party, a dinner is known by its name.
 pub type Dinner = Text
 
 pub fn has_no_repeats(dinners: [Dinner]) -> Bool {

@@ -1,5 +1,6 @@
 // A party, what's been asked of it, and the answer that's on show. They're one value, so that no
 // handler can change one and leave another out of date.
+import ./identity { follow, follow_order }
 import ./meeting { Meeting, Scene }
 import ./party { Party }
 import ./ranking { Dinner, is_order_of }
@@ -67,17 +68,17 @@ pub fn Sitting.arrange(edit self, agenda: [Dinner]) {
   self = convene(@party, @favorite, copy agenda)
 }
 
-// The pick and the person's order are kept for as long as they fit the menu.
+// The pick and the person's order follow their dinners, for as long as they fit the menu.
 pub fn Sitting.set_party(edit self, party: Party) {
   claim @party == party and @scene is :lobby
-  claim if old @favorite is some(dinner) and party.menu.has(dinner) {
-    @favorite == dinner
+  claim if old @favorite is some(dinner) {
+    @favorite == follow(old @party, party, dinner)
   } else {
     @favorite is none
   }
 
-  claim if old @own_agenda is some(agenda) and is_order_of(agenda, party.menu) {
-    @own_agenda == agenda
+  claim if old @own_agenda is some(agenda) {
+    @own_agenda == follow_order(old @party, party, agenda)
   } else {
     @own_agenda is none
   }
@@ -88,8 +89,8 @@ pub fn Sitting.set_party(edit self, party: Party) {
   }
 
   var favorite = copy @favorite, own_agenda = copy @own_agenda
-  if favorite is some(dinner) and not party.menu.has(dinner) { favorite = none }
-  if own_agenda is some(agenda) and not is_order_of(agenda, party.menu) { own_agenda = none }
+  if favorite is some(dinner) { favorite = follow(@party, party, dinner) }
+  if own_agenda is some(agenda) { own_agenda = follow_order(@party, party, agenda) }
   self = convene(party, favorite, own_agenda)
 }
 

@@ -11,6 +11,20 @@ test "a change of rankings swaps the meeting for a wall, and back" {
   expect sitting.blockade is none and sitting.meeting?.agenda == dinners("ca")
 }
 
+test "the pick and the person's order follow a rename and its undoing, and the meeting starts over" {
+  party = party_of("abc", ["abc", "bca", "cab"])
+  var sitting = Sitting(party)
+  sitting.pick("a")
+  sitting.arrange(dinners("cab"))
+  sitting.show(:counted(1))
+  sitting.set_party(party.with_dinner_renamed("a", "z"))
+  expect sitting.favorite == "z"
+    and sitting.own_agenda == dinners("czb")
+    and sitting.scene is :lobby
+  sitting.set_party(party)
+  expect sitting.favorite == "a" and sitting.own_agenda == dinners("cab")
+}
+
 type Step = pick(u8) | arrange(u8) | advance | replace(AnyParty)
 type Steps = List<Step> where it.size <= 12
 
