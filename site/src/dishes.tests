@@ -1,5 +1,5 @@
 import test_tabs { BrowserTab, css, open_tab, wait }
-import ./gestures { enter, open_with, plate_colors }
+import ./gestures { enter, open_with, plate_colors, plate_marks }
 import ./saved { SavedParty }
 
 with test_tabs
@@ -12,10 +12,6 @@ fn open_three_ts() -> BrowserTab {
   }
 
   open_with(saved.restore() else panic("the test's party isn't valid"))
-}
-
-fn plate_marks(tab: BrowserTab, dinners: [Str]) -> List<Text> {
-  dinners.flat_map(dinner => tab.texts(css(".seat[aria-label='Pick {dinner}'] .food")))
 }
 
 test "dinners with one initial have different signs and minutes, which match their plates" {

@@ -71,3 +71,18 @@ pub fn who_is_out(tab: BrowserTab) -> List<Text> {
 pub fn has_arrow(tab: BrowserTab, vote: Str) -> Bool {
   tab.count(css(".current[aria-label='{vote}']")) == 1
 }
+
+pub fn plate_marks(tab: BrowserTab, dinners: [Str]) -> List<Text> {
+  dinners.flat_map(dinner => tab.texts(css(".seat[aria-label=\"Pick {dinner}\"] .food")))
+}
+
+// Opens a dinner's field and types in it, but doesn't accept the name.
+pub fn type_name(tab: BrowserTab, dinner: Str, name: Str) {
+  tab.click("Rename {dinner}")
+  tab.type("New name for {dinner}", name)
+}
+
+pub fn rename_dinner(tab: BrowserTab, dinner: Str, name: Str) {
+  type_name(tab, dinner, name)
+  tab.press("enter")
+}

@@ -1,16 +1,44 @@
-.dinners { display: flex; flex-wrap: wrap; gap: 0.35rem; margin: 0; padding: 0; list-style: none }
-
-.dinners li {
-  display: flex;
-  align-items: center;
-  max-width: 100%;
+/* An entry's width doesn't depend on its name, so no cross slides under the pointer at a rename. */
+.dinners {
+  display: grid;
+  grid-template-columns: repeat(auto-fill, minmax(min(16rem, 100%), 1fr));
+  gap: 0.35rem;
   margin: 0;
-  padding-left: 0.15rem;
-  border: 1px solid var(--edge);
-  border-radius: 2rem;
+  padding: 0;
+  list-style: none;
 }
 
-.dinners button { border-radius: 50% }
+.dinners li {
+  position: relative;
+  display: flex;
+  align-items: center;
+  gap: 0.75rem;
+  min-height: 3rem;
+  margin: 0;
+  padding-inline: 0.5rem;
+  border: 1px solid var(--edge);
+  border-radius: 14px;
+}
+
+.dinners .icon { flex: none; border-radius: 50% }
+.rename { flex: 1; justify-content: start; align-self: stretch; gap: 0.6rem; min-width: 0; text-align: start }
+.rename small { display: flex; flex: none; align-items: center; gap: 0.25rem; color: var(--muted-foreground) }
+.rename:hover small { color: var(--primary-text) }
+.renaming { flex: 1; grid-template-columns: auto minmax(0, 1fr); margin: 0 }
+
+/* This takes no room, so nothing moves when it comes or goes. */
+.refusal {
+  position: absolute;
+  z-index: 1;
+  bottom: 100%;
+  left: 2.5rem;
+  margin: 0;
+  padding: 0.2rem 0.6rem;
+  border: 1px solid;
+  border-radius: var(--radius);
+  background: var(--panel);
+}
+
 form { display: grid; grid-template-columns: minmax(0, 18rem) max-content; align-items: center; gap: 0.5rem }
 
 /* The line is kept while it's empty, so that nothing moves when a message comes or goes. */

@@ -1,11 +1,15 @@
-// The panel for adding and removing dinners, and for declaring the order that breaks ties.
+// The panel for adding, renaming and removing dinners, and for declaring the order that breaks
+// ties.
+import browser
 import icons { Icon }
 import widgets/combobox { Combobox }
+import widgets/toasts
 import ./currents { majorities }
 import ./dinner_list { DinnerList }
-import ./dishes { Tag }
+import ./dishes { Saucer, Tag, color_of }
 import ./evening
-import ./names { check_name }
+import ./identity { id_of }
+import ./names { NameProblem, check_name }
 import ./pantry { picture_of, suggest_dishes }
 import ./party { max_dinners, min_dinners }
 import ./ranking { Dinner }
@@ -17,7 +21,9 @@ pub view MenuPanel() {
       <p>"A new dinner starts at the bottom of everyone's ranking."</p>
     </hgroup>
     <ul class="dinners">
-      for dinner in evening.party.menu { <MenuEntry dinner={dinner}/> }
+      for dinner in evening.party.menu key id_of(evening.party, dinner) {
+        <MenuEntry dinner={dinner} button_id="rename-{color_of(dinner)}"/>
+      }
     </ul>
     if evening.party.menu.size < max_dinners {
       <NewDinner/>
@@ -28,18 +34,95 @@ pub view MenuPanel() {
   </section>
 }
 
-view MenuEntry(dinner: Dinner) {
+// The cross is at the far end from the button that renames. It's hidden beside the field, where it
+// would look like a way to cancel.
+view MenuEntry(dinner: Dinner, button_id: HtmlName) {
+  var is_renaming = false
+
   <li>
-    <Tag dinner={dinner}/>
-    <button
-      class="ghost icon small"
-      aria-label="Remove {dinner}"
-      disabled={evening.party.menu.size == min_dinners}
-      on.click={evening.set_party(evening.party.without_dinner(dinner))}
-    >
-      <Icon name={icons.x}/>
-    </button>
+    if @is_renaming {
+      <NameField
+        dinner={dinner}
+        on.leave={@is_renaming = false}
+        on.finish={
+          @is_renaming = false
+          Window.focus(button_id)
+        }
+      />
+    } else {
+      <button
+        id={button_id}
+        class="plain rename"
+        aria-label="Rename {dinner}"
+        on.click={@is_renaming = true}
+      >
+        <Tag dinner={dinner}/>
+        <small><Icon name={icons.pencil}/>"Rename"</small>
+      </button>
+      <button
+        class="ghost icon small"
+        aria-label="Remove {dinner}"
+        disabled={evening.party.menu.size == min_dinners}
+        on.click={evening.set_party(evening.party.without_dinner(dinner))}
+      >
+        <Icon name={icons.x}/>
+      </button>
+    }
   </li>
+}
+
+// `on.finish` is for Enter and Escape, after which the focus needs somewhere to go.
+view NameField(dinner: Dinner, on.leave, on.finish) {
+  // Until something is typed the field follows the dinner, so it can't undo another tab's rename.
+  var typed: Text? = none
+  var problem: NameProblem? = none
+
+  fn submit() {
+    rename(dinner, @typed else dinner) catch refusal {
+      @problem = refusal
+      return
+    }
+
+    on.finish()
+  }
+
+  fn leave() {
+    rename(dinner, @typed else dinner) catch refusal {
+      toasts.show(refusal.message, kind: :warning)
+    }
+
+    on.leave()
+  }
+
+  <form class="renaming" on.submit={submit()}>
+    <Saucer dinner={dinner}/>
+    <input
+      id="new-name"
+      aria-label="New name for {dinner}"
+      aria-invalid={@problem is not none}
+      autocomplete="off"
+      enterkeyhint="done"
+      autofocus
+      value={@typed else dinner}
+      on.focus={document.element("input#new-name").select()}
+      on.input={
+        @typed = value
+        @problem = none
+      }
+      on.blur={leave()}
+      on.keydown.escape={on.finish()}
+    />
+    if @problem is some(refusal) {
+      <p class="refusal danger" role="alert">{refusal.message}</p>
+    }
+  </form>
+}
+
+fn rename(dinner: Dinner, typed: Str) {
+  name = check_name(typed, evening.party.menu.filter(other => other != dinner))
+  if name != dinner {
+    evening.set_party(evening.party.with_dinner_renamed(dinner, name))
+  }
 }
 
 view NewDinner() {

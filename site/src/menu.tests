@@ -1,5 +1,7 @@
-import test_tabs { css, open_tab, role, wait }
-import ./gestures { enter, move_by_keys, plate_colors, share }
+import test_tabs { BrowserTab, css, open_tab, role, wait }
+import ./gestures {
+  enter, has_arrow, move_by_keys, plate_colors, plate_marks, rename_dinner, share, type_name,
+}
 
 with test_tabs
 
@@ -65,4 +67,85 @@ test "a dinner keeps its color as others come and go, and through Undo, a reload
   tab.reload()
   expect plate_colors(tab, menu) == [0, 2, 3, 4, 1]
   expect plate_colors(open_tab(share(tab), browser: "friend"), menu) == [0, 2, 3, 4, 1]
+}
+
+fn menu_in(tab: BrowserTab) -> List<Text> { tab.texts(css(".dinners .tag-name")) }
+
+test "a renamed dinner keeps its picture, color, places and votes, after a reload and by a link" {
+  set_time_limit(120s)
+  var tab = open_tab("/")
+  rename_dinner(tab, "Noodles", " Pad  Thai ")
+  route = each("at once", "reload", "link")
+  if route == "reload" { tab.reload() }
+  if route == "link" { tab = open_tab(share(tab), browser: "friend") }
+  expect menu_in(tab) == ["Pizza", "Curry", "Pad Thai", "Tacos", "Salad"]
+  expect tab.texts(css(".tie-order .tag-name")) == menu_in(tab)
+  expect not tab.screen().contains("Noodles")
+  expect plate_marks(tab, ["Pad Thai"]) == ["🍜"] and plate_colors(tab, ["Pad Thai"]) == [2]
+  expect tab.texts(css(".ballot:nth-child(6) .tag-name"))[0] == "Pad Thai"
+  expect has_arrow(tab, "Pad Thai beats Pizza 4–3") and tab.has_text(css(".odds"), "in 120 orders")
+  expect tab.texts(css(".odds .tag-name"))[2] == "Pad Thai"
+  expect tab.texts(css(".odds .share"))[2] == "30"
+}
+
+test "a plate takes a new name's picture or keeps its own, and each rename is one Undo" {
+  set_time_limit(120s)
+  tab = open_tab("/")
+  for (name, mark) in [("Fish soup", "🥣"), ("Grandma's", "🥣"), ("🦑 Squid", "🦑")] {
+    rename_dinner(tab, menu_in(tab)[1], name)
+    expect plate_marks(tab, [name]) == [mark]
+  }
+
+  for _ in 0..3 { tab.click("Undo") }
+  expect plate_marks(tab, ["Curry"]) == ["🍛"] and tab.is_disabled("Undo")
+  enter(tab, "New dinner", "Goulash")
+  expect plate_marks(tab, ["Goulash"]) == ["G"]
+  rename_dinner(tab, "Goulash", "Moussaka")
+  expect plate_marks(tab, ["Moussaka"]) == ["M"]
+}
+
+test "a name that's refused, given up or unchanged changes nothing" {
+  set_time_limit(120s)
+  tab = open_tab("/")
+  for button in ["Pick Salad", "Vote 2"] { tab.click(button) }
+  wait(3s)
+  before = tab.texts(css("main"))
+  tab.click("Rename Pizza")
+  for (typed, message) in [
+    ("", "Type a name first."),
+    ("curry", "That name is taken."),
+    ("Grandma's Sunday moussaka", "Keep the name to 24 characters."),
+  ] {
+    enter(tab, "New name for Pizza", typed)
+    expect tab.is_visible(message) and tab.value("New name for Pizza") == typed
+  }
+
+  tab.type("New name for Pizza", "Luigi's")
+  expect not tab.is_visible("Keep the name to 24 characters.")
+  tab.press("escape")
+  expect tab.is_focused("Rename Pizza")
+  rename_dinner(tab, "Pizza", " Pizza ")
+  expect tab.texts(css("main")) == before
+  expect tab.is_disabled("Undo") and tab.stored(:local, "party") is none
+}
+
+test "a dinner's own name isn't taken, and an example that's renamed back is untouched" {
+  set_time_limit(120s)
+  tab = open_tab("/")
+  for name in ["PIZZA", "Luigi's", "Pizza"] {
+    rename_dinner(tab, menu_in(tab)[0], name)
+    expect menu_in(tab)[0] == name
+    tab.click("Shuffle")
+    expect tab.is_visible("Keep mine") == (name != "Pizza")
+    if name != "Pizza" { tab.click("Keep mine") }
+  }
+}
+
+test "leaving the field accepts a good name and drops a bad one, and the focus goes on" {
+  tab = open_tab("/")
+  (typed, kept) = each(("Luigi's", "Luigi's"), ("curry", "Pizza"))
+  type_name(tab, "Pizza", typed)
+  tab.press("tab")
+  expect menu_in(tab)[0] == kept and tab.is_focused("Rename Curry")
+  expect tab.is_visible("That name is taken.") == (kept == "Pizza")
 }
