@@ -1,5 +1,6 @@
+import json
 import test_tabs { css, open_tab, wait }
-import ./gestures { enter, move_by_keys }
+import ./gestures { enter, move_by_keys, rename_dinner, type_name }
 import ./invitation { Invitation }
 
 with test_tabs
@@ -107,6 +108,7 @@ test "a tab that missed another's save catches up, whichever change is tried" {
     "Name of friend 1",
     "the tie order",
     "Ada's ranking",
+    "Rename Pizza",
   ) {
     "Shuffle" => for button in ["Shuffle", "Shuffle them"] { tab.click(button) }
     "New dinner" => enter(tab, "New dinner", "Gumbo")
@@ -116,6 +118,7 @@ test "a tab that missed another's save catches up, whichever change is tried" {
       top = tab.texts(css(".ballot .tag-name"))[0]
       move_by_keys(tab, "{top} in Ada's ranking", "down", 1)
     }
+    "Rename Pizza" => rename_dinner(tab, "Pizza", "Luigi's")
     button => tab.click(button)
   }
 
@@ -145,4 +148,74 @@ test "a dinner can be removed by another tab while it's being dragged" {
   second.click("Remove Salad")
   first.pointer_up()
   expect first.texts(css(".ballot:first-child .tag-name")) == ["Curry", "Tacos", "Noodles", "Pizza"]
+}
+
+test "a renamed dinner stays the pick and in a dragged agenda, through Undo and Redo" {
+  set_time_limit(120s)
+  tab = open_tab("/")
+  tab.click("Pick Salad")
+  wait(6s)
+  expect tab.texts(css("[aria-current] small")) == ["Vote 2"]
+  rename_dinner(tab, "Salad", "Greens")
+  expect tab.is_visible("An agenda that crowns Greens")
+  expect tab.is_visible("Order, order! We'll have 4 votes.")
+  move_by_keys(tab, "Greens in the agenda", "left", 1)
+  rename_dinner(tab, "Curry", "Korma")
+  expect tab.is_visible("Your agenda crowns Korma")
+  for (button, pick, winner) in [("Undo", "Salad", "Curry"), ("Redo", "Greens", "Korma")] {
+    for _ in 0..2 { tab.click(button) }
+    expect tab.texts(css(".agenda .tag-name")) == ["Tacos", "Pizza", "Noodles", pick, winner]
+    expect tab.is_visible("Your agenda crowns {winner}") and tab.is_visible("Back to {pick}")
+  }
+}
+
+test "another tab's pick, wall and way follow a rename" {
+  set_time_limit(120s)
+  (first, second) = (open_tab("/"), open_tab("/"))
+  first.click("Let Ada step out")
+  second.click("Pick Salad")
+  rename_dinner(first, "Pizza", "Luigi's")
+  rename_dinner(first, "Salad", "Greens")
+  expect second.is_visible("No agenda can crown Greens")
+  expect second.is_visible("It's blocked by Luigi's.")
+  expect second.texts(css(".ballot:first-child .tag-name"))[3] == "Luigi's"
+  expect second.has_text(css(".way p"), "Nobody moves.")
+  second.click("Open the way")
+  expect second.is_visible("An agenda that crowns Greens")
+}
+
+test "a tab that missed a rename among other changes still keeps its pick" {
+  tab = open_tab("/")
+  tab.click("Pick Salad")
+  later = Sample.friday.party().with_dinner_renamed("Salad", "Greens").with_dinner("Salad")
+  tab.store(:local, "party", json.encode(SavedParty(later)), is_heard: false)
+  tab.click("Remove Tacos")
+  expect tab.texts(css(".seat[aria-pressed=true] .name")) == ["Greens"]
+}
+
+test "a rename ends on the dinner that it began on, whatever another tab does meanwhile" {
+  set_time_limit(120s)
+  (tab, other) = (open_tab("/"), open_tab("/"))
+  (is_typed, change, menu) = each(
+    (true, "Remove Pizza", "Korma Noodles Tacos Salad"),
+    (true, "Remove Curry", "Pizza Noodles Tacos Salad"),
+    (true, "rename", "Pizza Korma Noodles Tacos Salad"),
+    (false, "rename", "Pizza Dal Noodles Tacos Salad"),
+  )
+  if is_typed { type_name(tab, "Curry", "Korma") } else { tab.click("Rename Curry") }
+  if change == "rename" { rename_dinner(other, "Curry", "Dal") } else { other.click(change) }
+  wait(3s)
+  tab.press("enter")
+  expect tab.texts(css(".dinners .tag-name")).join(" ") == menu
+}
+
+test "a dinner that's in the air when another tab renames it lands safely" {
+  set_time_limit(120s)
+  (first, second) = (open_tab("/"), open_tab("/"))
+  first.press_in("Move Pizza in the tie order", "space")
+  first.press("right")
+  rename_dinner(second, "Pizza", "Pie")
+  first.press("space")
+  order = first.texts(css(".tie-order .tag-name"))
+  expect order.sorted() == ["Curry", "Noodles", "Pie", "Salad", "Tacos"]
 }
