@@ -1,6 +1,6 @@
 import test_tabs { BrowserTab, css, open_tab, wait }
 import ./fixtures { full_party, party_with_menu }
-import ./gestures { move_by_keys, open_example, open_with }
+import ./gestures { is_in_view, move_by_keys, open_example, open_with }
 import ./saved { SavedParty }
 
 with test_tabs
@@ -76,12 +76,6 @@ test "a rearranged agenda outlasts a change of friends, but not a change of menu
   expect tab.is_visible("Your agenda crowns Pizza")
   tab.click("Remove Tacos")
   expect tab.is_visible("No agenda can crown Salad")
-}
-
-// Scrolling stops at whole pixels, so an edge may be out by less than one.
-fn is_in_view(tab: BrowserTab, target: Str, window_height: Int) -> Bool {
-  box = tab.bounding_box(target)
-  box.y > -1.0 and box.y + box.height < F64(window_height) + 1.0
 }
 
 test "a keyboard pick leaves the answer and the focus in view" {

@@ -3,6 +3,7 @@ import unicode
 import ./dishes { DrawnMark, Plate, color_of }
 import ./door { Door }
 import ./evening
+import ./identity { id_of }
 import ./floor_layout {
   Camp, FriendSpot, PlateSpot, Staging, floor_height, floor_width, hall_height, rug_width,
 }
@@ -26,7 +27,8 @@ pub view Floor(staging: Staging, can_pick: Bool = false) {
     for camp in staging.camps { <CampSite camp={camp}/> }
     // The plates keep one order, since an element that's moved in the document loses its
     // transition.
-    for spot in staging.plates.sorted_by(spot => color_of(spot.dinner)) {
+    plates = staging.plates.sorted_by(spot => color_of(spot.dinner))
+    for spot in plates key id_of(evening.party, spot.dinner) {
       <ServedPlate spot={spot} can_pick={can_pick}/>
     }
     for i, friend in evening.party.friends key i {

@@ -86,3 +86,9 @@ pub fn rename_dinner(tab: BrowserTab, dinner: Str, name: Str) {
   type_name(tab, dinner, name)
   tab.press("enter")
 }
+
+// Scrolling stops at whole pixels, so an edge may be out by less than one.
+pub fn is_in_view(tab: BrowserTab, target: Str, window_height: Int) -> Bool {
+  box = tab.bounding_box(target)
+  box.y > -1.0 and box.y + box.height < F64(window_height) + 1.0
+}

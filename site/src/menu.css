@@ -22,6 +22,7 @@
 
 .dinners .icon { flex: none; border-radius: 50% }
 .rename { flex: 1; justify-content: start; align-self: stretch; gap: 0.6rem; min-width: 0; text-align: start }
+.rename, .renaming input { scroll-margin-block: 2.5rem 0.75rem }
 .rename small { display: flex; flex: none; align-items: center; gap: 0.25rem; color: var(--muted-foreground) }
 .rename:hover small { color: var(--primary-text) }
 .renaming { flex: 1; grid-template-columns: auto minmax(0, 1fr); margin: 0 }

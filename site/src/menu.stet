@@ -13,6 +13,7 @@ import ./names { NameProblem, check_name }
 import ./pantry { picture_of, suggest_dishes }
 import ./party { max_dinners, min_dinners }
 import ./ranking { Dinner }
+import ./scrolling
 
 pub view MenuPanel() {
   <section class="panel" tabindex="-1">
@@ -78,6 +79,7 @@ view NameField(dinner: Dinner, on.leave, on.finish) {
   var problem: NameProblem? = none
 
   fn submit() {
+    scrolling.hold_still(document.element("ul.dinners"), shows_focus: true)
     rename(dinner, @typed else dinner) catch refusal {
       @problem = refusal
       return
@@ -92,6 +94,12 @@ view NameField(dinner: Dinner, on.leave, on.finish) {
     }
 
     on.leave()
+  }
+
+  // A field isn't left when its page is closed, and a hidden page may be closed unannounced.
+  task keep_typed_name {
+    await Window.wait_for(["visibilitychange", "pagehide"])
+    leave()
   }
 
   <form class="renaming" on.submit={submit()}>
@@ -109,7 +117,11 @@ view NameField(dinner: Dinner, on.leave, on.finish) {
         @typed = value
         @problem = none
       }
-      on.blur={leave()}
+      on.blur={
+        // A long name makes every card taller, which would move the button that's being pressed.
+        if scrolling.next_focus(event) is some(next) { scrolling.hold_still(next) }
+        leave()
+      }
       on.keydown.escape={on.finish()}
     />
     if @problem is some(refusal) {

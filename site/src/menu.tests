@@ -1,6 +1,7 @@
-import test_tabs { BrowserTab, css, open_tab, role, wait }
+import test_tabs { BrowserTab, css, open_blank_tab, open_tab, role, wait }
 import ./gestures {
-  enter, has_arrow, move_by_keys, plate_colors, plate_marks, rename_dinner, share, type_name,
+  enter, has_arrow, is_in_view, move_by_keys, open_example, plate_colors, plate_marks,
+  rename_dinner, share, type_name,
 }
 
 with test_tabs
@@ -148,4 +149,79 @@ test "leaving the field accepts a good name and drops a bad one, and the focus g
   tab.press("tab")
   expect menu_in(tab)[0] == kept and tab.is_focused("Rename Curry")
   expect tab.is_visible("That name is taken.") == (kept == "Pizza")
+}
+
+test "a dinner's name that's still in its field is kept when the page goes" {
+  set_time_limit(120s)
+  tab = open_tab("/")
+  type_name(tab, "Pizza", "Luigi's")
+  match each("reload", "close", "hide") {
+    "reload" => tab.reload()
+    "close" => tab.close()
+    else => tab.hide()
+  }
+
+  expect menu_in(open_tab("/"))[0] == "Luigi's"
+}
+
+const long_name = "Grandma's Sunday goulash"
+
+fn open_banquet_on_phone() -> BrowserTab {
+  tab = open_blank_tab()
+  tab.add_touch_screen()
+  tab.set_reduced_motion(true)
+  tab.resize(390, 800)
+  tab.visit("/")
+  open_example(tab, "The banquet")
+  tab
+}
+
+test "a long name is given by keyboard on a phone, and the focus stays in view" {
+  set_time_limit(120s)
+  tab = open_banquet_on_phone()
+  (key, focused) = each(("enter", long_name), ("shift+tab", "Burgers"))
+  tab.press_in("Rename Dumplings", "enter")
+  expect tab.is_focused("New name for Dumplings")
+  tab.press("g")
+  expect tab.value("New name for Dumplings") == "g"
+  tab.type("New name for Dumplings", long_name)
+  tab.set_reduced_motion(false)
+  tab.press(key)
+  wait(1s)
+  expect tab.is_focused("{if key == "enter" { "Rename" } else { "Remove" }} {focused}")
+  expect is_in_view(tab, css(":focus"), 800)
+  expect tab.texts(css(".dinners li:last-child .tag")) == ["🥟 {long_name}"]
+  expect not tab.overflows_horizontally(css(".tag-name, .dinners li, html"))
+}
+
+test "Enter brings an entry back into view if the page was scrolled away from it" {
+  set_time_limit(120s)
+  tab = open_banquet_on_phone()
+  type_name(tab, "Dumplings", long_name)
+  tab.hover("Shuffle")
+  expect not is_in_view(tab, css(":focus"), 800)
+  tab.press("enter")
+  wait(1s)
+  expect is_in_view(tab, "Rename {long_name}", 800)
+}
+
+test "the tap that leaves the field reaches its own button, though the cards above grow" {
+  set_time_limit(120s)
+  tab = open_banquet_on_phone()
+  tab.tap("Rename Tacos")
+  tab.type("New name for Tacos", long_name)
+  tab.tap("Rename Curry")
+  expect tab.is_focused("New name for Curry") and menu_in(tab).has(long_name)
+}
+
+test "the click that leaves the field can pick the renamed dinner" {
+  set_time_limit(120s)
+  tab = open_tab("/")
+  tab.resize(1280, 1800)
+  type_name(tab, "Salad", "Greens")
+  tab.point_at(css("{each(".seat", ".served")} .dish-4"), 30.0, 30.0)
+  tab.pointer_down()
+  wait(100ms)
+  tab.pointer_up()
+  expect tab.is_visible("An agenda that crowns Greens")
 }

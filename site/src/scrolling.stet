@@ -1,5 +1,5 @@
 // Brings the answer to a pick into view. On a phone, or from far down the page, it would otherwise
-// play out of sight.
+// play out of sight. Also keeps the page from jumping at a rename.
 import browser
 
 // A button that's pressed by a key sends a click whose count is 0.
@@ -25,6 +25,23 @@ pub action show_heading(by_keyboard: Bool) {
 
   window.scroll_to(top: start, behavior: :instant)
   window.scroll_to(top: end)
+}
+
+// Keeps an element where it is in the window, if the next draw changes the height of what's above.
+pub action hold_still(element: Element, shows_focus: Bool = false) {
+  restart if running
+
+  top = element.get_bounding_client_rect().top
+  await next_draw()
+  if not element.is_connected { return }
+  window.scroll_by(top: element.get_bounding_client_rect().top - top, behavior: :instant)
+  if shows_focus and document.active_element is some(focused) {
+    focused.scroll_into_view(block: :nearest, behavior: :instant)
+  }
+}
+
+pub fn next_focus(blur: BasicEvent) -> Element? {
+  browser.event_of(blur.handle)?.as<FocusEvent>()?.related_target?.as<Element>()
 }
 
 // Scrolling stops at whole pixels, so an edge may be out by less than one.

@@ -1,6 +1,7 @@
 // The pool, with a plate for each dinner and an arrow for each majority.
 import ./dishes { Plate, color_of }
 import ./evening
+import ./identity { id_of }
 import ./playback
 import ./pool_layout { Arrow, Seat, lay_out }
 import ./voting { Vote }
@@ -19,7 +20,8 @@ pub view Whirlpool() {
         <Current arrow={arrow}/>
       }
       for arrow in @pool.arrows key (arrow.vote.winner, arrow.vote.loser) { <Score arrow={arrow}/> }
-      for seat in @pool.seats { <SeatedPlate seat={seat}/> }
+      // A plate outlasts a rename, since the press on it may be what accepts the name.
+      for seat in @pool.seats key id_of(evening.party, seat.dinner) { <SeatedPlate seat={seat}/> }
     </svg>
     <figcaption>
       <p class="waters">{describe_waters(evening.party)}</p>
