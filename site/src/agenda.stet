@@ -1,7 +1,9 @@
 // An agenda is a list of dinners. The first two meet in a vote, and each winner meets the next.
 import ./party { Party }
-import ./ranking { Dinner, is_order_of }
-import ./voting { Vote, beats, hold_vote, is_room_of, only_the_room_votes }
+import ./ranking { Dinner, is_order_of, renamed, renamed_in }
+import ./voting {
+  Vote, a_rename_changes_no_vote, beats, hold_vote, is_room_of, only_the_room_votes,
+}
 
 // The dinner that's left when the agenda's last vote is over.
 pub fn elected(party: Party, agenda: [Dinner]) -> Dinner {
@@ -47,6 +49,25 @@ pub proof fn only_the_room_elects(room: Party, party: Party, agenda: [Dinner]) {
   if last > 0 {
     only_the_room_elects(room, party, agenda[..last])
     only_the_room_votes(room, party, elected(party, agenda[..last]), agenda[last])
+  }
+}
+
+pub proof fn a_rename_changes_no_winner(
+  before: Party,
+  after: Party,
+  from: Dinner,
+  to: Dinner,
+  agenda: [Dinner],
+) {
+  require after.is_renaming_of(before, from, to)
+  require agenda.size > 0 and agenda.all(dinner => before.menu.has(dinner))
+  claim elected(after, renamed_in(agenda, from, to)) == renamed(elected(before, agenda), from, to)
+
+  spec last = agenda.size - 1
+  if last > 0 {
+    a_rename_changes_no_winner(before, after, from, to, agenda[..last])
+    prove renamed_in(agenda, from, to)[..last] == renamed_in(agenda[..last], from, to)
+    a_rename_changes_no_vote(before, after, from, to, elected(before, agenda[..last]), agenda[last])
   }
 }
 

@@ -17,8 +17,13 @@ pub fn friends_who_rank(rankings: [Str]) -> List<Friend> {
 
 pub fn party_of(tie_order: Str, rankings: [Str]) -> Party {
   menu = dinners(tie_order).sorted()
-  Party.from_parts(menu, first_colors(menu.size), new_lineages(menu), dinners(tie_order), friends_who_rank(rankings))
-    else panic("the test's party isn't valid")
+  Party.from_parts(
+    menu,
+    first_colors(menu.size),
+    new_lineages(menu),
+    dinners(tie_order),
+    friends_who_rank(rankings),
+  ) else panic("the test's party isn't valid")
 }
 
 // The friends are given by their cards, which are numbered from 0.
@@ -29,8 +34,9 @@ pub fn with_out(party: Party, friends: [Int]) -> Party {
 }
 
 pub fn party_with_menu(menu: [Dinner]) -> Party {
-  Party.from_parts(menu, first_colors(menu.size), new_lineages(menu), menu, [Friend { name: "Ada", ranking: menu }])
-    else panic("the test's menu isn't valid")
+  Party.from_parts(menu, first_colors(menu.size), new_lineages(menu), menu, [
+    Friend { name: "Ada", ranking: menu },
+  ]) else panic("the test's menu isn't valid")
 }
 
 // Twelve friends rank the banquet's dinners in its order, apart from the last few, who reverse it.

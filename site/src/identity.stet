@@ -1,7 +1,7 @@
 // Finds a party's dinners in another party, where they may have other names. It needs only the two
 // parties, so it serves a change, Undo, Redo and a tab that has missed any number of saves.
 import ./party { Party }
-import ./ranking { Dinner, is_order_of }
+import ./ranking { Dinner, is_order_of, renamed, renamed_in }
 
 // No change alters a dinner's id. Its color tells it from the rest of its menu, and its origin from
 // a dinner that has that color at another time.
@@ -21,6 +21,20 @@ fn dinner_with(party: Party, id: DinnerId) -> Dinner? {
 // in for it, as when two examples both have Pizza.
 pub fn follow(earlier: Party, later: Party, dinner: Dinner) -> Dinner? {
   require earlier.menu.has(dinner)
+  claim if result is some(found) { later.menu.has(found) }
+  claim every same in later.menu {
+    if id_of(later, same) == id_of(earlier, dinner) { result == same }
+  }
+
+  // A dinner that has gone passes to a newcomer of its name, and to no other dinner.
+  claim if not later.menu.any(same => id_of(later, same) == id_of(earlier, dinner)) {
+    if later.menu.has(dinner)
+        and not earlier.menu.any(other => id_of(earlier, other) == id_of(later, dinner)) {
+      result == dinner
+    } else {
+      result is none
+    }
+  }
 
   if dinner_with(later, id_of(earlier, dinner)) is some(same) { return same }
   if later.menu.has(dinner) and dinner_with(earlier, id_of(later, dinner)) is none { return dinner }
@@ -29,7 +43,48 @@ pub fn follow(earlier: Party, later: Party, dinner: Dinner) -> Dinner? {
 
 // Returns none unless the later menu has just the same dinners.
 pub fn follow_order(earlier: Party, later: Party, order: [Dinner]) -> List<Dinner>? {
+  require is_order_of(order, earlier.menu)
+  claim every found: List<Dinner> {
+    (result == found)
+      == (is_order_of(found, later.menu)
+        and found.size == order.size
+        and every i, dinner in order { follow(earlier, later, dinner) == found[i] })
+  }
+
   var followed = List<Dinner>()
   for dinner in order { followed.push(try follow(earlier, later, dinner)) }
   if is_order_of(followed, later.menu) { followed } else { none }
+}
+
+// Undo goes from the renamed party to the other, so both directions are needed.
+pub proof fn a_rename_is_followed(
+  before: Party,
+  after: Party,
+  from: Dinner,
+  to: Dinner,
+  dinner: Dinner,
+) {
+  require after.is_renaming_of(before, from, to) and before.menu.has(dinner)
+  claim follow(before, after, dinner) == renamed(dinner, from, to)
+  claim follow(after, before, renamed(dinner, from, to)) == dinner
+}
+
+pub proof fn a_rename_keeps_an_order(
+  before: Party,
+  after: Party,
+  from: Dinner,
+  to: Dinner,
+  order: [Dinner],
+) {
+  require after.is_renaming_of(before, from, to) and is_order_of(order, before.menu)
+  claim follow_order(before, after, order) == renamed_in(order, from, to)
+  claim follow_order(after, before, renamed_in(order, from, to)) == some(order)
+
+  spec new_order = renamed_in(order, from, to)
+  prove is_order_of(new_order, after.menu)
+  prove every i, dinner in order {
+    follow(before, after, dinner) == new_order[i] and follow(after, before, new_order[i]) == dinner
+  } by {
+    a_rename_is_followed(before, after, from, to, dinner)
+  }
 }

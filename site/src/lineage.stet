@@ -14,6 +14,10 @@ pub Lineage is Json
 pub fn Lineage.new(name: Str) -> Lineage { Lineage { origin: crc.crc32(0, name) } }
 
 pub fn Lineage.after_rename(self, from: Str, to: Str) -> Lineage {
+  // The new name's picture is shown, or else the one from before. With neither, it's the initial.
+  claim (own_picture(to) else result.picture)
+    == (own_picture(to) else own_picture(from) else @picture)
+
   picture = if own_picture(to) is none { own_picture(from) else @picture } else { none }
   Lineage { ..self, picture }
 }

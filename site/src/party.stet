@@ -293,8 +293,28 @@ pub fn Party.without_dinners(self, dinners: [Dinner]) -> Party {
   smaller
 }
 
+// Every dinner has the same color, origin and places, and the friends are the same.
+pub spec fn Party.is_renaming_of(self, earlier: Party, from: Dinner, to: Dinner) -> Bool {
+  not earlier.menu.has(to)
+    and @menu == renamed_in(earlier.menu, from, to)
+    and @has_same_dinners(earlier)
+    and @tie_order == renamed_in(earlier.tie_order, from, to)
+    and @friends.size == earlier.friends.size
+    and every i, friend in earlier.friends {
+      @friends[i] == Friend { ..friend, ranking: renamed_in(friend.ranking, from, to) }
+    }
+}
+
+// The menus have the same dinners in the same order, whatever they're called.
+pub spec fn Party.has_same_dinners(self, other: Party) -> Bool {
+  @colors == other.colors
+    and every i, lineage in @lineages { other.lineages.get(i)?.origin == lineage.origin }
+}
+
 pub fn Party.with_dinner_renamed(self, dinner: Dinner, name: Dinner) -> Party {
   require @menu.has(dinner) and not @menu.has(name)
+  claim result.is_renaming_of(self, dinner, name)
+  claim every i, other in @menu { other == dinner or result.lineages[i] == @lineages[i] }
 
   var lineages = copy @lineages
   lineages[@place_of(dinner)] = @lineage_of(dinner).after_rename(dinner, name)

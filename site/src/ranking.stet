@@ -83,7 +83,27 @@ pub fn renamed(dinner: Dinner, from: Dinner, to: Dinner) -> Dinner {
 }
 
 pub fn renamed_in(order: [Dinner], from: Dinner, to: Dinner) -> List<Dinner> {
+  claim result.size == order.size
+  claim every i, dinner in order {
+    result[i] == if dinner == from { to } else { dinner }
+  }
+
   order.map(dinner => renamed(dinner, from, to))
+}
+
+pub proof fn a_rename_keeps_preferences(
+  order: [Dinner],
+  from: Dinner,
+  to: Dinner,
+  dinner: Dinner,
+  rival: Dinner,
+) {
+  require has_no_repeats(order) and not order.has(to) and order.has(dinner) and order.has(rival)
+  claim ranks_above(
+    renamed_in(order, from, to),
+    renamed(dinner, from, to),
+    renamed(rival, from, to),
+  ) == ranks_above(order, dinner, rival)
 }
 
 pub proof fn orders_are_as_long(order: [Dinner], menu: [Dinner]) {

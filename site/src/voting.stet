@@ -1,6 +1,6 @@
 // How a two-way vote is counted.
 import ./party { Party }
-import ./ranking { Dinner, ranks_above }
+import ./ranking { Dinner, a_rename_keeps_preferences, ranks_above, renamed }
 
 pub data Vote { winner: Dinner, loser: Dinner, for_winner: Int, for_loser: Int }
 
@@ -104,4 +104,46 @@ pub proof fn only_the_room_votes(room: Party, party: Party, first: Dinner, secon
   require is_room_of(room, party)
   claim beats(room, first, second) == beats(party, first, second)
   claim hold_vote(room, first, second) == hold_vote(party, first, second)
+}
+
+pub proof fn a_rename_changes_no_vote(
+  before: Party,
+  after: Party,
+  from: Dinner,
+  to: Dinner,
+  first: Dinner,
+  second: Dinner,
+) {
+  require after.is_renaming_of(before, from, to)
+    and before.menu.has(first)
+    and before.menu.has(second)
+
+  spec vote = hold_vote(before, first, second)
+  claim hold_vote(after, renamed(first, from, to), renamed(second, from, to))
+    == Vote { ..vote, winner: renamed(vote.winner, from, to), loser: renamed(vote.loser, from, to) }
+
+  a_rename_keeps_support(before, after, from, to, first, second)
+  a_rename_keeps_support(before, after, from, to, second, first)
+  a_rename_keeps_preferences(before.tie_order, from, to, second, first)
+}
+
+proof fn a_rename_keeps_support(
+  before: Party,
+  after: Party,
+  from: Dinner,
+  to: Dinner,
+  dinner: Dinner,
+  rival: Dinner,
+) {
+  require after.is_renaming_of(before, from, to)
+  require before.menu.has(dinner) and before.menu.has(rival)
+  claim support(after, renamed(dinner, from, to), renamed(rival, from, to))
+    == support(before, dinner, rival)
+
+  prove every i, friend in before.friends {
+    after.friends[i].votes_for(renamed(dinner, from, to), renamed(rival, from, to))
+      == friend.votes_for(dinner, rival)
+  } by {
+    a_rename_keeps_preferences(friend.ranking, from, to, dinner, rival)
+  }
 }
