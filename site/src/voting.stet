@@ -143,7 +143,5 @@ proof fn a_rename_keeps_support(
   prove every i, friend in before.friends {
     after.friends[i].votes_for(renamed(dinner, from, to), renamed(rival, from, to))
       == friend.votes_for(dinner, rival)
-  } by {
-    a_rename_keeps_preferences(friend.ranking, from, to, dinner, rival)
   }
 }
