@@ -21,7 +21,20 @@
 }
 
 .dinners .icon { flex: none; border-radius: 50% }
-.rename { flex: 1; justify-content: start; align-self: stretch; gap: 0.6rem; min-width: 0; text-align: start }
+
+.rename {
+  display: flex;
+  flex: 1;
+  align-items: center;
+  align-self: stretch;
+  justify-content: start;
+  gap: 0.6rem;
+  min-width: 0;
+  padding-block: 0.2rem;
+  border-radius: var(--radius);
+  text-align: start;
+}
+
 .rename, .renaming input { scroll-margin-block: 2.5rem 0.75rem }
 .rename small { display: flex; flex: none; align-items: center; gap: 0.25rem; color: var(--muted-foreground) }
 .rename:hover small { color: var(--primary-text) }
