@@ -91,6 +91,8 @@ These hold for every party that the page allows. The files are in site/src.
 | A vote counts each friend in the room once, for the dinner that they rank higher. The larger side wins, and a tie goes to the dinner that's earlier in the tie order. | voting.stet |
 | Every vote, and the winner of every agenda, is what it would be if only the friends in the room existed. | voting.stet, agenda.stet |
 | Stepping out or coming back changes nothing else. Shuffle, and a change to the menu, a name or a ranking, leave the same friends out. A new friend is in the room. | party.stet |
+| A renamed dinner keeps its color and its place on the menu, in every ranking and in the tie order. Every vote, and the winner of every agenda, is the same apart from the name. | party.stet, voting.stet, agenda.stet |
+| The pick and your own agenda follow a rename, and follow it back. Between any two parties, the pick goes to the dinner with the same id, or if there's none, only to a newcomer of its name. | identity.stet, sitting.stet |
 | An agenda's votes are all counted from the same rankings. Each winner meets the next dinner, and the last vote's winner is elected. | agenda.stet, meeting.stet |
 | The search answers for any dinner on the menu. An agenda that it offers has every dinner once, and elects the one that was asked for. | search.stet |
 | If it offers none, then no order of the dinners elects that one. The blockers are exactly the dinners that the pick can't reach by following arrows, and each beats all of the rest. With them off the menu, the pick can win, if that leaves it a rival. | search.stet |
@@ -106,7 +108,7 @@ These hold for every party that the page allows. The files are in site/src.
 | No two dinners on a menu have the same color. No edit changes a color, and nor does adding or removing another dinner. | party.stet |
 | No two dinners on a menu have both the same picture and the same number. A dinner has a number exactly when another's picture is like its own. Finding the pictures, and judging which are alike, is only tested. | marks.stet |
 | The compiler checks that a link or an example is only opened, and the rankings are only shuffled, by the code that asks first. When that code asks is only tested. It also checks that only the wall's way box opens a way. | app.stet |
-| If a party's names are valid, its save reads back as the same party, with its colors and who's out, and its link as the same party, pick and own agenda. A link is only read if any order in it has each dinner exactly once. | saved.stet, invitation.stet |
+| If a party's names and kept pictures are valid, its save reads back as the same party, with its colors, pictures and who's out, and its link as the same party, pick and own agenda. A link is only read if any order in it has each dinner exactly once. | saved.stet, invitation.stet |
 
 The search grows a ladder beneath the pick, in which each dinner beats the one below it. If the
 ladder takes in the whole menu, it's the agenda. Otherwise the dinners that are left are the
@@ -117,6 +119,10 @@ try every tie order: one helps exactly when wins and ties lead from the pick to 
 dinners, and the order in which they're reached is then such an order. With 7 dinners and 12
 friends, `stet profile` put the slowest pick that was found at about 0.1 s, drawing included. That
 wasn't on a phone, and no test times it.
+
+Within a party, a dinner is known by its name. From one party to another it's known by an id, which is
+its color and a checksum of its first name. So if a dinner is removed, and another is added with that
+color and first name, a tab that missed both changes takes them for one dinner.
 
 ## Where the proofs stop
 
@@ -129,10 +135,10 @@ wasn't on a phone, and no test times it.
 
 ## What's checked as it runs
 
-A change is refused, by a panic that undoes it, if it would save a bad name, break the limits on a
-party's size, empty the room, pick a dinner that's not on the menu, use an order that isn't the whole
-menu, or show a vote that the meeting doesn't have. That the controls never ask for one of those is
-only tested.
+A change is refused, by a panic that undoes it, if it would save a bad name or picture, break the
+limits on a party's size, empty the room, pick or rename a dinner that's not on the menu, use an order
+that isn't the whole menu, or show a vote that the meeting doesn't have. That the controls never ask
+for one of those is only tested.
 
 ## What's only tested
 
@@ -142,7 +148,9 @@ only tested.
 - Which pictures are alike. Invisible characters and other spellings of a letter are seen through,
   and so are the common Greek and Cyrillic twins of a capital. Other near twins, such as O and 0,
   count as different.
-- What's in view, and what has the focus, after a pick or "Open the way".
+- What's in view, and what has the focus, after a pick, a rename or "Open the way".
+- Which picture a renamed dinner ends up with, and that one which is kept is valid in a save.
+- The field that renames a dinner, and that a rename is one step, which Undo and another tab follow.
 - The words that describe a way, and that its button makes that change as one step.
 - That the captions, the suggestion and the table's figures leave out the friends who are out.
 - That an earlier page's saves and links open, and that the page plays what a link holds.
