@@ -27,17 +27,14 @@
   flex: 1;
   align-items: center;
   align-self: stretch;
-  justify-content: start;
-  gap: 0.6rem;
+  gap: 0.2rem;
   min-width: 0;
   padding-block: 0.2rem;
-  border-radius: var(--radius);
-  text-align: start;
+  cursor: pointer;
 }
 
-.rename, .renaming input { scroll-margin-block: 2.5rem 0.75rem }
-.rename small { display: flex; flex: none; align-items: center; gap: 0.25rem; color: var(--muted-foreground) }
-.rename:hover small { color: var(--primary-text) }
+.rename button { flex: none; padding-inline: 0.4rem; color: var(--muted-foreground) }
+.rename button, .renaming input { scroll-margin-block: 2.5rem 1rem }
 .renaming { flex: 1; grid-template-columns: auto minmax(0, 1fr); margin: 0 }
 
 /* This takes no room, so nothing moves when it comes or goes. */

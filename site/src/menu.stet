@@ -51,15 +51,17 @@ view MenuEntry(dinner: Dinner, button_id: HtmlName) {
         }
       />
     } else {
-      <button
-        id={button_id}
-        class="plain rename"
-        aria-label="Rename {dinner}"
-        on.click={@is_renaming = true}
-      >
+      <label class="rename">
         <Tag dinner={dinner}/>
-        <small><Icon name={icons.pencil}/>"Rename"</small>
-      </button>
+        <button
+          id={button_id}
+          class="ghost small"
+          aria-label="Rename {dinner}"
+          on.click={@is_renaming = true}
+        >
+          <Icon name={icons.pencil}/>"Rename"
+        </button>
+      </label>
       <button
         class="ghost icon small"
         aria-label="Remove {dinner}"

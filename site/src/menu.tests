@@ -210,7 +210,7 @@ test "the tap that leaves the field reaches its own button, though the cards abo
   tab = open_banquet_on_phone()
   tab.tap("Rename Tacos")
   tab.type("New name for Tacos", long_name)
-  tab.tap("Rename Curry")
+  tab.tap(each("Rename Curry", css(".dinners .tag-name", text: "Curry")))
   expect tab.is_focused("New name for Curry") and menu_in(tab).has(long_name)
 }
 
