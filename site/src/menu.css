@@ -33,9 +33,10 @@
   cursor: pointer;
 }
 
-.rename button { flex: none; padding-inline: 0.4rem; color: var(--muted-foreground) }
-.rename button, .renaming input { scroll-margin-block: 2.5rem 1rem }
-.renaming { flex: 1; grid-template-columns: auto minmax(0, 1fr); margin: 0 }
+.rename button { flex: none; padding-inline: 0.4rem; color: var(--muted-foreground); scroll-margin-block: 1rem }
+.renaming { flex: 1; grid-template-columns: auto minmax(0, 1fr); align-self: stretch; margin: 0 }
+.renaming input { scroll-margin-top: 2.5rem }
+.field-mark { pointer-events: none }
 
 /* This takes no room, so nothing moves when it comes or goes. */
 .refusal {

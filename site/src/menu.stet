@@ -104,8 +104,13 @@ view NameField(dinner: Dinner, on.leave, on.finish) {
     leave()
   }
 
-  <form class="renaming" on.submit={submit()}>
-    <Saucer dinner={dinner}/>
+  // A press just beside the field, such as the second half of a double click, doesn't leave it.
+  <form
+    class="renaming"
+    on.submit={submit()}
+    on.mousedown={if event.target_is_self { event.prevent_default() }}
+  >
+    <span class="field-mark"><Saucer dinner={dinner}/></span>
     <input
       id="new-name"
       aria-label="New name for {dinner}"

@@ -225,3 +225,10 @@ test "the click that leaves the field can pick the renamed dinner" {
   tab.pointer_up()
   expect tab.is_visible("An agenda that crowns Greens")
 }
+
+test "a double click on a dinner's tag leaves its field open" {
+  set_time_limit(120s)
+  tab = open_tab("/")
+  tab.double_click(css(".dinners li:nth-child(2) {each(".tag-name", ".saucer")}"))
+  expect tab.is_focused("New name for Curry")
+}
