@@ -92,22 +92,22 @@ These hold for every party that the page allows. The files are in site/src.
 | Every vote, and the winner of every agenda, is what it would be if only the friends in the room existed. | voting.stet, agenda.stet |
 | Stepping out or coming back changes nothing else. Shuffle, and a change to the menu, a name or a ranking, leave the same friends out. A new friend is in the room. | party.stet |
 | A renamed dinner keeps its color and its place on the menu, in every ranking and in the tie order. Every vote, and the winner of every agenda, is the same apart from the name. | party.stet, voting.stet, agenda.stet |
-| The pick and your own agenda follow a rename, and follow it back. Between any two parties, the pick goes to the dinner with the same id, or if there's none, only to a newcomer of its name. | identity.stet, sitting.stet |
+| The pick and your own agenda stay with a dinner when it's renamed, and when it gets its old name back. When one party replaces another, they can pass to the wrong dinner: see "Where the proofs stop". | identity.stet, sitting.stet |
 | An agenda's votes are all counted from the same rankings. Each winner meets the next dinner, and the last vote's winner is elected. | agenda.stet, meeting.stet |
 | The search answers for any dinner on the menu. An agenda that it offers has every dinner once, and elects the one that was asked for. | search.stet |
-| If it offers none, then no order of the dinners elects that one. The blockers are exactly the dinners that the pick can't reach by following arrows, and each beats all of the rest. With them off the menu, the pick can win, if that leaves it a rival. | search.stet |
-| A way changes only who's in the room and the tie order, and then the pick can win. No way that works comes before it by the three rules. The search always answers, and finds none only if no room and no tie order would let the pick win. | way.stet, ties.stet |
+| If it offers none, then no order of the dinners elects that one. The blockers are exactly the dinners that the pick can't reach by following arrows, and each beats every dinner that isn't a blocker. With them off the menu, the pick can win, as long as two dinners are left. | search.stet |
+| A way through a wall changes only who's in the room and the tie order, and then the pick can win. Of the ways that work, it moves the fewest friends, then keeps the tie order if it can, and then moves the earliest cards. The search always answers, and finds none only if the pick can't win, whoever's in the room and whatever the tie order. | way.stet, ties.stet |
 | The party that a way leads to gets a meeting that crowns the pick. | sitting.stet |
-| The meeting, or the wall and its way, that the page holds is the one for the current rankings, and the current pick or dragged agenda. A change to any of those starts the meeting over. Stepping on never stalls or skips a vote, and stepping back and then on comes to the same vote. | sitting.stet, meeting.stet |
-| Picking, playing and rearranging an agenda leave the rankings and the tie order alone. The compiler also checks that the pool, the floor, the agenda and the timers can't call an edit. | sitting.stet, app.stet |
+| A meeting, a wall or a way is never out of date: it's the one for the current party, and the current pick or your own agenda. A change to any of those starts the meeting over. Stepping on never stalls or skips a vote, and stepping back and then on comes to the same vote. | sitting.stet, meeting.stet |
+| Picking, playing and rearranging an agenda leave the rankings and the tie order alone. | sitting.stet |
 | In a vote, each voter is placed on the side of the dinner that they rank higher, and each side's number is its dinner's count in that vote. In every scene, a friend who's out is placed off the floor, with no vote to hold up. | floor_layout.stet |
 | Every dinner has a seat in the pool. Each pair has exactly one arrow, which carries that pair's vote. | currents.stet, pool_layout.stet |
-| The tiers are always found, and hold every dinner once. Each is one dinner or a circle of majorities, and beats all the later ones. The first is exactly the dinners that can win. | currents.stet, circles.stet |
+| The menu can always be sorted into *tiers*, with every dinner in just one. A tier is a single dinner or a whirlpool, and its dinners beat all those in later tiers. The first tier is exactly the dinners that can win. | currents.stet, circles.stet |
 | "Any dinner can win", "Only these 3 can win", "wins in any order" and "It would have won in any order" are only said when they're true. The dinner that the first screen suggests can win. | wording.stet, narration.stet, odds.stet |
 | Adding or removing a dinner changes nobody's preference between two others, and so no other vote. A new dinner goes last. An edit to one friend, or to the tie order, changes just that. | party.stet, voting.stet |
 | No two dinners on a menu have the same color. No edit changes a color, and nor does adding or removing another dinner. | party.stet |
-| No two dinners on a menu have both the same picture and the same number. A dinner has a number exactly when another's picture is like its own. Finding the pictures, and judging which are alike, is only tested. | marks.stet |
-| The compiler checks that a link or an example is only opened, and the rankings are only shuffled, by the code that asks first. When that code asks is only tested. It also checks that only the wall's way box opens a way. | app.stet |
+| Dinners whose pictures are alike get different numbers in their marks, and no other dinner gets a number. Finding the pictures, and judging which are alike, is only tested. | marks.stet |
+| The compiler checks that the pool, the floor, the agenda and the timers can't edit the party directly, and that only the wall can open a way. That the page asks before a link, an example or Shuffle replaces your party is only tested. | app.stet |
 | If a party's names and kept pictures are valid, its save reads back as the same party, with its colors, pictures and who's out, and its link as the same party, pick and own agenda. A link is only read if any order in it has each dinner exactly once. | saved.stet, invitation.stet |
 
 The search grows a ladder beneath the pick, in which each dinner beats the one below it. If the
@@ -120,14 +120,16 @@ dinners, and the order in which they're reached is then such an order. With 7 di
 friends, `stet profile` put the slowest pick that was found at about 0.1 s, drawing included. That
 wasn't on a phone, and no test times it.
 
-Within a party, a dinner is known by its name. From one party to another it's known by an id, which is
-its color and a checksum of its first name. So if a dinner is removed, and another is added with that
-color and first name, a tab that missed both changes takes them for one dinner.
-
 ## Where the proofs stop
 
 - They end at the values that the views are given. No claim says what a view draws, or that a control
   passes on the dinner or the order that it shows.
+- Across a change, two dinners count as the same if they have the same color and started with the
+  same name. It's proved that the pick follows that match, or with no match, goes only to a newcomer
+  of its name. But the match can be wrong. If you've renamed Friday's Pizza to Steak, the page takes
+  it for the Pizza of another example or of a friend's link, so Undo or another tab can move your pick
+  from one to the other (bug 1 in REVIEWS.md). A tab that missed both a dinner's removal and the
+  arrival of its match makes the same mistake.
 - Only the searches and the tiers are proved to end without a panic. The other rules are about calls
   that return. The tiers and the meeting assume that there's stack for a recursion seven calls deep.
 - `ranks_above`, `is_order_of`, `beats` and `elected` define the words that the claims use, and the
