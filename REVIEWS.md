@@ -1,5 +1,60 @@
 # Reviews
 
+## 2027-01-08, at bc1a326 (meetings, touch, links and older pages)
+
+This looked where the review below didn't. Two more small bugs were seen, both in what's shown, and
+neither loses a ranking or miscounts a vote. The code hasn't changed, so the two below are still open.
+
+### Bugs
+
+**1. A link that's pasted into an open tab plays its meeting out of sight.**
+
+- *Input.* On the example "Friday night", pick Salad and press Share. Load the page afresh in a
+  window of 390 by 800, and then paste the link into that tab's address bar.
+- *The right answer.* "An agenda that crowns Salad" and its votes come into view, as they do when the
+  same link is opened in a new tab. A link is to show what its sender saw, and the meeting starts by
+  itself.
+- *What the page did.* It didn't scroll. The heading stayed 837 pixels down, below the window, while
+  all four votes and the crowning were played unseen. A link to a wall stays out of sight too. So
+  does the meeting at 1280 by 800, if the page was scrolled down to the menu.
+
+**2. On a phone, friends' names are printed over each other in a vote.**
+
+- *Input.* The menu is Pizza and Curry. Alexandra and Mohammed rank Pizza first, and Ada ranks Curry
+  first. Pick Pizza in a window of 390 by 800.
+- *The right answer.* Each name can be read, whole or shortened, as at 1280 wide. They're ordinary
+  names, well within the limit of 24 characters, and README.md says that voters keep apart.
+- *What the page did.* The M of Mohammed covered the end of Alexandra, on a rug that was mostly
+  empty. With twelve such names, as in Emmanuel, Guillermo and Rosemary, whole rows ran together.
+
+### For the owner to decide
+
+- **Ctrl+Z in one field can undo a name in another.** Rename Ada to Zoe and press Enter. Add the
+  dinner Goulash by Enter, and press Ctrl+Z three times. Goulash stays, but Zoe's field goes back to
+  "Ada", and the next click elsewhere saves that. It's the browser's own undo for typing.
+- **"Add a friend" doesn't select the name that it makes up,** so typing Zoe straight away gives
+  "HanaZoe".
+- **Escape doesn't give up a friend's new name,** as it does a dinner's. The name is saved when the
+  field is left.
+
+### What was tried, and found right
+
+All of it was on the release build in Chromium. Touch and phones were only emulated.
+
+- 1,500 random steps of Play, Pause, Next, Previous, the minutes and waiting, in 60 random parties
+  with ties and friends out. Each voter's side and sign, the counts, the minutes, the lit arrow, the
+  cards and the chair's last words matched a separate count. The timers were sped up and the walking
+  was turned off, so one meeting was also followed at its real speed, with and without reduced motion.
+- Saves and links that were made by builds of four earlier pages (7e0e9d8, de12472, 6888f0e and
+  0b9a68a), with odd names. Each opened with the same party and colors, and each link with its pick.
+- By touch: dragging, swiping, a cancelled drag, moving by two taps, renaming, and links in a new tab.
+- Drags while a meeting plays, while Undo takes the dinner away, and while another tab removes a
+  dinner and an earlier friend. Another tab that sends home the friend whose name is being typed.
+- A held Enter on the crosses, double clicks on the wall's three buttons, and the keys for Undo and
+  Redo after the focused button has gone or been disabled.
+- A save that's cleared or cut short while the page is open, and names such as `__proto__`, `<b>` and
+  one with a NUL, through a reload and a link. Sorting the table, dark mode and forced colors.
+
 ## 2027-01-08, at 470c382 (renaming a dinner)
 
 Two small bugs were seen. Neither loses a ranking or miscounts a vote. "Friday" is the untouched
