@@ -1,6 +1,11 @@
 // Where the pick and a dragged agenda end up when the party changes, in this tab or another.
+import json
+import random
 import test_tabs { BrowserTab, css, open_tab }
 import ./gestures { enter, move_by_keys, open_example, rename_dinner, share }
+import ./invitation { Invitation }
+import ./samples { Sample }
+import ./saved { SavedParty }
 
 with test_tabs
 
@@ -88,4 +93,105 @@ test "a tab that missed its pick's removal doesn't take a newcomer for it" {
   tab.store(:local, "party", other.stored(:local, "party"), is_heard: false)
   tab.click("Remove Tacos")
   expect tab.is_visible("Pick Salad") and pick_in(tab) is none
+}
+
+// A model of a menu, in which a dinner has a number that no other has ever had.
+data Dish { number: Int, name: Text }
+
+fn arrivals(names: [Text], step: Int) -> List<Dish> {
+  List.filled_by(names.size, i => Dish { number: step * 10 + i, name: names[i] })
+}
+
+// The pick stays with its dinner. If that has gone, only a newcomer of its name stands in.
+fn plain_follow(pick: Text?, earlier: [Dish], later: [Dish]) -> Text? {
+  picked = try earlier.first_where(dish => pick == dish.name)
+  newcomers = later.filter(dish => not earlier.any(other => other.number == dish.number))
+  later.first_where(dish => dish.number == picked.number)?.name
+    else newcomers.first_where(dish => dish.name == picked.name)?.name
+}
+
+type Change = rename | swap_out | open_another | earlier_page | undo | redo
+
+// With so few names, different dinners often have the same one.
+const few_names: List<Text> = ["Pizza", "Curry", "Noodles", "Tacos", "Salad", "Steak"]
+
+test "after any changes, a pick has another name only if its own dinner was given that name" {
+  set_time_limit(5m)
+  var rng = random.new(each(0..8))
+  (editor, watcher) = (open_tab("/"), open_tab("/", browser: "watcher"))
+  for tab in [editor, watcher] { tab.set_reduced_motion(true) }
+  friends_party = Sample.friday.party()
+    .with_dinner_renamed("Pizza", "Steak")
+    .with_dinner_renamed("Curry", "Pizza")
+  var link = "/#{Invitation { party: friends_party, favorite: none }.write()}"
+  var menu = arrivals(Sample.friday.party().menu, 0)
+  var watched = copy menu, undone = List<List<Dish>>(), done = List<List<Dish>>()
+  for step in 1..=14 {
+    (before, save) = (copy menu, editor.stored(:local, "party"))
+    place = rng.below(menu.size)
+    if pick_in(editor) is none { editor.click("Pick {menu[place].name}") }
+    if pick_in(watcher) is none { watcher.click("Pick {watched[place % watched.size].name}") }
+    var pick = pick_in(editor)
+    free_names = few_names.filter(name => not menu.any(dish => dish.name == name))
+    name = free_names[rng.below(free_names.size)]
+    match if rng.below(4) == 0 { :rename } else { Change.all[rng.below(Change.all.size)] } {
+      :rename => {
+        rename_dinner(editor, menu[place].name, name)
+        menu[place].name = name
+        done.push(before)
+        undone.clear()
+      }
+      :swap_out => {
+        editor.click("Remove {menu.remove(place).name}")
+        pick = plain_follow(pick, before, menu)
+        done.extend([before, copy menu])
+        enter(editor, "New dinner", name)
+        menu.extend(arrivals([name], step))
+        undone.clear()
+      }
+      :open_another => {
+        if rng.below(2) == 0 {
+          replace_with_example(editor, "Friday night")
+        } else {
+          // The next link is this party's own, which will have changed by then.
+          editor.visit(replace(edit link, share(editor)))
+          if editor.is_visible("Open it") { editor.click("Open it") }
+        }
+
+        pick = none
+        if editor.stored(:local, "party") != save {
+          menu = arrivals(editor.texts(css(".dinners .tag-name")), step)
+          done.push(before)
+          undone.clear()
+        }
+      }
+      :earlier_page => {
+        var party = if rng.below(2) == 0 { copy friends_party } else { Sample.classic.party() }
+        party.rename_friend(0, "Friend {step}")
+        editor.store(:local, "party", json.encode(SavedParty(party)))
+        menu = arrivals(party.menu, step)
+        done.clear()
+        undone.clear()
+      }
+      :undo => {
+        menu = done.pop() else continue
+        editor.click("Undo")
+        undone.push(before)
+      }
+      :redo => {
+        menu = undone.pop() else continue
+        editor.click("Redo")
+        done.push(before)
+      }
+    }
+
+    expect pick_in(editor) == plain_follow(pick, before, menu)
+
+    // The other tab misses some of the saves.
+    if rng.below(2) == 0 { continue }
+    expected = plain_follow(pick_in(watcher), watched, menu)
+    watcher.store(:local, "party", editor.stored(:local, "party"))
+    expect pick_in(watcher) == expected
+    watched = menu
+  }
 }
