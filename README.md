@@ -28,6 +28,8 @@ It's written in Stet, whose pages are experimental, and has only been tried in C
   and coming back changes nobody's ranking.
 - Someone is always in the room.
 - A rename changes no vote, and no agenda's winner, apart from the name.
+- Your pick never passes to a dinner of another name, unless the dinner that you picked was given
+  that name.
 - A way that's offered really lets the pick win, and no way moves fewer friends. The page says that
   there's none only when there's none.
 - A link opens the party, the pick and the agenda that its sender saw.
@@ -67,7 +69,14 @@ It's written in Stet, whose pages are experimental, and has only been tried in C
 - **A renamed dinner is the same dinner,** with its color and all of its places. It stays the pick and
   keeps its place in your own agenda, also through Undo and Redo, and in another tab, however many
   changes that tab has missed. If the pick has left the menu, only a newcomer of the very same name
-  stands in for it, as when two examples both have Pizza.
+  stands in for it. A dinner that's removed and added again is a newcomer.
+- **An example or a link replaces every dinner.** A tab that follows it keeps its pick only on a
+  dinner of the very same name, and its own agenda only if the menu has just the same names. So do
+  Undo and Redo of that change. One that's just like the party that you have is no change.
+- **Where the page can't tell whether a dinner was renamed, it goes by the name.** So a tab can lose
+  its pick at a real rename, if it also missed an example or a link that brought that dinner. The
+  same goes if an earlier version of the page has saved meanwhile, or the save was cleared or damaged
+  and another tab started afresh.
 - **A renamed dinner's picture** is the new name's, if that has a known dish or starts with an emoji
   or another symbol. Otherwise it keeps the picture that it had, or if it had none, takes its new
   initial. A symbol is what Unicode calls one, such as ★, $ or +, or one of # % & * @. Digits and
@@ -92,7 +101,8 @@ These hold for every party that the page allows. The files are in site/src.
 | Every vote, and the winner of every agenda, is what it would be if only the friends in the room existed. | voting.stet, agenda.stet |
 | Stepping out or coming back changes nothing else. Shuffle, and a change to the menu, a name or a ranking, leave the same friends out. A new friend is in the room. | party.stet |
 | A renamed dinner keeps its color and its place on the menu, in every ranking and in the tie order. Every vote, and the winner of every agenda, is the same apart from the name. | party.stet, voting.stet, agenda.stet |
-| The pick and your own agenda stay with a dinner when it's renamed, and when it gets its old name back. When one party replaces another, they can pass to the wrong dinner: see "Where the proofs stop". | identity.stet, sitting.stet |
+| The pick and your own agenda stay with a dinner when it's renamed, and when it gets its old name back. | identity.stet, sitting.stet |
+| When a party with a new *origin* replaces another, or that's undone, the pick stays on a dinner of the very same name if there is one, and otherwise there's no pick. Giving it that origin is only tested. | identity.stet, sitting.stet |
 | An agenda's votes are all counted from the same rankings. Each winner meets the next dinner, and the last vote's winner is elected. | agenda.stet, meeting.stet |
 | The search answers for any dinner on the menu. An agenda that it offers has every dinner once, and elects the one that was asked for. | search.stet |
 | If it offers none, then no order of the dinners elects that one. The blockers are exactly the dinners that the pick can't reach by following arrows, and each beats every dinner that isn't a blocker. With them off the menu, the pick can win, as long as two dinners are left. | search.stet |
@@ -124,12 +134,11 @@ wasn't on a phone, and no test times it.
 
 - They end at the values that the views are given. No claim says what a view draws, or that a control
   passes on the dinner or the order that it shows.
-- Across a change, two dinners count as the same if they have the same color and started with the
-  same name. It's proved that the pick follows that match, or with no match, goes only to a newcomer
-  of its name. But the match can be wrong. If you've renamed Friday's Pizza to Steak, the page takes
-  it for the Pizza of another example or of a friend's link, so Undo or another tab can move your pick
-  from one to the other (bug 1 in REVIEWS.md). A tab that missed both a dinner's removal and the
-  arrival of its match makes the same mistake.
+- Across a change, two dinners count as the same if they have the same color and the same origin,
+  which is a number that's drawn when a dinner, an example or a link arrives. It's proved that the
+  pick follows that match, or with no match, goes only to a newcomer of its name. It's only tested
+  that every arrival gets a new origin, and that a tab ignores the origins in a save which doesn't
+  come from its own. Two draws are the same about once in four billion.
 - Only the searches and the tiers are proved to end without a panic. The other rules are about calls
   that return. The tiers and the meeting assume that there's stack for a recursion seven calls deep.
 - `ranks_above`, `is_order_of`, `beats` and `elected` define the words that the claims use, and the

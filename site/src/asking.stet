@@ -11,7 +11,7 @@ var unanswered: Question? = none
 var last_shuffled: Party? = none
 
 pub fn offer(what: Str, invitation: Invitation) {
-  if is_an_example(evening.party) or evening.party == invitation.party {
+  if is_an_example(evening.party) or evening.party.looks_like(invitation.party) {
     accept(invitation)
   } else {
     @unanswered = :open(what, invitation)
@@ -19,14 +19,17 @@ pub fn offer(what: Str, invitation: Invitation) {
 }
 
 pub fn offer_shuffle() {
-  if is_an_example(evening.party) or @last_shuffled == evening.party {
+  if is_an_example(evening.party)
+      or (@last_shuffled is some(last) and last.looks_like(evening.party)) {
     shuffle()
   } else {
     @unanswered = :shuffle
   }
 }
 
-fn is_an_example(party: Party) -> Bool { Sample.all.any(sample => sample.party() == party) }
+fn is_an_example(party: Party) -> Bool {
+  Sample.all.any(sample => sample.party().looks_like(party))
+}
 
 fn accept(invitation: Invitation) {
   @unanswered = none

@@ -25,6 +25,7 @@ live slot = storage.slot(
 
 pub var sitting = first_sitting()
 pub var history = History<Party>.new()
+var shown_save = copy @slot.value
 
 // A view that reads one of these isn't drawn again when another part of the sitting changes.
 pub live party: Party = @sitting.party
@@ -81,11 +82,19 @@ pub fn set_party(next: Party) {
   save_party(next)
 }
 
+// Tabs can't agree on a counter, so this is drawn. It's never `no_origin`.
+fn new_number() -> u32 { u32(1 + Random.below(u32.max_value())) }
+
+pub fn add_dinner(dinner: Dinner) { set_party(@party.with_dinner(dinner, new_number())) }
+
 pub fn open_party(invitation: Invitation) {
-  set_party(invitation.party)
+  if not @party.looks_like(invitation.party) {
+    set_party(invitation.party.with_origin(new_number()))
+  }
+
   @sitting.pick(none)
   playback.pause()
-  if @party != invitation.party { return }
+  if not @party.looks_like(invitation.party) { return }
   @sitting.pick(invitation.favorite)
   if invitation.own_agenda is some(agenda) { @sitting.arrange(agenda) }
   if @favorite is not none or @own_agenda is not none { play_answer() }
@@ -115,9 +124,10 @@ fn save_party(next: Party) {
 
   // A tab that was frozen may have missed a save, which it mustn't write over.
   seen = copy @slot.value
+  save = seen.next(next, new_number())
   was_up_to_date = @slot.change(newest => {
     if newest != seen { return false }
-    newest = SavedParty(next)
+    newest = save
     true
   })
 
@@ -132,11 +142,15 @@ fn save_party(next: Party) {
 // The history goes, or Undo would erase the other tab's work.
 fn follow_other_tab() {
   @history.clear()
+
+  // If there's no telling which dinners were renamed, ours become strangers, found only by name.
+  if not @slot.value.comes_from(@shown_save) { show_party(@party.with_origin(new_number())) }
   show_party(saved_party())
 }
 
 // Every change of party comes through here.
 fn show_party(next: Party) {
+  @shown_save = @slot.value
   @sitting.set_party(next)
   playback.pause()
 }

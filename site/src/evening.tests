@@ -1,4 +1,3 @@
-import json
 import test_tabs { css, open_tab, wait }
 import ./gestures { enter, move_by_keys, rename_dinner, type_name }
 import ./invitation { Invitation }
@@ -185,10 +184,13 @@ test "another tab's pick, wall and way follow a rename" {
 }
 
 test "a tab that missed a rename among other changes still keeps its pick" {
+  set_time_limit(120s)
   tab = open_tab("/")
   tab.click("Pick Salad")
-  later = Sample.friday.party().with_dinner_renamed("Salad", "Greens").with_dinner("Salad")
-  tab.store(:local, "party", json.encode(SavedParty(later)), is_heard: false)
+  other = open_tab("/", browser: "other")
+  rename_dinner(other, "Salad", "Greens")
+  enter(other, "New dinner", "Salad")
+  tab.store(:local, "party", other.stored(:local, "party"), is_heard: false)
   tab.click("Remove Tacos")
   expect tab.texts(css(".seat[aria-pressed=true] .name")) == ["Greens"]
 }

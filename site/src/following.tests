@@ -2,7 +2,7 @@
 import json
 import random
 import test_tabs { BrowserTab, css, open_tab }
-import ./gestures { enter, move_by_keys, open_example, rename_dinner, share }
+import ./gestures { enter, move_by_keys, open_example, open_with, rename_dinner, share }
 import ./invitation { Invitation }
 import ./samples { Sample }
 import ./saved { SavedParty }
@@ -95,6 +95,47 @@ test "a tab that missed its pick's removal doesn't take a newcomer for it" {
   expect tab.is_visible("Pick Salad") and pick_in(tab) is none
 }
 
+test "the pick goes by its name if the save is lost, and another tab starts again from Friday" {
+  set_time_limit(120s)
+  (tab, other) = (open_tab("/"), open_tab("/", browser: "other"))
+  rename_dinner(tab, "Pizza", "Lasagne")
+  tab.click("Pick Lasagne")
+  rename_dinner(other, "Pizza", "Steak")
+  rename_dinner(other, "Curry", "Lasagne")
+  tab.store(:local, "party", other.stored(:local, "party"))
+  expect tab.is_visible("Pick Steak") and pick_in(tab) == "Lasagne"
+}
+
+test "the pick follows a rename that begins from an earlier page's save, but not from another's" {
+  set_time_limit(120s)
+  (tab, other) = (open_with(Sample.classic.party()), open_tab("/", browser: "other"))
+  tab.click("Pick Pizza")
+  is_same_save = each(true, false)
+  if is_same_save { other.store(:local, "party", tab.stored(:local, "party")) }
+  rename_dinner(other, "Pizza", "Steak")
+  tab.store(:local, "party", other.stored(:local, "party"))
+  expect pick_in(tab) == if is_same_save { some("Steak") } else { none }
+}
+
+test "an example or a link that's just like the party asks nothing, and is no change" {
+  set_time_limit(120s)
+  tab = open_tab("/")
+  open_example(tab, "The smallest whirlpool")
+  if each(true, false) {
+    open_example(tab, "The smallest whirlpool")
+  } else {
+    friend = open_tab("/", browser: "friend")
+    open_example(friend, "The smallest whirlpool")
+    for it in [tab, friend] { enter(it, "New dinner", "Stew") }
+    tab.visit(share(friend))
+    expect not tab.is_visible("Open it")
+    tab.click("Undo")
+  }
+
+  tab.click("Undo")
+  expect tab.count(css(".seat")) == 5 and tab.is_disabled("Undo")
+}
+
 // A model of a menu, in which a dinner has a number that no other has ever had.
 data Dish { number: Int, name: Text }
 
@@ -124,6 +165,7 @@ test "after any changes, a pick has another name only if its own dinner was give
     .with_dinner_renamed("Pizza", "Steak")
     .with_dinner_renamed("Curry", "Pizza")
   var link = "/#{Invitation { party: friends_party, favorite: none }.write()}"
+  var links_pick: Text? = none
   var menu = arrivals(Sample.friday.party().menu, 0)
   var watched = copy menu, undone = List<List<Dish>>(), done = List<List<Dish>>()
   for step in 1..=14 {
@@ -134,7 +176,13 @@ test "after any changes, a pick has another name only if its own dinner was give
     var pick = pick_in(editor)
     free_names = few_names.filter(name => not menu.any(dish => dish.name == name))
     name = free_names[rng.below(free_names.size)]
-    match if rng.below(4) == 0 { :rename } else { Change.all[rng.below(Change.all.size)] } {
+    change: Change = if rng.below(4) == 0 {
+      :rename
+    } else {
+      Change.all[rng.below(Change.all.size)]
+    }
+
+    match change {
       :rename => {
         rename_dinner(editor, menu[place].name, name)
         menu[place].name = name
@@ -151,14 +199,15 @@ test "after any changes, a pick has another name only if its own dinner was give
       }
       :open_another => {
         if rng.below(2) == 0 {
+          pick = none
           replace_with_example(editor, "Friday night")
         } else {
           // The next link is this party's own, which will have changed by then.
+          pick = replace(edit links_pick, pick)
           editor.visit(replace(edit link, share(editor)))
           if editor.is_visible("Open it") { editor.click("Open it") }
         }
 
-        pick = none
         if editor.stored(:local, "party") != save {
           menu = arrivals(editor.texts(css(".dinners .tag-name")), step)
           done.push(before)
@@ -185,7 +234,8 @@ test "after any changes, a pick has another name only if its own dinner was give
       }
     }
 
-    expect pick_in(editor) == plain_follow(pick, before, menu)
+    if change is not :open_another { pick = plain_follow(pick, before, menu) }
+    expect pick_in(editor) == pick
 
     // The other tab misses some of the saves.
     if rng.below(2) == 0 { continue }

@@ -4,7 +4,7 @@ import ./party { Party }
 import ./ranking { Dinner, is_order_of, renamed, renamed_in }
 
 // No change alters a dinner's id. Its color tells it from the rest of its menu, and its origin from
-// a dinner that has that color at another time.
+// every dinner that has that color at another time, whatever they're called.
 pub data DinnerId { color: Int, origin: u32 }
 
 pub fn id_of(party: Party, dinner: Dinner) -> DinnerId {
@@ -54,6 +54,21 @@ pub fn follow_order(earlier: Party, later: Party, order: [Dinner]) -> List<Dinne
   var followed = List<Dinner>()
   for dinner in order { followed.push(try follow(earlier, later, dinner)) }
   if is_order_of(followed, later.menu) { followed } else { none }
+}
+
+// A party with an origin of its own shares no dinner with another, so only the names count. Undo
+// goes the other way, so both directions are needed.
+pub proof fn a_replacement_goes_by_name(party: Party, other: Party, origin: u32, dinner: Dinner) {
+  require party.lineages.all(lineage => lineage.origin != origin)
+
+  spec replacement = other.with_origin(origin)
+  claim if party.menu.has(dinner) {
+    follow(party, replacement, dinner) == if other.menu.has(dinner) { some(dinner) } else { none }
+  }
+
+  claim if other.menu.has(dinner) {
+    follow(replacement, party, dinner) == if party.menu.has(dinner) { some(dinner) } else { none }
+  }
 }
 
 // Undo goes from the renamed party to the other, so both directions are needed.

@@ -12,12 +12,12 @@ test "dinners that swap names are followed, and not their names" {
 
 test "a dinner that takes a removed one's color and places, or is renamed as it, isn't that one" {
   smaller = abc.without_dinner("c")
-  later = each(smaller.with_dinner("z"), smaller.with_dinner_renamed("a", "c"))
+  later = each(smaller.with_dinner("z", 1), smaller.with_dinner_renamed("a", "c"))
   expect follow(abc, later, "c") is none and follow_order(abc, later, abc.menu) is none
 }
 
 test "from one example to another, a dinner is followed by its name" {
-  (friday, compromise) = (Sample.friday.party(), Sample.compromise.party())
+  (friday, compromise) = (Sample.friday.party(), Sample.compromise.party().with_origin(1))
   expect friday.menu.map(dinner => follow(friday, compromise, dinner) else "gone")
     == ["Pizza", "Curry", "gone", "Tacos", "gone"]
 }
@@ -30,7 +30,9 @@ test "after any changes, each dinner is where watching them one by one left it" 
   var watched: List<Dinner?> = abc.menu.map(dinner => some(copy dinner))
   for number, change in changes {
     match change {
-      :add => if later.menu.size < max_dinners { later = later.with_dinner("New {number}") }
+      :add => if later.menu.size < max_dinners {
+        later = later.with_dinner("New {number}", u32(number + 1))
+      }
       :remove(place) => {
         if later.menu.size == min_dinners { continue }
         dinner = copy later.menu[place % later.menu.size]

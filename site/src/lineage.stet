@@ -1,17 +1,17 @@
 // What a dinner keeps from the names that it has had.
-import crc
 import json { Json }
 import ./names { max_length }
 import ./pantry { own_picture }
 
-// `origin` is a checksum of the dinner's first name, which a link shouldn't spell out. A picture is
-// only kept while the name has none of its own. So a dinner that's renamed from Pizza and back is
-// just as it was.
+// `origin` is a number that's drawn when the dinner comes onto this browser's menu, by itself or
+// with an example or a link. A picture is only kept while the name has none of its own. So a dinner
+// that's renamed from Pizza and back is just as it was.
 pub data Lineage { origin: u32, picture: Text? = none }
 
 pub Lineage is Json
 
-pub fn Lineage.new(name: Str) -> Lineage { Lineage { origin: crc.crc32(0, name) } }
+// The origin of a dinner for which none has been drawn, as in the party that the page starts with.
+pub const no_origin: u32 = 0
 
 pub fn Lineage.after_rename(self, from: Str, to: Str) -> Lineage {
   // The new name's picture is shown, or else the one from before. With neither, it's the initial.

@@ -46,7 +46,7 @@ test "whatever is typed, every mark can be seen, and no two read alike" (
       party = party.with_dinner_renamed(party.menu[place % party.menu.size], name)
     } else {
       if party.menu.size == max_dinners { party = party.without_dinner(party.menu[0]) }
-      party = party.with_dinner(name)
+      party = party.with_dinner(name, 1)
     }
 
     var seen = written(party)
@@ -72,7 +72,7 @@ test "a renamed dinner keeps its picture, unless its new name has one or it had 
 
 test "a kept picture is numbered like any other, and goes with its dinner" {
   party = party_with_menu(["Gumbo", "Pizza", "Thai"]).with_dinner_renamed("Pizza", "Luigi's")
-  expect written(party.with_dinner("Pizza")) == ["G", "🍕2", "T", "🍕4"]
+  expect written(party.with_dinner("Pizza", 1)) == ["G", "🍕2", "T", "🍕4"]
   expect written(party.without_dinner("Gumbo")) == ["🍕", "T"]
-  expect written(party.without_dinner("Luigi's").with_dinner("Luigi's")) == ["G", "T", "L"]
+  expect written(party.without_dinner("Luigi's").with_dinner("Luigi's", 1)) == ["G", "T", "L"]
 }

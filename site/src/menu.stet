@@ -154,7 +154,7 @@ view NewDinner() {
       return
     }
 
-    evening.set_party(evening.party.with_dinner(dinner))
+    evening.add_dinner(dinner)
     edit_draft("")
   }
 

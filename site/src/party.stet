@@ -1,6 +1,6 @@
 // The dinners, the friends and how they rank them.
 import random
-import ./lineage { Lineage }
+import ./lineage { Lineage, no_origin }
 import ./ranking {
   Dinner, agree_on, has_no_repeats, is_order_of, appended, ranks_above, renamed_in, struck_out,
 }
@@ -29,7 +29,9 @@ pub fn are_colors_for(colors: [Int], menu: [Dinner]) -> Bool {
 
 pub fn first_colors(count: Int) -> List<Int> { List.filled_by(count, color => color) }
 
-pub fn new_lineages(menu: [Dinner]) -> List<Lineage> { menu.map(dinner => Lineage(dinner)) }
+pub fn new_lineages(menu: [Dinner]) -> List<Lineage> {
+  menu.map(_ => Lineage { origin: no_origin })
+}
 
 // `colors` and `lineages` have one for each dinner, in the menu's order. A tied vote goes to the
 // dinner that's earlier in `tie_order`.
@@ -248,17 +250,17 @@ pub spec fn Party.is_part_of(self, larger: Party) -> Bool {
 }
 
 // A new dinner starts at the bottom of every ranking, and of the tie order.
-pub fn Party.with_dinner(self, dinner: Dinner) -> Party {
+pub fn Party.with_dinner(self, dinner: Dinner, origin: u32) -> Party {
   require @menu.size < max_dinners and not @menu.has(dinner)
   claim @is_part_of(result) and @has_its_colors_in(result)
-  claim @has_its_lineages_in(result)
+  claim @has_its_lineages_in(result) and result.lineages.last() == Lineage { origin }
   claim result.menu == @menu + [dinner] and result.tie_order == @tie_order + [dinner]
   claim every i, friend in @friends { result.friends[i].ranking == friend.ranking + [dinner] }
 
   Party {
     menu: appended(@menu, dinner),
     colors: @colors + [@free_color()],
-    lineages: @lineages + [Lineage(dinner)],
+    lineages: @lineages + [Lineage { origin }],
     tie_order: appended(@tie_order, dinner),
     friends: @friends.map(friend => Friend { ..friend, ranking: appended(friend.ranking, dinner) }),
   }
@@ -291,6 +293,19 @@ pub fn Party.without_dinners(self, dinners: [Dinner]) -> Party {
   for dinner in dinners { smaller = smaller.without_dinner(dinner) }
 
   smaller
+}
+
+pub fn Party.with_origin(self, origin: u32) -> Party {
+  claim result.menu == @menu and result.colors == @colors
+  claim result.tie_order == @tie_order and result.friends == @friends
+  claim every i, lineage in @lineages { result.lineages[i] == Lineage { ..lineage, origin } }
+
+  Party { ..self, lineages: @lineages.map(lineage => Lineage { ..lineage, origin }) }
+}
+
+// Whether the parties are the same to anyone who sees them, wherever their dinners came from.
+pub fn Party.looks_like(self, other: Party) -> Bool {
+  @with_origin(no_origin) == other.with_origin(no_origin)
 }
 
 // Every dinner has the same color, origin and places, and the friends are the same.

@@ -26,7 +26,7 @@ test "a party has 2 to 7 different dinners, and 1 to 12 friends" {
 }
 
 test "adding or removing a dinner leaves the others in their order" {
-  longer = party_of("cab", ["abc", "cba"]).with_dinner("d")
+  longer = party_of("cab", ["abc", "cba"]).with_dinner("d", 1)
   expect longer.friends.map(friend => friend.ranking.join("")) == ["abcd", "cbad"]
   shorter = longer.without_dinner("a")
   expect shorter.friends.map(friend => friend.ranking.join("")) == ["bcd", "cbd"]
@@ -52,7 +52,7 @@ test "a change to one friend leaves the others alone" {
 test "a new dinner takes the first color that's free" {
   party = party_of("abcdefg", ["abcdefg"]).without_dinners(dinners("eb"))
   expect party.colors == [0, 2, 3, 5, 6]
-  expect party.with_dinner("x").with_dinner("y").colors == [0, 2, 3, 5, 6, 1, 4]
+  expect party.with_dinner("x", 1).with_dinner("y", 2).colors == [0, 2, 3, 5, 6, 1, 4]
 }
 
 fn who_is_out(party: Party) -> List<Text> {
@@ -75,7 +75,8 @@ test "someone is always in the room" {
 }
 
 test "changes reach a friend who's out and leave them out, and a new friend is in the room" {
-  var party = with_out(party_of("abcd", ["cbad", "abcd"]), [0]).with_dinner("e").without_dinner("b")
+  var party =
+    with_out(party_of("abcd", ["cbad", "abcd"]), [0]).with_dinner("e", 1).without_dinner("b")
   expect party.friends[0].ranking == dinners("cade")
   party.shuffle_rankings(1)
   party.add_friend("Zoe")

@@ -1,5 +1,6 @@
 // A party in the form that's kept in the browser. That can be edited by hand, so it's checked in
 // full when it's read.
+import crc
 import json { Json }
 import ./lineage { Lineage }
 import ./names { check_name }
@@ -8,7 +9,8 @@ import ./ranking { Dinner }
 
 // Orders are positions on the menu, which keeps the text short. An earlier page saved no colors,
 // and drew them in the menu's order. `out` says of each friend whether they're out of the room,
-// which on an earlier page nobody was. Nor had it any `lineages`, since it renamed no dinner.
+// which on an earlier page nobody was. Nor had it any `lineages`, since it renamed no dinner. A
+// link has no `series`, and nor has an earlier page's save or the party that the page starts with.
 pub data SavedParty {
   menu: List<Text>,
   ties: List<Int>,
@@ -16,9 +18,15 @@ pub data SavedParty {
   colors: List<Int>? = none,
   out: List<Bool>? = none,
   lineages: List<Lineage>? = none,
+  series: Series? = none,
 }
 
+// Saves that were each made from the one before. Origins only tell dinners apart within one series.
+// `start` is a checksum of the save that it began from, and `number` was drawn then.
+pub data Series { start: u32, number: u32 }
+
 pub SavedParty is Json
+pub Series is Json
 
 pub spec fn SavedParty.describes(self, party: Party) -> Bool {
   @menu == party.menu
@@ -59,6 +67,21 @@ pub fn SavedParty.new(party: Party) -> SavedParty {
     ),
   }
 }
+
+// The save that comes after this one. If that begins a series, it's given this `number`.
+pub fn SavedParty.next(self, party: Party, number: u32) -> SavedParty {
+  claim result.describes(party) and result.comes_from(self)
+
+  SavedParty { ..SavedParty(party), series: @series else Series { start: @checksum(), number } }
+}
+
+// Whether a dinner that has the same id in both saves is sure to be the same dinner.
+pub fn SavedParty.comes_from(self, earlier: SavedParty) -> Bool {
+  series = @series else return false
+  if earlier.series is none { series.start == earlier.checksum() } else { earlier.series == series }
+}
+
+fn SavedParty.checksum(self) -> u32 { crc.crc32(0, json.encode(self)) }
 
 pub fn SavedParty.restore(self) -> Party? {
   claim if result is some(party) { @describes(party) and has_good_names(party) }
