@@ -1,6 +1,8 @@
-import test_tabs { BrowserTab, css, open_tab, wait }
+import test_tabs { BrowserTab, css, open_tab, role, wait }
 import ./fixtures { full_party, party_with_menu }
 import ./gestures { is_in_view, move_by_keys, open_example, open_with }
+import ./invitation { Invitation }
+import ./samples { Sample }
 import ./saved { SavedParty }
 
 with test_tabs
@@ -199,4 +201,42 @@ test "a way with ten movers and six blockers fits a phone, even with the widest 
   tab.click("Pick {saved.menu[6]}")
   expect_way_in_view(tab, 800)
   expect not tab.overflows_horizontally(css(".way, #chamber, html"))
+}
+
+fn link_to(sample: Sample, favorite: Dinner?, own_agenda: List<Dinner>? = none) -> Text {
+  "/#{Invitation { party: sample.party(), favorite, own_agenda }.write()}"
+}
+
+test "a link that's pasted into an open tab brings its meeting into view" {
+  set_time_limit(120s)
+  width = each(390, 1280)
+  tab = open_tab("/")
+  tab.resize(width, 800)
+  if width == 1280 { tab.scroll_by(css("h1"), 0.0, 9000.0) }
+  wait(1s)
+  tab.visit(link_to(:friday, "Salad"))
+  wait(2s)
+  expect is_in_view(tab, css("h2", text: "An agenda that crowns Salad"), 800)
+  expect is_in_view(tab, role(:img, "The friends on the voting floor"), 800)
+}
+
+test "a link that's pasted into an open tab brings its wall and its way into view" {
+  set_time_limit(120s)
+  tab = open_tab("/")
+  tab.resize(390, 800)
+  tab.visit(link_to(:wall, "Lobster"))
+  wait(2s)
+  expect tab.is_visible("No agenda can crown Lobster")
+  expect_way_in_view(tab, 800)
+}
+
+test "in a low window, a click on a plate from far down the page shows the heading" {
+  set_time_limit(120s)
+  height = each(600, 550)
+  tab = open_tab("/")
+  tab.resize(1280, height)
+  tab.hover("Add dinner")
+  tab.click("Pick Noodles")
+  wait(2s)
+  expect is_in_view(tab, css("h2", text: "An agenda that crowns Noodles"), height)
 }
