@@ -240,3 +240,43 @@ test "in a low window, a click on a plate from far down the page shows the headi
   wait(2s)
   expect is_in_view(tab, css("h2", text: "An agenda that crowns Noodles"), height)
 }
+
+// Either all of the answer is in the window, or it starts at the top.
+fn expect_answer_shown(tab: BrowserTab, heading: Str, window_height: Int) {
+  wait(100ms)
+  expect is_in_view(tab, css("#answer", text: heading), window_height)
+  expect is_in_view(tab, css("#chamber"), window_height)
+    or tab.bounding_box(css("#chamber")).y < 10.0
+}
+
+test "however an answer is asked for, its heading shows, with as much beneath it as fits" {
+  set_time_limit(5m)
+  (width, height) = windows[each(0..windows.size)]
+  start = each("Share", "Add dinner")
+  tab = open_tab("/")
+  tab.resize(width, height)
+  tab.set_reduced_motion(true)
+  tab.click(if start == "Share" { "Make Salad win" } else { css(".served .name", text: "Salad") })
+  expect_answer_shown(tab, "An agenda that crowns Salad", height)
+  tab.focus(start)
+  tab.click("Pick Noodles")
+  expect_answer_shown(tab, "An agenda that crowns Noodles", height)
+  move_by_keys(tab, "Noodles in the agenda", "left", 1)
+  tab.click("Back to Noodles")
+  expect_answer_shown(tab, "An agenda that crowns Noodles", height)
+
+  // These make the page longer and shorter, and the last has to ask first.
+  for (link, heading) in [
+    (link_to(:banquet, "Sushi"), "An agenda that crowns Sushi"),
+    (link_to(:classic, none, Sample.classic.party().menu), "Your agenda crowns Noodles"),
+    (link_to(:wall, "Lobster"), "No agenda can crown Lobster"),
+    (link_to(:friday, "Salad"), "An agenda that crowns Salad"),
+  ] {
+    is_own_party = heading.ends_with("Salad")
+    if is_own_party { tab.click("Add a friend") }
+    tab.focus(if start == "Share" { start } else { css(".dinners li:last-child .rename button") })
+    tab.visit(link)
+    if is_own_party { tab.click("Open it") }
+    expect_answer_shown(tab, heading, height)
+  }
+}
