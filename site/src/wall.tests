@@ -75,8 +75,11 @@ test "a way that's only a new tie order moves nobody, and its agenda plays" {
 }
 
 test "showing a way changes nothing, and opening it is one step to undo" {
-  tab = pick_behind_the_wall("Omelet")
-  untouched = json.encode(SavedParty(Sample.wall.party()))
+  tab = open_tab("/")
+  open_example(tab, "Stuck behind a wall")
+  untouched = tab.stored(:local, "party") else panic("the example wasn't saved")
+  expect SavedParty.read(untouched)?.restore()?.looks_like(Sample.wall.party()) == true
+  tab.click("Pick Omelet")
   expect way_in(tab) == "Ada steps out. The tie order becomes:"
   expect who_is_out(tab).is_empty() and tab.stored(:local, "party") == untouched
   tab.click("Open the way")
