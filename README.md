@@ -32,6 +32,7 @@ It's written in Stet, whose pages are experimental, and has only been tried in C
   that name.
 - A way that's offered really lets the pick win, and no way moves fewer friends. The page says that
   there's none only when there's none.
+- When you ask for an answer, by a pick or by a link, you see its heading.
 - A link opens the party, the pick and the agenda that its sender saw.
 - Every save and link from an earlier page still opens, with the same party, pick and colors, and
   with everyone in the room. One that holds no colors has them in the order of its menu.
@@ -86,8 +87,9 @@ It's written in Stet, whose pages are experimental, and has only been tried in C
 - **Your own agenda,** whether dragged or from "Try an order anyway", goes in a link and plays when
   that's opened. A link whose order isn't each dinner of its menu exactly once is refused as damaged.
   Like the pick, the agenda isn't saved or undone.
-- **After a pick by keyboard,** the answer's heading and the focus are both in view. A plate that's
-  still wholly in view keeps the focus, and otherwise the heading takes it.
+- **After any pick,** and any link with a pick or an agenda, the answer's heading is in view, with as
+  much of the answer beneath it as fits. After a pick by keyboard, the focus is in view too. A plate
+  that's still wholly in view keeps it, and otherwise the heading takes it.
 - **Two tabs** that save within milliseconds may lose one change, since the browser has no lock.
 
 ## The rules that are proved
@@ -159,7 +161,7 @@ for one of those is only tested.
 - Which pictures are alike. Invisible characters and other spellings of a letter are seen through,
   and so are the common Greek and Cyrillic twins of a capital. Other near twins, such as O and 0,
   count as different.
-- What's in view, and what has the focus, after a pick, a rename or "Open the way".
+- What's in view, and what has the focus, after a pick, a link, a rename or "Open the way".
 - Which picture a renamed dinner ends up with, and that one which is kept is valid in a save.
 - The field that renames a dinner, and that a rename is one step, which Undo and another tab follow.
 - The words that describe a way, and that its button makes that change as one step.

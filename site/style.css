@@ -29,6 +29,7 @@ body { background: var(--paper) }
 h1 { font-size: clamp(2rem, 4vw, 2.75rem); line-height: 1.1 }
 h1 em { color: var(--primary-text) }
 h2 { font-family: var(--font-heading); font-size: 1.5rem }
+#answer { scroll-margin: 0.5rem }
 #answer:focus-visible { border-radius: 4px; outline: 2px solid var(--primary); outline-offset: 2px }
 
 .page { max-width: 82rem; margin-inline: auto; padding: 1.25rem clamp(0.75rem, 3vw, 2rem) 3rem }

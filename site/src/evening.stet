@@ -54,13 +54,7 @@ pub fn pick(dinner: Dinner, by_keyboard: Bool = false) {
 
 fn play_answer(by_keyboard: Bool = false) {
   if @meeting is none { playback.pause() } else { playback.play() }
-
-  // A wall's way through is just below its heading.
-  if by_keyboard or @blockade is not none {
-    scrolling.show_heading(by_keyboard)
-  } else {
-    scrolling.show_answer()
-  }
+  scrolling.show_answer(by_keyboard)
 }
 
 pub fn arrange_agenda(agenda: [Dinner]) {

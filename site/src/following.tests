@@ -160,7 +160,6 @@ test "after any changes, a pick has another name only if its own dinner was give
   set_time_limit(5m)
   var rng = random.new(each(0..8))
   (editor, watcher) = (open_tab("/"), open_tab("/", browser: "watcher"))
-  for tab in [editor, watcher] { tab.set_reduced_motion(true) }
   friends_party = Sample.friday.party()
     .with_dinner_renamed("Pizza", "Steak")
     .with_dinner_renamed("Curry", "Pizza")

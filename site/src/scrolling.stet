@@ -5,11 +5,9 @@ import browser
 // A button that's pressed by a key sends a click whose count is 0.
 pub fn is_by_keyboard(click: PointerEvent) -> Bool { click.click_count == 0 }
 
-pub fn show_answer() { Window.scroll_into_view("chamber") }
-
-// Shows the top of the answer, even if it's taller than the window. If the scroll would hide the
-// keyboard's focus, the answer's heading takes it.
-pub action show_heading(by_keyboard: Bool) {
+// Shows the answer's heading, and as much beneath it as fits. If the scroll would hide the
+// keyboard's focus, the heading takes it.
+pub action show_answer(by_keyboard: Bool) {
   restart if running
 
   await next_draw()
@@ -18,9 +16,11 @@ pub action show_heading(by_keyboard: Bool) {
   // A smooth scroll can't be measured until it's over, so this one is tried first, between frames.
   start = window.scroll_y
   chamber.scroll_into_view(block: :nearest, behavior: :instant)
-  if not is_in_view(heading) { chamber.scroll_into_view(block: :start, behavior: :instant) }
-  is_focus_in_view = document.active_element is some(focused) and is_in_view(focused)
-  if by_keyboard and not is_focus_in_view { heading.focus() }
+  heading.scroll_into_view(block: :nearest, behavior: :instant)
+  if by_keyboard and not (document.active_element is some(focused) and is_in_view(focused)) {
+    heading.focus()
+  }
+
   end = window.scroll_y
 
   window.scroll_to(top: start, behavior: :instant)

@@ -27,6 +27,9 @@ task open_link {
     toasts.show("That link is damaged, so it wasn't opened.", kind: :error)
   }
 
-  // Otherwise a reload would open the link again, over any later changes.
+  // The link leaves the address, or a reload would open it again, over any later changes. If it
+  // left before the draw, the router would put the scroll back as it does after Back, and so hide
+  // the answer.
+  await next_draw()
   router.replace("/")
 }
