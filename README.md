@@ -30,6 +30,7 @@ It's written in Stet, whose pages are experimental, and has only been tried in C
 - A rename changes no vote, and no agenda's winner, apart from the name.
 - Your pick never passes to a dinner of another name, unless the dinner that you picked was given
   that name.
+- A friend's name only changes when you edit that name, undo or redo a change, or replace the party.
 - A way that's offered really lets the pick win, and no way moves fewer friends. The page says that
   there's none only when there's none.
 - When you ask for an answer, by a pick or by a link, you see its heading.
@@ -82,6 +83,9 @@ It's written in Stet, whose pages are experimental, and has only been tried in C
   or another symbol. Otherwise it keeps the picture that it had, or if it had none, takes its new
   initial. A symbol is what Unicode calls one, such as ★, $ or +, or one of # % & * @. Digits and
   other punctuation, as in 'Nduja, count as initials.
+- **In a field,** the keys for Undo and Redo only reach what was typed in that field, and the focus
+  stays there. Chromium has one list of typing for the whole page, so there they stop at the last
+  thing that was typed in another field. Outside a field, they undo and redo changes to the party.
 - **Shuffle** asks first, unless the party is an untouched example, or is exactly as this tab's last
   Shuffle left it. A reload forgets that Shuffle, as it forgets Undo. Declining changes nothing.
 - **Your own agenda,** whether dragged or from "Try an order anyway", goes in a link and plays when
@@ -164,6 +168,7 @@ for one of those is only tested.
 - What's in view, and what has the focus, after a pick, a link, a rename or "Open the way".
 - Which picture a renamed dinner ends up with, and that one which is kept is valid in a save.
 - The field that renames a dinner, and that a rename is one step, which Undo and another tab follow.
+- That the keys for Undo and Redo stay in their field.
 - The words that describe a way, and that its button makes that change as one step.
 - That the captions, the suggestion and the table's figures leave out the friends who are out.
 - That an earlier page's saves and links open, and that the page plays what a link holds.

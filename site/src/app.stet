@@ -10,6 +10,7 @@ import ./odds_table { OddsTable }
 import ./party { Party }
 import ./sitting { Sitting }
 import ./toolbar { Toolbar }
+import ./typing { keep_undo_in_its_field }
 import ./wall
 import ./whirlpool { Whirlpool }
 
@@ -54,7 +55,7 @@ fn run(shortcut: Shortcut) {
 view Page() {
   var listener = shortcuts.Listener()
 
-  <div class="page" on.keydown={if @listener.press(event, commands) is some(id) { run(id) }}>
+  <div class="page" on.keydown={if @listener.press(event, commands) is some(id) { run(id) }} on.beforeinput={keep_undo_in_its_field(event.handle)}>
     <header class="masthead">
       <hgroup>
         <h1>"Any Dinner " <em>"Can"</em> " Win"</h1>

@@ -1,4 +1,3 @@
-// The browser's own Undo and Redo for typing.
 import random
 import test_tabs { BrowserTab, css, open_tab }
 import ./gestures { enter }
