@@ -1,7 +1,8 @@
-import test_tabs { css, open_tab, wait }
+import test_tabs { BrowserTab, css, open_tab, wait }
 import ./fixtures { AnyParty, with_out }
 import ./gestures { expect_door_clear, open_with }
 import ./samples { Sample }
+import ./saved { SavedParty }
 
 with test_tabs
 
@@ -79,4 +80,48 @@ test "however many are out, they fit in the hall and cover nothing" {
   wait(3s)
   expect tab.count(css(".waiting")) == count and tab.count(css(".count")) == 2
   expect_door_clear(tab)
+}
+
+// The first few friends rank Pizza above Curry, and the first few are out.
+fn open_with_friends(names: [Text], for_pizza: Int, out: Int) -> BrowserTab {
+  saved = SavedParty {
+    menu: ["Pizza", "Curry"],
+    ties: [0, 1],
+    friends: List.filled_by(
+      names.size,
+      i => (copy names[i], if i < for_pizza { [0, 1] } else { [1, 0] }),
+    ),
+    out: List.filled_by(names.size, i => i < out),
+  }
+
+  tab = open_with(saved.restore() else panic("the names were refused"))
+  tab.set_reduced_motion(true)
+  tab
+}
+
+fn expect_names_apart(tab: BrowserTab) {
+  names = tab.bounding_boxes(css(".voter-name"))
+  for i, name in names { expect not names[..i].any(other => other.overlaps(name)) }
+}
+
+const long_names: List<Text> = [
+  "Alexandra", "Mohammed", "Emmanuel", "Guillermo", "Rosemary", "Christopher", "Margaret",
+  "Benjamin", "Samantha", "Jonathan", "Elizabeth", "Muhammad",
+]
+
+test "twelve long names keep apart before the vote, at the count and at the crowning" {
+  set_time_limit(120s)
+  (width, out) = (each(320, 390, 1280), each(0, 11))
+  tab = open_with_friends(long_names, 8, out)
+  tab.resize(width, 800)
+  tab.click("Pick Pizza")
+  if out > 0 { tab.click("Try an order anyway") }
+  expect_names_apart(tab)
+  tab.click("Vote 1")
+  wait(3s)
+  expect tab.texts(css(".count")) == if out == 0 { ["4", "8"] } else { ["1", "0"] }
+  expect_names_apart(tab)
+  tab.click("Next vote")
+  expect tab.count(css(".crown")) == 1
+  expect_names_apart(tab)
 }
