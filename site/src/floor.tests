@@ -1,6 +1,7 @@
+import random
 import test_tabs { BrowserTab, css, open_tab, wait }
 import ./fixtures { AnyParty, with_out }
-import ./gestures { expect_door_clear, open_with }
+import ./gestures { enter, expect_door_clear, open_with }
 import ./samples { Sample }
 import ./saved { SavedParty }
 
@@ -124,4 +125,44 @@ test "twelve long names keep apart before the vote, at the count and at the crow
   tab.click("Next vote")
   expect tab.count(css(".crown")) == 1
   expect_names_apart(tab)
+}
+
+// A count of letters says little about how wide these are drawn.
+const letters: List<Text> = ["W", "m", "i", "@", "Щ", "寿", "🦑", "ஔ", "ش", "﷽", "⸻"]
+
+test "whatever the names, the crowds and the window's width, no two names overlap" {
+  set_time_limit(5m)
+  var rng = random.new(each(0..6))
+  names = List.filled_by(12 - rng.below(4), i => {
+    "{letters[rng.below(letters.size)].repeat(1 + rng.below(10))}{i}"
+  })
+
+  tab = open_with_friends(names, rng.below(13), rng.below(names.size))
+  tab.click(css(".suggestion"))
+  tab.click("Pause")
+  enter(tab, "Name of friend {1 + rng.below(names.size)}", "W".repeat(24))
+  for button in ["Vote 1", "Next vote"] {
+    tab.click(button)
+
+    // The names' type is larger up to 480 wide.
+    for width in [1280, 320, 480, 481] {
+      tab.resize(width, 800)
+      wait(100ms)
+      expect_names_apart(tab)
+    }
+  }
+}
+
+test "a short name is whole and at full size, even between long ones" {
+  set_time_limit(120s)
+  (width, type_size) = each((320, 15.0), (1280, 12.0))
+  tab = open_with_friends(["Alexandra", "Cleo", "Mohammed", "Cl", "eo", "Gemma"], 6, 0)
+  tab.resize(width, 800)
+  wait(100ms)
+  shown = tab.texts(css(".voter-name"))
+  expect shown[1] == "Cleo" and shown[5] == "Gemma"
+  boxes = tab.bounding_boxes(css(".voter-name"))
+  scale = 1.3 * tab.bounding_box(css(".boards")).width / floor_width
+  expect boxes[1].height >= type_size * scale and boxes[1].width >= 2.0 * type_size * scale
+  expect (boxes[1].width - boxes[3].width - boxes[4].width).abs() < 1.0
 }
