@@ -60,9 +60,12 @@ It's written in Stet, whose pages are experimental, and has only been tried in C
   in the minutes.
 - **Colors.** A dinner keeps its color for as long as it's on the menu, through a reload, Undo and a
   link. A new dinner takes the first color that's free.
-- **Names.** Ranking cards and the table show whole names, and only a plate may shorten one. Two
-  names can differ by just an invisible character. They then read alike, in sentences and to a screen
+- **Names.** Ranking cards and the table show a dinner's whole name, and only a plate may shorten it.
+  Two names can differ by just an invisible character. They then read alike, in sentences and to a screen
   reader too, and only their marks and colors tell those dinners apart.
+- **Friends' names on the floor** and by the door don't overlap once the friends stand still, at any
+  width from 320 up. There a name of more than nine letters is shortened, and one that would still
+  reach its neighbor's is squeezed.
 - **Renaming a dinner** starts from its entry in the menu, whose cross is hidden meanwhile. Enter,
   leaving the field or leaving the page accepts the name, and Escape gives it up. The rules are those
   for a new dinner, except that its own name isn't taken. A name that's refused at Enter stays in the
@@ -160,8 +163,8 @@ for one of those is only tested.
 ## What's only tested
 
 - All that's drawn, including where an arrow starts and ends, which way its head points, which mark
-  and color a dinner wears, that names are whole, and that voters, scores and those by the door keep
-  apart.
+  and color a dinner wears, that names are whole, and that voters, their names, scores and those by
+  the door keep apart.
 - Which pictures are alike. Invisible characters and other spellings of a letter are seen through,
   and so are the common Greek and Cyrillic twins of a capital. Other near twins, such as O and 0,
   count as different.

@@ -55,7 +55,11 @@ fn run(shortcut: Shortcut) {
 view Page() {
   var listener = shortcuts.Listener()
 
-  <div class="page" on.keydown={if @listener.press(event, commands) is some(id) { run(id) }} on.beforeinput={keep_undo_in_its_field(event.handle)}>
+  <div
+    class="page"
+    on.keydown={if @listener.press(event, commands) is some(id) { run(id) }}
+    on.beforeinput={keep_undo_in_its_field(event.handle)}
+  >
     <header class="masthead">
       <hgroup>
         <h1>"Any Dinner " <em>"Can"</em> " Win"</h1>

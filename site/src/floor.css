@@ -27,6 +27,9 @@ text { font-weight: 700; text-anchor: middle }
 .crown { fill: var(--gold); stroke: #a86f00; stroke-width: 2.5; stroke-linejoin: round }
 .confetti { transform-box: fill-box; transform-origin: center }
 
+/* Otherwise squeezing a name would change the width that's measured, over and over. */
+.measured { text-rendering: geometricPrecision }
+
 @media (max-width: 30rem) { .voter-name { font-size: 15px } }
 
 @media (prefers-reduced-motion: no-preference) {

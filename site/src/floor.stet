@@ -1,11 +1,13 @@
 // The room where the votes are held. Things move between scenes by CSS transitions.
+import browser
 import unicode
 import ./dishes { DrawnMark, Plate, color_of }
 import ./door { Door }
 import ./evening
 import ./identity { id_of }
 import ./floor_layout {
-  Camp, FriendSpot, PlateSpot, Staging, floor_height, floor_width, hall_height, rug_width,
+  Camp, FriendSpot, PlateSpot, Staging, floor_height, floor_width, hall_height, name_width,
+  rug_width,
 }
 import ./names { isolated }
 import ./party { Friend }
@@ -127,8 +129,35 @@ view Voter(friend: Friend, number: Int, spot: FriendSpot, winner: Dinner?) {
     }
     if @winners_place is some(place) { <Sign class="wordy">{ordinal(place + 1)}</Sign> }
     <Person name={friend.name} mood={@mood} is_walking={@is_walking}/>
-    <text class="voter-name" y="35">{unicode.truncate(friend.name, 9)}</text>
+    <VoterName key={friend.name} name={unicode.truncate(friend.name, 9)}/>
   </g>
+}
+
+// A name that would reach its neighbor's is squeezed. Its width is measured, since that depends on
+// its letters, the device's fonts and the window.
+view VoterName(name: Text) {
+  var width = 0.0
+
+  // Even WWWW fits between two neighbors.
+  live is_short = name.size <= 4 and name.bytes.all(byte => byte < 128)
+
+  fn measure(text: Element) {
+    observer = ResizeObserver(changes => {
+      for change in changes { @width = change.content_rect.width }
+    })
+
+    observer.observe(text)
+  }
+
+  <text
+    class="voter-name"
+    class.measured={not @is_short}
+    y="35"
+    transform="scale({name_width / max(@width, name_width)} 1)"
+    on.mount={if not @is_short { measure(element) }}
+  >
+    {name}
+  </text>
 }
 
 view Sign(children: view(), ...g) {

@@ -153,6 +153,14 @@ test "whatever the names, the crowds and the window's width, no two names overla
   }
 }
 
+test "the widest names of four letters keep apart too" {
+  set_time_limit(120s)
+  tab = open_with_friends(["WWWW", "WWWm", "mWWW", "@@@@", "W@WW"], 5, each(0, 4))
+  tab.resize(320, 800)
+  wait(100ms)
+  expect_names_apart(tab)
+}
+
 test "a short name is whole and at full size, even between long ones" {
   set_time_limit(120s)
   (width, type_size) = each((320, 15.0), (1280, 12.0))

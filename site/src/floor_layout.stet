@@ -12,6 +12,10 @@ pub const floor_height = 380.0
 // Those who are out wait in a hall, which is drawn below the floor.
 pub const hall_height = 100.0
 pub const rug_width = 292.0
+
+// At the scale that they're drawn in, neighbors stand at least this far apart.
+const spacing = 68.0
+pub const name_width = spacing - 4.0
 const middle = floor_width / 2.0
 const plate_y = 66.0
 
@@ -251,7 +255,10 @@ fn spot_on_floor(place: Int, count: Int) -> FriendSpot {
 // They line up from the door, and a long line has to be smaller to fit.
 fn spot_in_hall(place: Int, count: Int) -> FriendSpot {
   scale = if count > 8 { 0.72 } else { 1.0 }
-  FriendSpot { at: Point { x: 112.0 + F64(place) * 68.0 * scale, y: floor_height + 56.0 }, scale }
+  FriendSpot {
+    at: Point { x: 112.0 + F64(place) * spacing * scale, y: floor_height + 56.0 },
+    scale,
+  }
 }
 
 fn place_in_crowd(
@@ -274,7 +281,7 @@ fn place_in_crowd(
   in_row = min(columns, count - row * columns)
   prove if 0 <= place < count and max_columns == 4 { 0 <= place % columns < in_row <= 4 }
   Point {
-    x: center_x + from_center(place % columns, in_row) * 68.0 * scale,
+    x: center_x + from_center(place % columns, in_row) * spacing * scale,
     y: 260.0 + from_center(row, rows) * if rows > 2 { 68.0 } else { 98.0 },
   }
 }
