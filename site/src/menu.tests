@@ -232,3 +232,29 @@ test "a double click on a dinner's tag leaves its field open" {
   tab.double_click(css(".dinners li:nth-child(2) {each(".tag-name", ".saucer")}"))
   expect tab.is_focused("New name for Curry")
 }
+
+test "a name that only starts like a dish keeps a renamed dinner's picture, or shows its initial" {
+  set_time_limit(120s)
+  tab = open_tab("/")
+  for (dinner, name) in [
+    ("Pizza", "Pietro's"), ("Curry", "Stewart's"), ("Tacos", "Phoenix Grill"),
+    ("Salad", "Friends' choice"),
+  ] {
+    rename_dinner(tab, dinner, name)
+  }
+
+  for name in ["Pierogi", "Cheeseburger"] { enter(tab, "New dinner", name) }
+  expect tab.texts(css(".dinners .saucer")) == ["🍕", "🍛", "🍜", "🌮", "🥗", "P", "C"]
+}
+
+test "a new dinner's dish can be a plural, or have punctuation after it" {
+  set_time_limit(120s)
+  tab = open_tab("/")
+  open_example(tab, "The smallest whirlpool")
+  tab.click("Remove Noodles")
+  for name in ["Apple pies", "Potatoes", "Sandwiches", "Omelette", "One big taco!"] {
+    enter(tab, "New dinner", name)
+  }
+
+  expect tab.texts(css(".dinners .saucer"))[2..] == ["🥧", "🥔", "🥪", "🍳", "🌮"]
+}

@@ -79,6 +79,21 @@ test "an earlier page's link and save open, with the colors that they had" {
   }
 }
 
+// This is in the form of the page that gave Pietro's a pie, after renames of Pizza and Noodles.
+const renamed_save = `{"menu":["Pietro's","Curry","Pad Thai"],"ties":[0,1,2],`
+  + `"friends":[["Ada",[2,1,0]]],"colors":[0,1,2],"out":[false],`
+  + `"lineages":[{"origin":249388139},{"origin":3386513093},{"origin":71,"picture":"🍜"}]}`
+
+test "in an earlier page's save or link, a name that no longer has a dish shows its initial" {
+  linked = open_tab("/#{codec.base64_url("[{renamed_save},null,null]")}")
+  loaded = open_tab("/", browser: "other")
+  loaded.store(:local, "party", renamed_save)
+  loaded.reload()
+  for tab in [linked, loaded] {
+    expect tab.texts(css(".dinners .saucer")) == ["P", "🍛", "🍜"]
+  }
+}
+
 test "a link plays the sender's own agenda, which isn't saved, and keeps their pick" {
   set_time_limit(120s)
   sender = open_tab("/", browser: "sender")
