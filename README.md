@@ -58,6 +58,10 @@ It's written in Stet, whose pages are experimental, and has only been tried in C
   seen, or "?" if none can. Dinners that would share one each add the number of their color, as in
   T1, T2 and 🍜6. The same mark is on a dinner's plates and tags, and with its color on the signs and
   in the minutes.
+- **A known dish** gives a name its picture if it's at the start or after a space, and no letter
+  follows it, apart from a plural's "s" or "es". So "Apple pies" and "One big taco!" have one, and
+  "Pietro's" and "Cheeseburger" don't. "Omelette" counts as Omelet. That goes for new dinners and
+  renames alike. In an older save or link, a name that no longer has a dish shows its initial.
 - **Colors.** A dinner keeps its color for as long as it's on the menu, through a reload, Undo and a
   link. A new dinner takes the first color that's free.
 - **Names.** Ranking cards and the table show a dinner's whole name, and only a plate may shorten it.

@@ -20,10 +20,10 @@ pub fn picture_of(dinner: Str, kept: Text? = none) -> Text {
 
 // The emoji of a known dish that's in the name, or else the symbol that it starts with.
 pub fn own_picture(name: Str) -> Text? {
-  words = " {unicode.lower(name)}"
+  words = " {unicode.lower(name)}".replace(" omelette", " omelet")
   for (dish, picture) in pictures {
     singular = unicode.lower(dish.strip_suffix("s") else dish)
-    if words.contains(" {singular}") { return picture }
+    if words.split_text(" {singular}").list()[1..].any(ends_a_dish) { return picture }
   }
 
   first = try first_seen(name)
@@ -32,6 +32,24 @@ pub fn own_picture(name: Str) -> Text? {
   }
 
   none
+}
+
+// No letter may follow a dish, apart from a plural's.
+fn ends_a_dish(rest: Str) -> Bool {
+  ["", "s", "es"].any(
+    plural => rest.strip_prefix(plural) is some(after) and not starts_with_letter(after)
+  )
+}
+
+// An accent or a character that can't be seen, such as a soft hyphen, doesn't end a word.
+fn starts_with_letter(text: Str) -> Bool {
+  for character in text.chars {
+    if unicode.mark_category(character) is none and not unicode.is_default_ignorable(character) {
+      return unicode.is_letter(character)
+    }
+  }
+
+  false
 }
 
 fn first_seen(name: Str) -> Text? {
@@ -70,6 +88,7 @@ expect suggest_dishes(" pa", ["pasta"]) == ["Paella", "Pancakes"]
 expect picture_of("Chicken CURRY") == "🍛"
 expect picture_of("One big taco") == "🌮"
 expect picture_of("licorice") == "L"
+expect picture_of(each("Omelette", "Two OMELETTES")) == "🍳" and picture_of("Omeletted") == "O"
 expect picture_of("🦑 Squid") == "🦑"
 expect picture_of("\u{200b} thai") == "T" and picture_of("\u{2800}") == "?"
 expect picture_of("Luigi's", kept: "🍕") == "🍕" and picture_of("Fish soup", kept: "🍕") == "🥣"
