@@ -24,6 +24,10 @@ pub action show_answer(by_keyboard: Bool) {
   end = window.scroll_y
 
   window.scroll_to(top: start, behavior: :instant)
+
+  // Chromium ignores a smooth scroll to where one that it has just cut short was going, as after a
+  // double click. So it's given another goal first.
+  window.scroll_to(top: end + 1.0)
   window.scroll_to(top: end)
 }
 
