@@ -65,8 +65,8 @@ It's written in Stet, whose pages are experimental, and has only been tried in C
 - **Colors.** A dinner keeps its color for as long as it's on the menu, through a reload, Undo and a
   link. A new dinner takes the first color that's free.
 - **Names.** Ranking cards and the table show a dinner's whole name, and only a plate may shorten it.
-  Two names can differ by just an invisible character. They then read alike, in sentences and to a screen
-  reader too, and only their marks and colors tell those dinners apart.
+  Two names can differ by just an invisible character. They then read alike, in sentences and to a
+  screen reader too, and only their marks and colors tell those dinners apart.
 - **Friends' names on the floor** and by the door don't overlap once the friends stand still, at any
   width from 320 up. There a name of more than nine letters is shortened, and one that would still
   reach its neighbor's is squeezed.
@@ -115,7 +115,7 @@ These hold for every party that the page allows. The files are in site/src.
 | Stepping out or coming back changes nothing else. Shuffle, and a change to the menu, a name or a ranking, leave the same friends out. A new friend is in the room. | party.stet |
 | A renamed dinner keeps its color and its place on the menu, in every ranking and in the tie order. Every vote, and the winner of every agenda, is the same apart from the name. | party.stet, voting.stet, agenda.stet |
 | The pick and your own agenda stay with a dinner when it's renamed, and when it gets its old name back. | identity.stet, sitting.stet |
-| When a party with a new *origin* replaces another, or that's undone, the pick stays on a dinner of the very same name if there is one, and otherwise there's no pick. Giving it that origin is only tested. | identity.stet, sitting.stet |
+| When a party with a new *origin* replaces another, or that's undone, the pick stays on a dinner of the very same name if there is one, and otherwise there's no pick. Giving it that origin is only tested, and so is what becomes of your own agenda then. | identity.stet, sitting.stet |
 | An agenda's votes are all counted from the same rankings. Each winner meets the next dinner, and the last vote's winner is elected. | agenda.stet, meeting.stet |
 | The search answers for any dinner on the menu. An agenda that it offers has every dinner once, and elects the one that was asked for. | search.stet |
 | If it offers none, then no order of the dinners elects that one. The blockers are exactly the dinners that the pick can't reach by following arrows, and each beats every dinner that isn't a blocker. With them off the menu, the pick can win, as long as two dinners are left. | search.stet |
@@ -172,8 +172,10 @@ for one of those is only tested.
 - Which pictures are alike. Invisible characters and other spellings of a letter are seen through,
   and so are the common Greek and Cyrillic twins of a capital. Other near twins, such as O and 0,
   count as different.
-- What's in view, and what has the focus, after a pick, a link, a rename or "Open the way".
-- Which picture a renamed dinner ends up with, and that one which is kept is valid in a save.
+- What's in view, and what has the focus, after a pick, a link, a rename or "Open the way". A
+  second pick during the scroll to the first was only tried by hand.
+- Which dish is found in a name, which picture a renamed dinner ends up with, and that one which is
+  kept is valid in a save.
 - The field that renames a dinner, and that a rename is one step, which Undo and another tab follow.
 - That the keys for Undo and Redo stay in their field.
 - The words that describe a way, and that its button makes that change as one step.

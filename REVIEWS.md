@@ -1,5 +1,8 @@
 # Reviews
 
+The four bugs below have since been mended. So have Ctrl+Z in another field, and the pick of a tab
+that missed a removal and an addition.
+
 ## 2027-01-08, at bc1a326 (meetings, touch, links and older pages)
 
 This looked where the review below didn't. Two more small bugs were seen, both in what's shown, and
