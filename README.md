@@ -103,6 +103,15 @@ It's written in Stet, whose pages are experimental, and has only been tried in C
   that's still wholly in view keeps it, and otherwise the heading takes it.
 - **Two tabs** that save within milliseconds may lose one change, since the browser has no lock.
 
+## Limits
+
+- "Add a friend" doesn't select the name that it makes up, so what you type is added to that name.
+- Escape doesn't give up a friend's new name, as it does a dinner's.
+- A party that has been through an older page loses its kept pictures.
+- A name can be a blank Braille cell, which shows as no name at all.
+- A drag that starts on the dinner that's being renamed only accepts the name, and has to be made
+  again.
+
 ## The rules that are proved
 
 These hold for every party that the page allows. The files are in site/src.
