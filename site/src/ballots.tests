@@ -63,6 +63,16 @@ test "a friend can be renamed, but not to nothing or to a name that's taken" {
   expect tab.texts(css(".voter-name"))[0] == "Zoë"
 }
 
+test "a friend's name that's too long is dropped, and only the floor shortens a long one" {
+  tab = open_tab("/")
+  enter(tab, "Name of friend 1", "Alexandra Featherstonhaugh")
+  expect tab.is_visible("Keep the name to 24 characters.")
+  expect tab.value("Name of friend 1") == "Ada" and tab.is_disabled("Undo")
+  enter(tab, "Name of friend 1", "Christopher")
+  expect tab.value("Name of friend 1") == "Christopher"
+  expect tab.texts(css(".voter-name"))[0] == "Christop…"
+}
+
 test "there's room for twelve friends, and the last one can't leave" {
   tab = open_tab("/")
   for _ in 0..5 { tab.click("Add a friend") }

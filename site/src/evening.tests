@@ -1,5 +1,5 @@
-import test_tabs { css, open_tab, wait }
-import ./gestures { enter, move_by_keys, rename_dinner, type_name }
+import test_tabs { BrowserTab, css, open_tab, wait }
+import ./gestures { enter, move_by_keys, open_example, who_is_out, rename_dinner, type_name }
 import ./invitation { Invitation }
 
 with test_tabs
@@ -135,6 +135,61 @@ test "nor does a link write over a save that was missed" {
   tab.store(:local, "party", zoes_party, is_heard: false)
   tab.visit("/#{Invitation { party: Sample.classic.party(), favorite: "Curry" }.write()}")
   expect tab.stored(:local, "party") == zoes_party and tab.count(css(".ballot")) == 1
+}
+
+const missed_notice = "The party had changed in another tab, so your change wasn't made."
+
+// A tab that starts from this one's save, but whose own saves this one isn't told of.
+fn open_unheard_tab(tab: BrowserTab) -> BrowserTab {
+  other = open_tab("/", browser: "other")
+  other.store(:local, "party", tab.stored(:local, "party"))
+  other
+}
+
+fn miss_save(tab: BrowserTab, other: BrowserTab) {
+  tab.store(:local, "party", other.stored(:local, "party"), is_heard: false)
+}
+
+test "a link that meets a missed save of another party drops the pick" {
+  set_time_limit(120s)
+  tab = open_tab("/")
+  tab.click("Pick Pizza")
+  other = open_unheard_tab(tab)
+  other.click("Remove Tacos")
+  miss_save(tab, other)
+  tab.visit("/#{Invitation { party: Sample.classic.party(), favorite: "Curry" }.write()}")
+  expect tab.is_visible(missed_notice) and tab.is_visible("You're in the chair")
+  expect tab.texts(css(".dinners .tag-name")) == ["Pizza", "Curry", "Noodles", "Salad"]
+}
+
+test "a link that meets a missed save of its own party plays its pick" {
+  set_time_limit(120s)
+  tab = open_tab("/")
+  other = open_unheard_tab(tab)
+  open_example(other, "The smallest whirlpool")
+  miss_save(tab, other)
+  tab.visit("/#{Invitation { party: Sample.classic.party(), favorite: "Curry" }.write()}")
+  expect tab.is_visible(missed_notice) and tab.is_disabled("Undo")
+  expect tab.is_visible("An agenda that crowns Curry") and tab.is_visible("Pause")
+}
+
+test "a way that another tab has opened unheard plays, unless that tab replaced the dinners first" {
+  set_time_limit(120s)
+  tab = open_tab("/")
+  open_example(tab, "Stuck behind a wall")
+  other = open_unheard_tab(tab)
+  has_same_dinners = each(true, false)
+  if not has_same_dinners {
+    for title in ["Friday night", "Stuck behind a wall"] { open_example(other, title) }
+  }
+
+  for it in [tab, other] { it.click("Pick Omelet") }
+  other.click("Open the way")
+  miss_save(tab, other)
+  tab.click("Open the way")
+  expect tab.is_visible(missed_notice) and who_is_out(tab) == ["Ada"]
+  expect tab.is_visible("An agenda that crowns Omelet")
+  expect tab.is_visible(if has_same_dinners { "Pause" } else { "Play" })
 }
 
 test "a dinner can be removed by another tab while it's being dragged" {

@@ -18,6 +18,15 @@ test "a new dinner joins the pool, at the bottom of every ranking" {
   expect tab.is_visible("The table is full. Remove a dinner to add another.")
 }
 
+test "the suggestions are the known dishes that start as typed, and aren't on the menu" {
+  tab = open_tab("/")
+  tab.type("New dinner", "p")
+  expect tab.texts(role(:option))
+    == ["🍝 Pasta", "🥘 Paella", "🥞 Pancakes", "🍜 Pho", "🥧 Pie", "🥔 Potato"]
+  tab.type("New dinner", "o")
+  expect tab.texts(role(:option)) == ["🍳 Omelet"]
+}
+
 test "a blank or repeated dinner is refused, and can be corrected" {
   tab = open_tab("/")
   tab.click("Add dinner")
@@ -165,6 +174,13 @@ test "a dinner's name that's still in its field is kept when the page goes" {
 }
 
 const long_name = "Grandma's Sunday goulash"
+
+test "a long name is whole on the menu, and shortened on its plate" {
+  tab = open_tab("/")
+  rename_dinner(tab, "Pizza", long_name)
+  expect menu_in(tab)[0] == long_name
+  expect tab.texts(css(".seat .dish-0 .name")) == ["Grandma's Sun…"]
+}
 
 fn open_banquet_on_phone() -> BrowserTab {
   tab = open_blank_tab()

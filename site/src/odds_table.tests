@@ -13,3 +13,13 @@ test "the table has each dinner's figures, with the likeliest winner first" {
   tab.click("Remove Salad")
   expect tab.texts(css(".odds .share")) == ["2", "2", "2"]
 }
+
+test "the table can be sorted by name, and stays so when the menu changes" {
+  tab = open_tab("/")
+  tab.click("Dinner")
+  expect tab.texts(css(".odds .tag-name")) == ["Curry", "Noodles", "Pizza", "Salad", "Tacos"]
+  expect tab.texts(css(".odds .share")) == ["8", "30", "48", "2", "32"]
+  tab.click("Remove Tacos")
+  expect tab.texts(css(".odds .tag-name")) == ["Curry", "Noodles", "Pizza", "Salad"]
+  expect tab.texts(css(".odds .share")) == ["6", "10", "6", "2"]
+}

@@ -48,6 +48,20 @@ test "the blockers can be removed, unless that would leave nothing to vote on" {
   expect tab.texts(css(".agenda .tag-name")) == ["Fondue", "Lobster", "Omelet"]
 }
 
+test "taking the blockers off keeps the others' colors, waits for Play, and is one step to undo" {
+  set_time_limit(120s)
+  tab = pick_behind_the_wall("Omelet")
+  tab.click("Take the blockers off the menu")
+  expect plate_colors(tab, ["Omelet", "Fondue", "Lobster"]) == [3, 4, 5]
+  wait(5s)
+  expect tab.is_visible("An agenda that crowns Omelet") and tab.is_visible("Play")
+  expect tab.is_visible("Order, order! We'll have 2 votes.")
+  tab.click("Undo")
+  expect tab.texts(css(".dinners .tag-name"))
+    == ["Sushi", "Burgers", "Dumplings", "Omelet", "Fondue", "Lobster"]
+  expect tab.is_visible("No agenda can crown Omelet")
+}
+
 fn way_in(tab: BrowserTab) -> Text { tab.texts(css(".way p")).join("") }
 
 fn tie_order_in(tab: BrowserTab) -> List<Text> { tab.texts(css(".tie-order .tag-name")) }
