@@ -31,6 +31,8 @@ claim never uses Sitting.set_party except [
   evening.follow_other_tab,
 ]
 
+claim never uses Sitting.set_unrelated_party except [evening.follow_other_tab]
+
 // Another party is only opened, and the rankings are only shuffled, by the code that asks first.
 claim never uses evening.open_party except [asking.offer, QuestionDialog]
 claim never uses Party.shuffle_rankings except [asking.offer_shuffle, QuestionDialog]

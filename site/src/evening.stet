@@ -126,6 +126,7 @@ fn save_party(next: Party) {
   })
 
   if was_up_to_date {
+    @shown_save = @slot.value
     show_party(next)
   } else {
     follow_other_tab()
@@ -136,15 +137,21 @@ fn save_party(next: Party) {
 // The history goes, or Undo would erase the other tab's work.
 fn follow_other_tab() {
   @history.clear()
+  if @slot.value.comes_from(@shown_save) {
+    show_party(saved_party())
+  } else {
+    show_unrelated_party(saved_party())
+  }
 
-  // If there's no telling which dinners were renamed, ours become strangers, found only by name.
-  if not @slot.value.comes_from(@shown_save) { show_party(@party.with_origin(new_number())) }
-  show_party(saved_party())
+  @shown_save = @slot.value
 }
 
-// Every change of party comes through here.
 fn show_party(next: Party) {
-  @shown_save = @slot.value
   @sitting.set_party(next)
+  playback.pause()
+}
+
+fn show_unrelated_party(next: Party) {
+  @sitting.set_unrelated_party(next)
   playback.pause()
 }

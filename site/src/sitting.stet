@@ -44,7 +44,7 @@ pub type Sitting {
   }
   claim @scene is :lobby or (@meeting is some(meeting) and meeting.has(@scene))
   // Picking, playing and rearranging change no ranking, and nor the tie order.
-  claim every method except [set_party] { identical(@party, old @party) }
+  claim every method except [set_party, set_unrelated_party] { identical(@party, old @party) }
   // A meeting starts over if anything that it rests on changes, so its votes never mix two parties.
   claim every method {
     @scene is :lobby or (@party == old @party and @meeting == old @meeting)
@@ -91,6 +91,27 @@ pub fn Sitting.set_party(edit self, party: Party) {
   var favorite = copy @favorite, own_agenda = copy @own_agenda
   if favorite is some(dinner) { favorite = follow(@party, party, dinner) }
   if own_agenda is some(agenda) { own_agenda = follow_order(@party, party, agenda) }
+  self = convene(party, favorite, own_agenda)
+}
+
+// For a party whose ids say nothing about this one's dinners, so that only the names count.
+pub fn Sitting.set_unrelated_party(edit self, party: Party) {
+  claim @party == party and @scene is :lobby
+  claim if old @favorite is some(dinner) and party.menu.has(dinner) {
+    @favorite == dinner
+  } else {
+    @favorite is none
+  }
+
+  claim if old @own_agenda is some(agenda) and is_order_of(agenda, party.menu) {
+    @own_agenda == agenda
+  } else {
+    @own_agenda is none
+  }
+
+  var favorite = copy @favorite, own_agenda = copy @own_agenda
+  if favorite is some(dinner) and not party.menu.has(dinner) { favorite = none }
+  if own_agenda is some(agenda) and not is_order_of(agenda, party.menu) { own_agenda = none }
   self = convene(party, favorite, own_agenda)
 }
 

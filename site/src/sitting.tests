@@ -25,6 +25,20 @@ test "the pick and the person's order follow a rename and its undoing, and the m
   expect sitting.favorite == "a" and sitting.own_agenda == dinners("cab")
 }
 
+test "in an unrelated party, the pick and the person's order go by their names" {
+  party = party_of("abc", ["abc", "bca", "cab"])
+  var sitting = Sitting(party)
+  sitting.pick("a")
+  sitting.arrange(dinners("cab"))
+  b_gone = party.with_dinner_renamed("a", "z").with_dinner_renamed("b", "a")
+  sitting.set_unrelated_party(b_gone.with_dinner_renamed("z", "b"))
+  expect sitting.favorite == "a" and sitting.own_agenda == dinners("cab")
+  sitting.set_unrelated_party(b_gone)
+  expect sitting.favorite == "a" and sitting.own_agenda is none
+  sitting.set_unrelated_party(party.with_dinner_renamed("a", "z"))
+  expect sitting.favorite is none
+}
+
 type Step = pick(u8) | arrange(u8) | advance | replace(AnyParty)
 type Steps = List<Step> where it.size <= 12
 
