@@ -4,13 +4,16 @@ import widgets/tooltips
 import ./asking { QuestionDialog }
 import ./ballots { Ballots }
 import ./chamber { Chamber }
+import ./changes
 import ./evening
 import ./menu { MenuPanel }
 import ./odds_table { OddsTable }
 import ./party { Party }
+import ./saving
 import ./sitting { Sitting }
 import ./toolbar { Toolbar }
 import ./typing { keep_undo_in_its_field }
+import ./undoing
 import ./wall
 import ./whirlpool { Whirlpool }
 
@@ -27,18 +30,27 @@ claim never uses Sitting.set_party except [
   asking.accept,
   asking.shuffle,
   wall.remove_dinners,
-  evening.open_way,
-  evening.follow_other_tab,
+  changes.open_way,
+  saving.follow_other_tab,
 ]
 
-claim never uses Sitting.set_unrelated_party except [evening.follow_other_tab]
+claim never uses Sitting.set_unrelated_party except [saving.follow_other_tab]
+
+// No party is shown without being saved, and no change gets past Undo.
+claim never uses evening.show_party except [saving.save_party, saving.follow_other_tab]
+
+claim never uses saving.save_party except [
+  changes.set_party,
+  undoing.undo_change,
+  undoing.redo_change,
+]
 
 // Another party is only opened, and the rankings are only shuffled, by the code that asks first.
-claim never uses evening.open_party except [asking.offer, QuestionDialog]
+claim never uses changes.open_party except [asking.offer, QuestionDialog]
 claim never uses Party.shuffle_rankings except [asking.offer_shuffle, QuestionDialog]
 
 // Showing a way changes nothing, and only its button opens it.
-claim never uses evening.open_way except [wall.WayThrough]
+claim never uses changes.open_way except [wall.WayThrough]
 
 type Shortcut = undo | redo
 
@@ -49,8 +61,8 @@ const commands = [
 
 fn run(shortcut: Shortcut) {
   match shortcut {
-    :undo => evening.undo_change()
-    :redo => evening.redo_change()
+    :undo => undoing.undo_change()
+    :redo => undoing.redo_change()
   }
 }
 

@@ -1,5 +1,6 @@
 // Asks before a link, an example or Shuffle replaces someone's own rankings.
 import widgets/dialog
+import ./changes
 import ./evening
 import ./invitation { Invitation }
 import ./party { Party }
@@ -33,14 +34,14 @@ fn is_an_example(party: Party) -> Bool {
 
 fn accept(invitation: Invitation) {
   @unanswered = none
-  evening.open_party(invitation)
+  changes.open_party(invitation)
 }
 
 fn shuffle() {
   @unanswered = none
   var shuffled = copy evening.party
   shuffled.shuffle_rankings(Random.below(1 << 32))
-  evening.set_party(shuffled)
+  changes.set_party(shuffled)
 
   // If this tab had missed a save, it now shows another tab's work instead.
   if evening.party == shuffled { @last_shuffled = shuffled }

@@ -2,6 +2,7 @@
 import icons { Icon }
 import unicode
 import widgets/toasts
+import ./changes
 import ./dinner_list { DinnerList }
 import ./evening
 import ./names { check_name }
@@ -97,7 +98,7 @@ view Ballot(friend: Friend, index: Int) {
       label="{friend.name}'s ranking"
       flow={:down}
       vote={if friend.is_out { none } else { playback.current_vote }}
-      on.reorder={evening.change_party(party => party.set_ranking(index, value))}
+      on.reorder={changes.change_party(party => party.set_ranking(index, value))}
     />
     <DoorButton friend={friend} index={index}/>
   </div>
@@ -109,7 +110,7 @@ view DoorButton(friend: Friend, index: Int) {
     class="small door-button"
     aria-label="Let {friend.name} {if friend.is_out { "come back" } else { "step out" }}"
     disabled={evening.party.is_last_in_room(index)}
-    on.click={evening.change_party(party => party.set_out(index, not friend.is_out))}
+    on.click={changes.change_party(party => party.set_out(index, not friend.is_out))}
   >
     <Icon name={icons.door_open}/>
     if friend.is_out { "Come back" } else { "Step out" }
@@ -120,12 +121,12 @@ fn invite_friend() {
   taken = evening.party.friends.map(friend => unicode.name_key(friend.name))
   name = friend_names.first_where(it => not taken.has(unicode.name_key(it)))
     else panic("there are fewer names than friends")
-  evening.change_party(party => party.add_friend(name))
+  changes.change_party(party => party.add_friend(name))
   Window.focus("friend-{taken.size}")
 }
 
 fn send_home(index: Int) {
-  evening.change_party(party => party.remove_friend(index))
+  changes.change_party(party => party.remove_friend(index))
   last = evening.party.friends.size - 1
   var next = min(index, last)
 
@@ -146,5 +147,5 @@ fn rename_friend(index: Int, typed: Str) {
   }
 
   keep_card(old_name, name)
-  evening.change_party(party => party.rename_friend(index, name))
+  changes.change_party(party => party.rename_friend(index, name))
 }

@@ -1,6 +1,7 @@
 import test_tabs { BrowserTab, css, open_tab, wait }
 import ./gestures { enter, move_by_keys, open_example, who_is_out, rename_dinner, type_name }
 import ./invitation { Invitation }
+import ./samples { Sample }
 
 with test_tabs
 

@@ -4,6 +4,7 @@ import browser
 import icons { Icon }
 import widgets/combobox { Combobox }
 import widgets/toasts
+import ./changes
 import ./currents { majorities }
 import ./dinner_list { DinnerList }
 import ./dishes { Saucer, Tag, color_of }
@@ -66,7 +67,7 @@ view MenuEntry(dinner: Dinner, button_id: HtmlName) {
         class="ghost icon small"
         aria-label="Remove {dinner}"
         disabled={evening.party.menu.size == min_dinners}
-        on.click={evening.set_party(evening.party.without_dinner(dinner))}
+        on.click={changes.set_party(evening.party.without_dinner(dinner))}
       >
         <Icon name={icons.x}/>
       </button>
@@ -140,7 +141,7 @@ view NameField(dinner: Dinner, on.leave, on.finish) {
 fn rename(dinner: Dinner, typed: Str) {
   name = check_name(typed, evening.party.menu.filter(other => other != dinner))
   if name != dinner {
-    evening.set_party(evening.party.with_dinner_renamed(dinner, name))
+    changes.set_party(evening.party.with_dinner_renamed(dinner, name))
   }
 }
 
@@ -154,7 +155,7 @@ view NewDinner() {
       return
     }
 
-    evening.add_dinner(dinner)
+    changes.add_dinner(dinner)
     edit_draft("")
   }
 
@@ -200,7 +201,7 @@ view TieOrder() {
     <DinnerList
       dinners={evening.party.tie_order}
       label="the tie order"
-      on.reorder={evening.change_party(party => party.set_tie_order(value))}
+      on.reorder={changes.change_party(party => party.set_tie_order(value))}
     />
   </div>
 }

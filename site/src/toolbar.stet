@@ -2,10 +2,10 @@
 import icons { Icon }
 import widgets/menus
 import ./asking
-import ./evening
 import ./invitation { Invitation }
 import ./samples { Sample }
 import ./sharing
+import ./undoing
 
 pub view Toolbar() {
   <div class="row toolbar">
@@ -23,8 +23,8 @@ pub view Toolbar() {
       aria-label="Undo"
       data-tip="Undo"
       data-tip-keys="Ctrl/⌘+Z"
-      disabled={not evening.history.can_undo()}
-      on.click={evening.undo_change()}
+      disabled={not undoing.history.can_undo()}
+      on.click={undoing.undo_change()}
     >
       <Icon name={icons.undo_2}/>
     </button>
@@ -33,8 +33,8 @@ pub view Toolbar() {
       aria-label="Redo"
       data-tip="Redo"
       data-tip-keys="Ctrl/⌘+Shift+Z"
-      disabled={not evening.history.can_redo()}
-      on.click={evening.redo_change()}
+      disabled={not undoing.history.can_redo()}
+      on.click={undoing.redo_change()}
     >
       <Icon name={icons.redo_2}/>
     </button>

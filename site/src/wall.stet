@@ -1,6 +1,7 @@
 // Shows why no agenda can elect a dinner, by putting its blockers on top of a wall, and the way
 // through it.
 import icons { Icon }
+import ./changes
 import ./dishes { Plate, Tag }
 import ./door { Door }
 import ./evening
@@ -69,7 +70,7 @@ pub view WayThrough(way: Way) {
   <div class="way">
     <header>
       <h3>"The way through"</h3>
-      <button class="primary" on.click={evening.open_way(is_by_keyboard(event))}>
+      <button class="primary" on.click={changes.open_way(is_by_keyboard(event))}>
         <Icon name={icons.door_open}/>"Open the way"
       </button>
     </header>
@@ -92,4 +93,4 @@ view PlateRow(dinners: List<Dinner>, y: Int) {
   }
 }
 
-fn remove_dinners(dinners: [Dinner]) { evening.set_party(evening.party.without_dinners(dinners)) }
+fn remove_dinners(dinners: [Dinner]) { changes.set_party(evening.party.without_dinners(dinners)) }
