@@ -41,10 +41,7 @@ fn shuffle() {
   @unanswered = none
   var shuffled = copy evening.party
   shuffled.shuffle_rankings(Random.below(1 << 32))
-  changes.set_party(shuffled)
-
-  // If this tab had missed a save, it now shows another tab's work instead.
-  if evening.party == shuffled { @last_shuffled = shuffled }
+  if changes.set_party(shuffled) is :as_wanted { @last_shuffled = shuffled }
 }
 
 pub view QuestionDialog() {

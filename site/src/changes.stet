@@ -3,11 +3,11 @@ import ./evening
 import ./invitation { Invitation }
 import ./party { Party }
 import ./ranking { Dinner }
-import ./saving
+import ./saving { Outcome }
 import ./undoing
 
-pub fn set_party(next: Party) {
-  if next == evening.party { return }
+pub fn set_party(next: Party) -> ignorable Outcome {
+  if next == evening.party { return :as_wanted }
   undoing.record_party()
   saving.save_party(next)
 }
@@ -23,22 +23,21 @@ fn new_origin() -> u32 { u32(1 + Random.below(u32.max_value())) }
 
 pub fn add_dinner(dinner: Dinner) { set_party(evening.party.with_dinner(dinner, new_origin())) }
 
+// The invitation's pick and agenda only make sense for a party that looks like its own.
 pub fn open_party(invitation: Invitation) {
-  if not evening.party.looks_like(invitation.party) {
-    set_party(invitation.party.with_origin(new_origin()))
+  match replace_party(invitation.party) {
+    :as_wanted | :lookalike => evening.start_over(invitation.favorite, invitation.own_agenda)
+    :something_else => evening.start_over(none, none)
   }
+}
 
-  if evening.party.looks_like(invitation.party) {
-    evening.start_over(invitation.favorite, invitation.own_agenda)
-  } else {
-    evening.start_over(none, none)
-  }
+// Every dinner is a newcomer, unless the party is just like the one on show, which is no change.
+fn replace_party(other: Party) -> Outcome {
+  if evening.party.looks_like(other) { return :lookalike }
+  set_party(other.with_origin(new_origin()))
 }
 
 pub fn open_way(by_keyboard: Bool) {
   opened = copy (evening.way else return).opened
-  set_party(opened)
-
-  // If this tab had missed a save, it now shows another tab's work instead.
-  if evening.party == opened { evening.play_answer(by_keyboard) }
+  if set_party(opened) is :as_wanted { evening.play_answer(by_keyboard) }
 }

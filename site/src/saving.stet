@@ -28,9 +28,14 @@ task report_damaged_save {
   }
 }
 
+// What the page shows after a change. A tab that has missed a save shows that save instead, but the
+// other tab may have made the same change. `lookalike` is a party that looks as wanted, whose
+// dinners arrived at another time.
+pub type Outcome = as_wanted | lookalike | something_else
+
 // Saves the party and shows it. A tab that was frozen may have missed a save, which it mustn't
 // write over, so it shows that one instead.
-pub fn save_party(next: Party) {
+pub fn save_party(next: Party) -> ignorable Outcome {
   // A save with a bad name wouldn't read back, and the whole party would be lost at a reload.
   require has_good_names(next)
 
@@ -45,10 +50,13 @@ pub fn save_party(next: Party) {
   if was_up_to_date {
     @shown_save = @slot.value
     evening.show_party(next)
-  } else {
-    follow_other_tab()
-    toasts.show("The party had changed in another tab, so your change wasn't made.", kind: :warning)
+    return :as_wanted
   }
+
+  follow_other_tab()
+  toasts.show("The party had changed in another tab, so your change wasn't made.", kind: :warning)
+  if evening.party == next { return :as_wanted }
+  if evening.party.looks_like(next) { :lookalike } else { :something_else }
 }
 
 // Two tabs may each begin a series from the same save, and only this tells those series apart.
