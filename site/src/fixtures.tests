@@ -1,6 +1,7 @@
 // Parties for the tests to use.
 import random
-import ./party { Friend, Party, first_colors, max_dinners, max_friends, min_dinners, new_lineages }
+import ./party { Friend, Party, color_count, max_dinners, max_friends, min_dinners }
+import ./profile { Profile }
 import ./ranking { Dinner }
 import ./samples { Sample, friend_names }
 
@@ -16,14 +17,8 @@ pub fn friends_who_rank(rankings: [Str]) -> List<Friend> {
 }
 
 pub fn party_of(tie_order: Str, rankings: [Str]) -> Party {
-  menu = dinners(tie_order).sorted()
-  Party.from_parts(
-    menu,
-    first_colors(menu.size),
-    new_lineages(menu),
-    dinners(tie_order),
-    friends_who_rank(rankings),
-  ) else panic("the test's party isn't valid")
+  Party.from_names(dinners(tie_order).sorted(), dinners(tie_order), friends_who_rank(rankings))
+    else panic("the test's party isn't valid")
 }
 
 // The friends are given by their cards, which are numbered from 0.
@@ -34,9 +29,8 @@ pub fn with_out(party: Party, friends: [Int]) -> Party {
 }
 
 pub fn party_with_menu(menu: [Dinner]) -> Party {
-  Party.from_parts(menu, first_colors(menu.size), new_lineages(menu), menu, [
-    Friend { name: "Ada", ranking: menu },
-  ]) else panic("the test's menu isn't valid")
+  Party.from_names(menu, menu, [Friend { name: "Ada", ranking: menu }])
+    else panic("the test's menu isn't valid")
 }
 
 // Twelve friends rank the banquet's dinners in its order, apart from the last few, who reverse it.
@@ -47,8 +41,7 @@ pub fn full_party(dissenters: Int) -> Party {
     ranking: if i < max_friends - dissenters { menu } else { menu.reversed() },
   })
 
-  Party.from_parts(menu, first_colors(menu.size), new_lineages(menu), menu, friends)
-    else panic("the full party isn't valid")
+  Party.from_names(menu, menu, friends) else panic("the full party isn't valid")
 }
 
 pub type DinnerCount = Int where min_dinners <= it <= max_dinners
@@ -68,9 +61,9 @@ pub fn AnyParty.build(self) -> Party {
   }
 
   rng.shuffle(edit order)
-  var colors = first_colors(max_dinners)
-  rng.shuffle(edit colors)
-  var party = Party.from_parts(menu, colors[..menu.size], new_lineages(menu), order, friends)
+  var profiles = List.filled_by(color_count, color => Profile(color))
+  rng.shuffle(edit profiles)
+  var party = Party.from_parts(menu, profiles[..menu.size], order, friends)
     else panic("a shuffled party isn't valid")
   for friend in 0..@friend_count {
     party.set_out(friend, has_bit(@out, friend) and not party.is_last_in_room(friend))

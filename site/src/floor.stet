@@ -4,7 +4,6 @@ import unicode
 import ./dishes { DrawnMark, Plate, color_of }
 import ./door { Door }
 import ./evening
-import ./identity { id_of }
 import ./floor_layout {
   Camp, FriendSpot, PlateSpot, Staging, floor_height, floor_width, hall_height, name_width,
   rug_width,
@@ -30,7 +29,7 @@ pub view Floor(staging: Staging, can_pick: Bool = false) {
     // The plates keep one order, since an element that's moved in the document loses its
     // transition.
     plates = staging.plates.sorted_by(spot => color_of(spot.dinner))
-    for spot in plates key id_of(evening.party, spot.dinner) {
+    for spot in plates key evening.party.id_of(spot.dinner) {
       <ServedPlate spot={spot} can_pick={can_pick}/>
     }
     for i, friend in evening.party.friends key i {

@@ -1,20 +1,11 @@
 // Finds a party's dinners in another party, where they may have other names. It needs only the two
 // parties, so it serves a change, Undo, Redo and a tab that has missed any number of saves.
 import ./party { Party }
+import ./profile { DinnerId }
 import ./ranking { Dinner, is_order_of, renamed, renamed_in }
 
-// No change alters a dinner's id. Its color tells it from the rest of its menu, and its origin from
-// every dinner that has that color at another time, whatever they're called.
-pub data DinnerId { color: Int, origin: u32 }
-
-pub fn id_of(party: Party, dinner: Dinner) -> DinnerId {
-  require party.menu.has(dinner)
-
-  DinnerId { color: party.color_of(dinner), origin: party.lineage_of(dinner).origin }
-}
-
 fn dinner_with(party: Party, id: DinnerId) -> Dinner? {
-  party.menu.first_where(dinner => id_of(party, dinner) == id)
+  party.menu.first_where(dinner => party.id_of(dinner) == id)
 }
 
 // What the dinner is called in the later party. If it has gone, a newcomer of the same name stands
@@ -23,21 +14,21 @@ pub fn follow(earlier: Party, later: Party, dinner: Dinner) -> Dinner? {
   require earlier.menu.has(dinner)
   claim if result is some(found) { later.menu.has(found) }
   claim every same in later.menu {
-    if id_of(later, same) == id_of(earlier, dinner) { result == same }
+    if later.id_of(same) == earlier.id_of(dinner) { result == same }
   }
 
   // A dinner that has gone passes to a newcomer of its name, and to no other dinner.
-  claim if not later.menu.any(same => id_of(later, same) == id_of(earlier, dinner)) {
+  claim if not later.menu.any(same => later.id_of(same) == earlier.id_of(dinner)) {
     if later.menu.has(dinner)
-        and not earlier.menu.any(other => id_of(earlier, other) == id_of(later, dinner)) {
+        and not earlier.menu.any(other => earlier.id_of(other) == later.id_of(dinner)) {
       result == dinner
     } else {
       result is none
     }
   }
 
-  if dinner_with(later, id_of(earlier, dinner)) is some(same) { return same }
-  if later.menu.has(dinner) and dinner_with(earlier, id_of(later, dinner)) is none { return dinner }
+  if dinner_with(later, earlier.id_of(dinner)) is some(same) { return same }
+  if later.menu.has(dinner) and dinner_with(earlier, later.id_of(dinner)) is none { return dinner }
   none
 }
 
@@ -59,7 +50,7 @@ pub fn follow_order(earlier: Party, later: Party, order: [Dinner]) -> List<Dinne
 // A party with an origin of its own shares no dinner with another, so only the names count. Undo
 // goes the other way, so both directions are needed.
 pub proof fn a_replacement_goes_by_name(party: Party, other: Party, origin: u32, dinner: Dinner) {
-  require party.lineages.all(lineage => lineage.origin != origin)
+  require party.profiles.all(profile => profile.id.origin != origin)
 
   spec replacement = other.with_origin(origin)
   claim if party.menu.has(dinner) {

@@ -11,7 +11,7 @@ pub data Mark { picture: Text, number: Int? }
 pub fn marks_of(party: Party) -> List<Mark> {
   claim result.size == party.menu.size
   claim every i, mark in result {
-    mark.picture == picture_of(party.menu[i], kept: party.lineages[i].picture)
+    mark.picture == picture_of(party.menu[i], kept: party.profiles[i].kept_picture)
       and (mark.number is not none)
         == any j, other in result { j != i and shape_of(other.picture) == shape_of(mark.picture) }
   }
@@ -23,12 +23,13 @@ pub fn marks_of(party: Party) -> List<Mark> {
     }
   }
 
-  pictures = party.menu.map(dinner => picture_of(dinner, kept: party.lineage_of(dinner).picture))
+  pictures =
+    party.menu.map(dinner => picture_of(dinner, kept: party.profile_of(dinner).kept_picture))
   shapes = pictures.map(shape_of)
   List.filled_by(pictures.size, i => Mark {
     picture: pictures[i],
     number: if shapes[..i].has(shapes[i]) or shapes[i + 1..].has(shapes[i]) {
-      party.colors[i] + 1
+      party.profiles[i].id.color + 1
     } else {
       none
     },

@@ -9,7 +9,6 @@ import ./currents { majorities }
 import ./dinner_list { DinnerList }
 import ./dishes { Saucer, Tag, color_of }
 import ./evening
-import ./identity { id_of }
 import ./names { NameProblem, check_name }
 import ./pantry { picture_of, suggest_dishes }
 import ./party { max_dinners, min_dinners }
@@ -23,7 +22,7 @@ pub view MenuPanel() {
       <p>"A new dinner starts at the bottom of everyone's ranking."</p>
     </hgroup>
     <ul class="dinners">
-      for dinner in evening.party.menu key id_of(evening.party, dinner) {
+      for dinner in evening.party.menu key evening.party.id_of(dinner) {
         <MenuEntry dinner={dinner} button_id="rename-{color_of(dinner)}"/>
       }
     </ul>

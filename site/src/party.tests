@@ -3,9 +3,7 @@ import ./fixtures {
 }
 
 fn is_accepted(menu: Str, tie_order: Str, rankings: [Str]) -> Bool {
-  (colors, lineages) = (first_colors(menu.size), new_lineages(dinners(menu)))
-  Party.from_parts(dinners(menu), colors, lineages, dinners(tie_order), friends_who_rank(rankings))
-    is not none
+  Party.from_names(dinners(menu), dinners(tie_order), friends_who_rank(rankings)) is not none
 }
 
 test "every ranking has each dinner exactly once" {
@@ -49,10 +47,12 @@ test "a change to one friend leaves the others alone" {
   expect summary == ["Max bca", "cab cba", "Zoe abc"]
 }
 
+fn colors_of(party: Party) -> List<Int> { party.profiles.map(profile => profile.id.color) }
+
 test "a new dinner takes the first color that's free" {
   party = party_of("abcdefg", ["abcdefg"]).without_dinners(dinners("eb"))
-  expect party.colors == [0, 2, 3, 5, 6]
-  expect party.with_dinner("x", 1).with_dinner("y", 2).colors == [0, 2, 3, 5, 6, 1, 4]
+  expect colors_of(party) == [0, 2, 3, 5, 6]
+  expect colors_of(party.with_dinner("x", 1).with_dinner("y", 2)) == [0, 2, 3, 5, 6, 1, 4]
 }
 
 fn who_is_out(party: Party) -> List<Text> {
@@ -71,7 +71,7 @@ test "someone is always in the room" {
   party = with_out(party_of("abc", ["acb", "bca", "cab"]), [0, 2])
   expect List.filled_by(3, friend => party.is_last_in_room(friend)) == [false, true, false]
   nobody = party.friends.map(friend => Friend { ..friend, is_out: true })
-  expect Party.from_parts(party.menu, party.colors, party.lineages, party.tie_order, nobody) is none
+  expect Party.from_parts(party.menu, party.profiles, party.tie_order, nobody) is none
 }
 
 test "changes reach a friend who's out and leave them out, and a new friend is in the room" {
@@ -87,7 +87,7 @@ test "a renamed dinner keeps its color and its places, even with a friend who's 
   party = with_out(party_of("cab", ["abc", "bca"]), [1]).with_dinner_renamed("a", "z")
   expect party.menu == dinners("zbc") and party.tie_order == dinners("czb")
   expect party.friends.map(friend => friend.ranking.join("")) == ["zbc", "bcz"]
-  expect party.colors == [0, 1, 2] and who_is_out(party) == ["bca"]
+  expect colors_of(party) == [0, 1, 2] and who_is_out(party) == ["bca"]
 }
 
 test "a rename changes no agenda's winner, apart from the name" (any_party: AnyParty, place: u8) {

@@ -1,5 +1,5 @@
 // Parties to start from, each of which shows something different.
-import ./party { Friend, Party, first_colors, new_lineages }
+import ./party { Friend, Party }
 import ./ranking { Dinner }
 
 pub const friend_names: List<Text> = [
@@ -24,6 +24,5 @@ pub fn Sample.party(self) -> Party {
     friends.push(Friend { name: friend_names[friends.size], ranking })
   }
 
-  Party.from_parts(menu, first_colors(menu.size), new_lineages(menu), menu, friends)
-    else panic("{@title} isn't a valid party")
+  Party.from_names(menu, menu, friends) else panic("{@title} isn't a valid party")
 }

@@ -2,9 +2,9 @@
 // full when it's read.
 import crc
 import json { Json }
-import ./lineage { Lineage }
 import ./names { check_name }
-import ./party { Friend, Party, first_colors, new_lineages }
+import ./party { Friend, Party }
+import ./profile { DinnerId, Profile, no_origin }
 import ./ranking { Dinner }
 
 // Orders are positions on the menu, which keeps the text short. An earlier page saved no colors,
@@ -21,26 +21,36 @@ pub data SavedParty {
   series: Series? = none,
 }
 
+// The rest of a dinner's profile, which pages began to save later than its color.
+pub data Lineage { origin: u32, picture: Text? = none }
+
 // Saves that were each made from the one before. Origins only tell dinners apart within one series.
 // `start` is a checksum of the save that it began from, and `number` was drawn then.
 pub data Series { start: u32, number: u32 }
 
 pub SavedParty is Json
+pub Lineage is Json
 pub Series is Json
 
 pub spec fn SavedParty.describes(self, party: Party) -> Bool {
   @menu == party.menu
     and if @colors is some(colors) {
-      colors == party.colors
+      colors == party.profiles.map(profile => profile.id.color)
     } else {
-      every place, color in party.colors { color == place }
+      every place, profile in party.profiles { profile.id.color == place }
     }
     and if @out is some(out) {
       out == party.friends.map(friend => friend.is_out)
     } else {
       not party.is_anyone_out()
     }
-    and (@lineages else new_lineages(@menu)) == party.lineages
+    and if @lineages is some(lineages) {
+      lineages.size == party.profiles.size and every i, profile in party.profiles {
+        lineages[i].origin == profile.id.origin and lineages[i].picture == profile.kept_picture
+      }
+    } else {
+      party.profiles.all(profile => profile.id.origin == no_origin and profile.kept_picture is none)
+    }
     and @spells(@ties, party.tie_order)
     and @friends.size == party.friends.size
     and every i, friend in party.friends {
@@ -58,8 +68,11 @@ pub fn SavedParty.new(party: Party) -> SavedParty {
 
   SavedParty {
     menu: party.menu,
-    colors: party.colors,
-    lineages: party.lineages,
+    colors: party.profiles.map(profile => profile.id.color),
+    lineages: party.profiles.map(profile => Lineage {
+      origin: profile.id.origin,
+      picture: profile.kept_picture,
+    }),
     out: party.friends.map(friend => friend.is_out),
     ties: positions_of(party.tie_order, party.menu),
     friends: party.friends.map(
@@ -96,11 +109,8 @@ pub fn SavedParty.restore(self) -> Party? {
     friends.push(Friend { name, ranking: try @dinners_at(positions), is_out: out[i] })
   }
 
-  colors = @colors else first_colors(@menu.size)
-  lineages = @lineages else new_lineages(@menu)
-
   // The names come last, since comparing thousands of them would freeze the page.
-  restored = try Party.from_parts(@menu, colors, lineages, try @dinners_at(@ties), friends)
+  restored = try Party.from_parts(@menu, try @profiles(), try @dinners_at(@ties), friends)
   if has_good_names(restored) { restored } else { none }
 }
 
@@ -121,11 +131,21 @@ pub proof fn a_save_reads_back(party: Party) {
 pub fn has_good_names(party: Party) -> Bool {
   are_good_names(party.menu)
     and are_good_names(party.friends.map(friend => copy friend.name))
-    and party.lineages.all(lineage => lineage.has_good_picture())
+    and party.profiles.all(profile => profile.has_good_picture())
 }
 
 fn positions_of(order: [Dinner], menu: [Dinner]) -> List<Int> {
   order.map(dinner => menu.find(dinner) else panic("{dinner} isn't on the menu"))
+}
+
+fn SavedParty.profiles(self) -> List<Profile>? {
+  colors = @colors else List.filled_by(@menu.size, place => place)
+  lineages = @lineages else List.filled(@menu.size, Lineage { origin: no_origin })
+  if colors.size != lineages.size { return none }
+  List.filled_by(colors.size, i => Profile {
+    id: DinnerId { color: colors[i], origin: lineages[i].origin },
+    kept_picture: lineages[i].picture,
+  })
 }
 
 fn SavedParty.dinners_at(self, positions: [Int]) -> List<Dinner>? {

@@ -6,6 +6,8 @@ test "a party reads back as it was" (any_party: AnyParty) {
   expect json.decode<SavedParty>(json.encode(SavedParty(party))).restore() == party
 }
 
+fn blank_lineages(count: Int) -> List<Lineage> { List.filled(count, Lineage { origin: no_origin }) }
+
 test "a party that breaks a rule isn't restored" {
   good = SavedParty { menu: ["a", "b"], ties: [0, 1], friends: [("Ada", [1, 0])] }
   expect good.restore() is not none
@@ -17,8 +19,9 @@ test "a party that breaks a rule isn't restored" {
     SavedParty { ..good, colors: some([-1, 0]) },
     SavedParty { ..good, colors: some([0]) },
     SavedParty { ..good, colors: some([0, 1, 2]) },
-    SavedParty { ..good, lineages: new_lineages(["a"]) },
-    SavedParty { ..good, lineages: new_lineages(["a", "b", "c"]) },
+    SavedParty { ..good, lineages: blank_lineages(1) },
+    SavedParty { ..good, lineages: blank_lineages(3) },
+    SavedParty { ..good, colors: some([0, 1, 2]), lineages: blank_lineages(3) },
     SavedParty { ..good, out: some([true]) },
     SavedParty { ..good, out: some([]) },
     SavedParty { ..good, out: some([false, false]) },
@@ -58,7 +61,7 @@ test "names that were accepted one by one are good in any order" (entries: List<
 }
 
 test "a kept picture that no name could have left is refused" {
-  var lineages = new_lineages(["a", "b"])
+  var lineages = blank_lineages(2)
   picture: Text = each("🍕", "", "T", "🍕1", "Pizza", "\u{200b}", "★{"\u{301}".repeat(24)}")
   lineages[0].picture = picture
   saved = SavedParty { menu: ["a", "b"], ties: [0, 1], friends: [("Ada", [1, 0])], lineages }

@@ -28,7 +28,7 @@ test "every count and answer is what it would be if those who are out had gone h
 ) {
   party = AnyParty { ..any_party, dinner_count: min(any_party.dinner_count, 5) }.build()
   voters = party.friends.filter(friend => not friend.is_out)
-  room = Party.from_parts(party.menu, party.colors, party.lineages, party.tie_order, voters)
+  room = Party.from_parts(party.menu, party.profiles, party.tie_order, voters)
     else panic("nobody is in the room")
   expect lay_out(party) == lay_out(room) and describe_waters(party) == describe_waters(room)
   expect standings(party) == standings(room) and long_shot(party) == long_shot(room)

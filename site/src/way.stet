@@ -70,8 +70,7 @@ pub fn find_way(party: Party, favorite: Dinner) -> Way? {
 // they were told that there's no way, or by moving fewer friends than the way does.
 pub proof fn nobody_does_better(party: Party, by_hand: Party, favorite: Dinner) {
   require party.menu.has(favorite) and can_win(by_hand, favorite)
-  require by_hand.menu == party.menu and by_hand.colors == party.colors
-  require by_hand.lineages == party.lineages and by_hand.friends.size == party.friends.size
+  require by_hand.has_menu_of(party) and by_hand.friends.size == party.friends.size
   require every card, friend in party.friends {
     by_hand.friends[card].name == friend.name and by_hand.friends[card].ranking == friend.ranking
   }

@@ -43,7 +43,7 @@ fn plain_ways(party: Party, favorite: Dinner) -> List<(List<Int>, Bool)> {
   for room in 1..(1 << cards.size) {
     friends = cards.map(card => Friend { ..party.friends[card], is_out: not has_bit(room, card) })
     for order in every_order(party.menu) {
-      changed = Party.from_parts(party.menu, party.colors, party.lineages, order, friends)
+      changed = Party.from_parts(party.menu, party.profiles, order, friends)
         else panic("the changed party isn't valid")
       if plain_can_win(changed, favorite) {
         movers = cards.filter(card => friends[card] != party.friends[card])

@@ -1,7 +1,6 @@
 // The pool, with a plate for each dinner and an arrow for each majority.
 import ./dishes { Plate, color_of }
 import ./evening
-import ./identity { id_of }
 import ./playback
 import ./pool_layout { Arrow, Seat, lay_out }
 import ./voting { Vote }
@@ -21,7 +20,7 @@ pub view Whirlpool() {
       }
       for arrow in @pool.arrows key (arrow.vote.winner, arrow.vote.loser) { <Score arrow={arrow}/> }
       // A plate outlasts a rename, since the press on it may be what accepts the name.
-      for seat in @pool.seats key id_of(evening.party, seat.dinner) { <SeatedPlate seat={seat}/> }
+      for seat in @pool.seats key evening.party.id_of(seat.dinner) { <SeatedPlate seat={seat}/> }
     </svg>
     <figcaption>
       <p class="waters">{describe_waters(evening.party)}</p>
