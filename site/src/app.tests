@@ -2,6 +2,7 @@ import json
 import test_tabs { BrowserTab, css, open_tab, wait }
 import ./fixtures { AnyParty, plain_winner }
 import ./gestures { open_example }
+import ./readings { agenda_in, has_arrow }
 import ./samples { Sample }
 import ./saved { SavedParty }
 
@@ -15,9 +16,7 @@ test "the pool has an arrow and a score for every majority" {
     ("Salad", "Curry", "4–3"), ("Tacos", "Noodles", "4–3"), ("Noodles", "Salad", "5–2"),
     ("Tacos", "Salad", "7–0"),
   ]
-  for (winner, loser, score) in votes {
-    expect tab.count(css(".current[aria-label='{winner} beats {loser} {score}']")) == 1
-  }
+  for (winner, loser, score) in votes { expect has_arrow(tab, "{winner} beats {loser} {score}") }
 
   expect tab.count(css(".current")) == 10
   expect tab.texts(css(".score")) == votes.map(vote => vote.2)
@@ -65,7 +64,7 @@ test "for parties of every size, what the page offers is what a plain election g
     tab.click("Pick {dinner}")
     blockers = tab.texts(css(".blockers .name"))
     if blockers.is_empty() {
-      agenda = tab.texts(css(".agenda .tag-name"))
+      agenda = agenda_in(tab)
       expect agenda.sorted() == party.menu and plain_winner(party, agenda) == dinner
     } else {
       trapped = tab.texts(css(".trapped .name"))

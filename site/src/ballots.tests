@@ -1,11 +1,8 @@
 import test_tabs { BrowserTab, css, open_tab, wait }
-import ./gestures { enter, has_arrow, move_by_keys, open_example, share, who_is_out }
+import ./gestures { enter, move_by_keys, open_example, share }
+import ./readings { has_arrow, ranking_of, who_is_out }
 
 with test_tabs
-
-fn ranking_of(tab: BrowserTab, friend: Int) -> Text {
-  tab.texts(css(".ballot:nth-child({friend}) .tag-name")).join(" ")
-}
 
 fn cards(tab: BrowserTab) -> List<Text> {
   names = tab.texts(css(".voter-name"))
@@ -25,7 +22,7 @@ test "one changed ranking can turn an arrow, and withdraw the agenda" {
   tab.click("Pick Salad")
   move_by_keys(tab, "Curry in Ben's ranking", "up", 1)
   expect ranking_of(tab, 2) == "Pizza Tacos Curry Salad Noodles"
-  expect tab.count(css(".current[aria-label='Curry beats Salad 4–3']")) == 1
+  expect has_arrow(tab, "Curry beats Salad 4–3")
   expect tab.is_visible("No agenda can crown Salad") and tab.count(css(".agenda")) == 0
   expect tab.is_visible("It's blocked by Pizza, Curry, Noodles and Tacos.")
 }

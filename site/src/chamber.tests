@@ -1,7 +1,8 @@
 import test_tabs { BrowserTab, css, open_tab, role, wait }
 import ./fixtures { full_party, party_with_menu }
-import ./gestures { is_in_view, move_by_keys, open_example, open_with }
+import ./gestures { move_by_keys, open_example, open_with }
 import ./invitation { Invitation }
+import ./readings { agenda_in, is_in_view }
 import ./samples { Sample }
 import ./saved { SavedParty }
 
@@ -12,7 +13,7 @@ test "picking a plate offers an agenda, and lights up its arrows" {
   expect tab.count(css(".faded")) == 0
   tab.click("Pick Salad")
   expect tab.is_visible("An agenda that crowns Salad")
-  expect tab.texts(css(".agenda .tag-name")) == ["Tacos", "Pizza", "Noodles", "Curry", "Salad"]
+  expect agenda_in(tab) == ["Tacos", "Pizza", "Noodles", "Curry", "Salad"]
   expect tab.texts(css(".score:not(.faded)")) == ["4–3", "4–3", "5–2", "4–3"]
 }
 
@@ -29,7 +30,7 @@ test "a rearranged agenda starts over, and says whom it really crowns" {
   tab.click("Pick Salad")
   wait(8s)
   move_by_keys(tab, "Salad in the agenda", "left", 4)
-  expect tab.texts(css(".agenda .tag-name")) == ["Salad", "Tacos", "Pizza", "Noodles", "Curry"]
+  expect agenda_in(tab) == ["Salad", "Tacos", "Pizza", "Noodles", "Curry"]
   expect tab.is_visible("Your agenda crowns Curry")
   expect tab.texts(css(".result")) == ["…", "…", "…", "…"]
   tab.click("Play")
@@ -46,7 +47,7 @@ test "a move that's abandoned changes nothing" {
   tab.press("left")
   tab.press("escape")
   expect tab.is_visible("An agenda that crowns Salad")
-  expect tab.texts(css(".agenda .tag-name")) == ["Tacos", "Pizza", "Noodles", "Curry", "Salad"]
+  expect agenda_in(tab) == ["Tacos", "Pizza", "Noodles", "Curry", "Salad"]
 }
 
 test "the first screen suggests the long shot" {

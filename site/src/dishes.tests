@@ -1,5 +1,6 @@
 import test_tabs { BrowserTab, css, open_tab, wait }
-import ./gestures { enter, open_with, plate_colors, plate_marks }
+import ./gestures { enter, open_with }
+import ./readings { plate_colors, plate_marks }
 import ./saved { SavedParty }
 
 with test_tabs

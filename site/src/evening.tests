@@ -1,6 +1,7 @@
 import test_tabs { BrowserTab, css, open_tab, wait }
-import ./gestures { enter, move_by_keys, open_example, who_is_out, rename_dinner, type_name }
+import ./gestures { enter, move_by_keys, open_example, rename_dinner, type_name }
 import ./invitation { Invitation }
+import ./readings { agenda_in, menu_in, pick_in, ranking_of, rankings_in, tie_order_in, who_is_out }
 import ./samples { Sample }
 
 with test_tabs
@@ -11,7 +12,7 @@ test "changes and undos outlast a reload" {
   tab.click("Remove Salad")
   tab.click("Undo")
   tab.reload()
-  expect tab.texts(css(".dinners .tag-name")) == ["Pizza", "Curry", "Noodles", "Salad"]
+  expect menu_in(tab) == ["Pizza", "Curry", "Noodles", "Salad"]
 }
 
 test "a change in another tab restarts the meeting, and can't be undone from this one" {
@@ -34,8 +35,8 @@ test "a dinner that's in the air when another tab changes the menu lands safely"
   second.click("Remove Salad")
   first.press("space")
   wait(5s)
-  for list in [".agenda", ".tie-order"] {
-    expect first.texts(css("{list} .tag-name")).sorted() == ["Curry", "Noodles", "Pizza", "Tacos"]
+  for order in [agenda_in(first), tie_order_in(first)] {
+    expect order.sorted() == ["Curry", "Noodles", "Pizza", "Tacos"]
   }
 
   expect first.is_visible("Order, order! We'll have 3 votes.")
@@ -115,7 +116,7 @@ test "a tab that missed another's save catches up, whichever change is tried" {
     "Name of friend 1" => enter(tab, "Name of friend 1", "Max")
     "the tie order" => move_by_keys(tab, "Pizza in the tie order", "right", 1)
     "Ada's ranking" => {
-      top = tab.texts(css(".ballot .tag-name"))[0]
+      top = rankings_in(tab)[0]
       move_by_keys(tab, "{top} in Ada's ranking", "down", 1)
     }
     "Rename Pizza" => rename_dinner(tab, "Pizza", "Luigi's")
@@ -160,7 +161,7 @@ test "a link that meets a missed save of another party drops the pick" {
   miss_save(tab, other)
   tab.visit("/#{Invitation { party: Sample.classic.party(), favorite: "Curry" }.write()}")
   expect tab.is_visible(missed_notice) and tab.is_visible("You're in the chair")
-  expect tab.texts(css(".dinners .tag-name")) == ["Pizza", "Curry", "Noodles", "Salad"]
+  expect menu_in(tab) == ["Pizza", "Curry", "Noodles", "Salad"]
 }
 
 test "a link that meets a missed save of its own party plays its pick" {
@@ -202,7 +203,7 @@ test "a dinner can be removed by another tab while it's being dragged" {
   first.hover("Name of friend 1")
   second.click("Remove Salad")
   first.pointer_up()
-  expect first.texts(css(".ballot:first-child .tag-name")) == ["Curry", "Tacos", "Noodles", "Pizza"]
+  expect ranking_of(first, 1) == "Curry Tacos Noodles Pizza"
 }
 
 test "a renamed dinner stays the pick and in a dragged agenda, through Undo and Redo" {
@@ -219,7 +220,7 @@ test "a renamed dinner stays the pick and in a dragged agenda, through Undo and 
   expect tab.is_visible("Your agenda crowns Korma")
   for (button, pick, winner) in [("Undo", "Salad", "Curry"), ("Redo", "Greens", "Korma")] {
     for _ in 0..2 { tab.click(button) }
-    expect tab.texts(css(".agenda .tag-name")) == ["Tacos", "Pizza", "Noodles", pick, winner]
+    expect agenda_in(tab) == ["Tacos", "Pizza", "Noodles", pick, winner]
     expect tab.is_visible("Your agenda crowns {winner}") and tab.is_visible("Back to {pick}")
   }
 }
@@ -248,7 +249,7 @@ test "a tab that missed a rename among other changes still keeps its pick" {
   enter(other, "New dinner", "Salad")
   tab.store(:local, "party", other.stored(:local, "party"), is_heard: false)
   tab.click("Remove Tacos")
-  expect tab.texts(css(".seat[aria-pressed=true] .name")) == ["Greens"]
+  expect pick_in(tab) == "Greens"
 }
 
 test "a rename ends on the dinner that it began on, whatever another tab does meanwhile" {
@@ -264,7 +265,7 @@ test "a rename ends on the dinner that it began on, whatever another tab does me
   if change == "rename" { rename_dinner(other, "Curry", "Dal") } else { other.click(change) }
   wait(3s)
   tab.press("enter")
-  expect tab.texts(css(".dinners .tag-name")).join(" ") == menu
+  expect menu_in(tab).join(" ") == menu
 }
 
 test "a dinner that's in the air when another tab renames it lands safely" {
@@ -274,6 +275,6 @@ test "a dinner that's in the air when another tab renames it lands safely" {
   first.press("right")
   rename_dinner(second, "Pizza", "Pie")
   first.press("space")
-  order = first.texts(css(".tie-order .tag-name"))
+  order = tie_order_in(first)
   expect order.sorted() == ["Curry", "Noodles", "Pie", "Salad", "Tacos"]
 }

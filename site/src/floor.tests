@@ -1,7 +1,8 @@
 import random
 import test_tabs { BrowserTab, css, open_tab, wait }
 import ./fixtures { AnyParty, with_out }
-import ./gestures { enter, expect_door_clear, open_with }
+import ./gestures { enter, open_with }
+import ./readings { expect_door_clear }
 import ./samples { Sample }
 import ./saved { SavedParty }
 

@@ -4,12 +4,11 @@ import random
 import test_tabs { BrowserTab, css, open_tab }
 import ./gestures { enter, move_by_keys, open_example, open_with, rename_dinner, share }
 import ./invitation { Invitation }
+import ./readings { agenda_in, menu_in, pick_in }
 import ./samples { Sample }
 import ./saved { SavedParty }
 
 with test_tabs
-
-fn pick_in(tab: BrowserTab) -> Text? { tab.texts(css(".seat[aria-pressed=true] .name")).first() }
 
 fn replace_with_example(tab: BrowserTab, title: Str) {
   open_example(tab, title)
@@ -65,7 +64,7 @@ test "when another tab opens a link, a dragged agenda goes by its names" {
   _ = open_tab(share(friend))
   expect tab.is_visible("Back to Salad") == has_same_names and pick_in(tab) == "Salad"
   if has_same_names {
-    expect tab.texts(css(".agenda .tag-name")) == ["Tacos", "Pizza", "Noodles", "Salad", "Curry"]
+    expect agenda_in(tab) == ["Tacos", "Pizza", "Noodles", "Salad", "Curry"]
   }
 }
 
@@ -208,7 +207,7 @@ test "after any changes, a pick has another name only if its own dinner was give
         }
 
         if editor.stored(:local, "party") != save {
-          menu = arrivals(editor.texts(css(".dinners .tag-name")), step)
+          menu = arrivals(menu_in(editor), step)
           done.push(before)
           undone.clear()
         }

@@ -1,7 +1,7 @@
 import test_tabs { BrowserTab, css, open_blank_tab, open_tab, role, wait }
-import ./gestures {
-  enter, has_arrow, is_in_view, move_by_keys, open_example, plate_colors, plate_marks,
-  rename_dinner, share, type_name,
+import ./gestures { enter, move_by_keys, open_example, rename_dinner, share, type_name }
+import ./readings {
+  agenda_in, has_arrow, is_in_view, menu_in, plate_colors, plate_marks, tie_order_in,
 }
 
 with test_tabs
@@ -14,7 +14,7 @@ test "a new dinner joins the pool, at the bottom of every ranking" {
   expect tab.texts(css(".ballot li:last-child .tag-name")) == List<Text>.filled(7, "Gumbo")
   tab.type("New dinner", "sus")
   tab.click(role(:option, "🍣 Sushi"))
-  expect tab.texts(css(".tie-order .tag-name"))[5..] == ["Gumbo", "Sushi"]
+  expect tie_order_in(tab)[5..] == ["Gumbo", "Sushi"]
   expect tab.is_visible("The table is full. Remove a dinner to add another.")
 }
 
@@ -43,7 +43,7 @@ test "removing the favorite ends its meeting, and the last two dinners stay" {
   tab.click("Pick Salad")
   wait(14s)
   tab.click("Remove Tacos")
-  expect tab.texts(css(".agenda .tag-name")) == ["Pizza", "Noodles", "Curry", "Salad"]
+  expect agenda_in(tab) == ["Pizza", "Noodles", "Curry", "Salad"]
   tab.click("Remove Salad")
   wait(1m)
   expect tab.is_visible("You're in the chair")
@@ -79,8 +79,6 @@ test "a dinner keeps its color as others come and go, and through Undo, a reload
   expect plate_colors(open_tab(share(tab), browser: "friend"), menu) == [0, 2, 3, 4, 1]
 }
 
-fn menu_in(tab: BrowserTab) -> List<Text> { tab.texts(css(".dinners .tag-name")) }
-
 test "a renamed dinner keeps its picture, color, places and votes, after a reload and by a link" {
   set_time_limit(120s)
   var tab = open_tab("/")
@@ -89,7 +87,7 @@ test "a renamed dinner keeps its picture, color, places and votes, after a reloa
   if route == "reload" { tab.reload() }
   if route == "link" { tab = open_tab(share(tab), browser: "friend") }
   expect menu_in(tab) == ["Pizza", "Curry", "Pad Thai", "Tacos", "Salad"]
-  expect tab.texts(css(".tie-order .tag-name")) == menu_in(tab)
+  expect tie_order_in(tab) == menu_in(tab)
   expect not tab.screen().contains("Noodles")
   expect plate_marks(tab, ["Pad Thai"]) == ["🍜"] and plate_colors(tab, ["Pad Thai"]) == [2]
   expect tab.texts(css(".ballot:nth-child(6) .tag-name"))[0] == "Pad Thai"

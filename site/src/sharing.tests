@@ -1,14 +1,13 @@
 import codec
 import json
-import test_tabs { BrowserTab, css, open_tab, wait }
+import test_tabs { css, open_tab, wait }
 import ./fixtures { AnyParty }
-import ./gestures { move_by_keys, open_example, plate_colors, share, who_is_out }
+import ./gestures { move_by_keys, open_example, share }
+import ./readings { agenda_in, plate_colors, ranking_of, rankings_in, tie_order_in, who_is_out }
 import ./samples { Sample }
 import ./saved { SavedParty }
 
 with test_tabs
-
-fn agenda_in(tab: BrowserTab) -> List<Text> { tab.texts(css(".agenda .tag-name")) }
 
 fn link_without_tacos() -> Text {
   tab = open_tab("/", browser: "sender")
@@ -19,7 +18,7 @@ fn link_without_tacos() -> Text {
 
 test "a link opens the party and its pick in another browser, just once" {
   tab = open_tab(link_without_tacos())
-  expect tab.texts(css(".agenda .tag-name")) == ["Pizza", "Noodles", "Curry", "Salad"]
+  expect agenda_in(tab) == ["Pizza", "Noodles", "Curry", "Salad"]
   tab.click("Remove Curry")
   tab.reload()
   expect tab.count(css(".seat")) == 3 and tab.address() == "/"
@@ -50,8 +49,8 @@ test "the largest party survives a link and a reload" {
   tab = open_tab("/#{invitation.write()}")
   expect agenda_in(tab) == renamed.tie_order and tab.is_visible("Pause")
   tab.reload()
-  expect tab.texts(css(".tie-order .tag-name")) == renamed.tie_order
-  expect tab.texts(css(".ballot .tag-name")) == renamed.friends.flat_map(friend => friend.ranking)
+  expect tie_order_in(tab) == renamed.tie_order
+  expect rankings_in(tab) == renamed.friends.flat_map(friend => friend.ranking)
 }
 
 // The page made these before it kept colors or shared an agenda, for Friday without Curry.
@@ -73,7 +72,7 @@ test "an earlier page's link and save open, with the colors that they had" {
   loaded.reload()
   for tab in [linked, loaded] {
     expect not tab.is_visible("Your saved party couldn't be read, so here's an example.")
-    expect tab.texts(css(".ballot:first-child .tag-name")) == ["Tacos", "Noodles", "Pizza", "Salad"]
+    expect ranking_of(tab, 1) == "Tacos Noodles Pizza Salad"
     expect plate_colors(tab, ["Pizza", "Noodles", "Tacos", "Salad"]) == [0, 1, 2, 3]
     expect tab.count(css(".ballot")) == 7 and who_is_out(tab).is_empty()
   }

@@ -2,6 +2,7 @@ import json
 import test_tabs { BrowserTab, css, open_tab, wait }
 import ./fixtures { party_of }
 import ./gestures { enter, move_by_keys, open_example }
+import ./readings { rankings_in }
 import ./saved { SavedParty }
 
 with test_tabs
@@ -18,14 +19,14 @@ test "an example replaces the party, even in the middle of a longer meeting" {
 
 test "a shuffle changes the rankings, and is one step to undo" {
   tab = open_tab("/")
-  before = tab.texts(css(".ballot .tag-name"))
+  before = rankings_in(tab)
   tab.click("Shuffle")
-  after = tab.texts(css(".ballot .tag-name"))
+  after = rankings_in(tab)
   expect after != before and after.sorted() == before.sorted()
   tab.click("Undo")
-  expect tab.texts(css(".ballot .tag-name")) == before and tab.is_disabled("Undo")
+  expect rankings_in(tab) == before and tab.is_disabled("Undo")
   tab.click("Redo")
-  expect tab.texts(css(".ballot .tag-name")) == after and tab.is_disabled("Redo")
+  expect rankings_in(tab) == after and tab.is_disabled("Redo")
 }
 
 test "redoing the removal of the favorite drops the pick" {
@@ -64,20 +65,18 @@ test "every example asks before it replaces someone's own party" {
 
 const question = "Shuffle everyone's rankings?"
 
-fn rankings(tab: BrowserTab) -> List<Text> { tab.texts(css(".ballot .tag-name")) }
-
 fn expect_shuffle_at_once(tab: BrowserTab) {
-  before = rankings(tab)
+  before = rankings_in(tab)
   tab.click("Shuffle")
-  expect not tab.is_visible(question) and rankings(tab) != before
+  expect not tab.is_visible(question) and rankings_in(tab) != before
 }
 
 fn expect_shuffle_to_ask(tab: BrowserTab) {
-  (before, saved) = (rankings(tab), tab.stored(:local, "party"))
+  (before, saved) = (rankings_in(tab), tab.stored(:local, "party"))
   tab.click("Shuffle")
   expect tab.is_visible(question)
   tab.click("Keep mine")
-  expect rankings(tab) == before and tab.stored(:local, "party") == saved
+  expect rankings_in(tab) == before and tab.stored(:local, "party") == saved
 }
 
 test "Shuffle asks once for a party of one's own, and not again while it's as Shuffle left it" {
@@ -85,12 +84,12 @@ test "Shuffle asks once for a party of one's own, and not again while it's as Sh
   tab = open_tab("/")
   for _ in 0..3 { expect_shuffle_at_once(tab) }
   enter(tab, "Name of friend 1", "Zoe")
-  mine = rankings(tab)
+  mine = rankings_in(tab)
   expect_shuffle_to_ask(tab)
   for button in ["Shuffle", "Shuffle them"] { tab.click(button) }
-  expect rankings(tab) != mine
+  expect rankings_in(tab) != mine
   tab.click("Undo")
-  expect rankings(tab) == mine and tab.value("Name of friend 1") == "Zoe"
+  expect rankings_in(tab) == mine and tab.value("Name of friend 1") == "Zoe"
   expect_shuffle_to_ask(tab)
   tab.click("Redo")
   expect_shuffle_at_once(tab)
@@ -113,7 +112,7 @@ test "after anything else has changed the party, Shuffle asks again" {
   for _ in 0..2 { tab.click("Shuffle") }
   match each("Remove Tacos", "Add a friend", "Undo", "tie", "ranking", "other tab", "reload") {
     "tie" => move_by_keys(tab, "Pizza in the tie order", "right", 1)
-    "ranking" => move_by_keys(tab, "{rankings(tab)[0]} in Ada's ranking", "down", 1)
+    "ranking" => move_by_keys(tab, "{rankings_in(tab)[0]} in Ada's ranking", "down", 1)
     "other tab" => {
       other = open_tab("/")
       for button in ["Shuffle", "Shuffle them"] { other.click(button) }

@@ -1,8 +1,9 @@
 import json
 import test_tabs { BrowserTab, css, open_tab, wait }
 import ./fixtures { full_party, with_out }
-import ./gestures {
-  expect_door_clear, has_arrow, open_example, open_with, plate_colors, who_is_out,
+import ./gestures { open_example, open_with }
+import ./readings {
+  agenda_in, expect_door_clear, has_arrow, menu_in, plate_colors, tie_order_in, who_is_out,
 }
 import ./samples { Sample }
 import ./saved { SavedParty }
@@ -45,7 +46,7 @@ test "the blockers can be removed, unless that would leave nothing to vote on" {
   tab.click("Pick Omelet")
   tab.click("Take the blockers off the menu")
   expect tab.is_visible("An agenda that crowns Omelet")
-  expect tab.texts(css(".agenda .tag-name")) == ["Fondue", "Lobster", "Omelet"]
+  expect agenda_in(tab) == ["Fondue", "Lobster", "Omelet"]
 }
 
 test "taking the blockers off keeps the others' colors, waits for Play, and is one step to undo" {
@@ -57,14 +58,11 @@ test "taking the blockers off keeps the others' colors, waits for Play, and is o
   expect tab.is_visible("An agenda that crowns Omelet") and tab.is_visible("Play")
   expect tab.is_visible("Order, order! We'll have 2 votes.")
   tab.click("Undo")
-  expect tab.texts(css(".dinners .tag-name"))
-    == ["Sushi", "Burgers", "Dumplings", "Omelet", "Fondue", "Lobster"]
+  expect menu_in(tab) == ["Sushi", "Burgers", "Dumplings", "Omelet", "Fondue", "Lobster"]
   expect tab.is_visible("No agenda can crown Omelet")
 }
 
 fn way_in(tab: BrowserTab) -> Text { tab.texts(css(".way p")).join("") }
-
-fn tie_order_in(tab: BrowserTab) -> List<Text> { tab.texts(css(".tie-order .tag-name")) }
 
 fn expect_no_way(tab: BrowserTab, favorite: Str) {
   expect tab.is_visible(
