@@ -5,6 +5,7 @@ import ./gestures { open_example }
 import ./readings { agenda_in, has_arrow }
 import ./samples { Sample }
 import ./saved { SavedParty }
+import ./setups { open_with, open_with_save }
 
 with test_tabs
 
@@ -57,9 +58,7 @@ test "for parties of every size, what the page offers is what a plain election g
   set_time_limit(5m)
   seed = each(0..12)
   party = AnyParty { dinner_count: 2 + seed % 6, friend_count: 12 - seed, seed: u32(seed) }.build()
-  tab = open_tab("/")
-  tab.store(:local, "party", json.encode(SavedParty(party)))
-  tab.reload()
+  tab = open_with(party)
   for dinner in party.menu {
     tab.click("Pick {dinner}")
     blockers = tab.texts(css(".blockers .name"))
@@ -112,10 +111,8 @@ test "no name can reorder the sentence that it's in, on any screen" {
   var saved = SavedParty(each(Sample.wall, Sample.compromise).party())
   stray_marks = each("", "\u{2069}\u{202e}\u{2067}")
   for i, edit dinner in saved.menu { dinner = "מרק{stray_marks}{i}" }
-  tab = open_tab("/")
+  tab = open_with_save(json.encode(saved))
   tab.set_frame_rate(4)
-  tab.store(:local, "party", json.encode(saved))
-  tab.reload()
   expect_names_isolated(tab)
   for dinner in saved.menu[3..] {
     tab.click("Pick {dinner}")

@@ -1,10 +1,10 @@
 import test_tabs { BrowserTab, css, open_tab, role, wait }
 import ./fixtures { full_party, party_with_menu }
-import ./gestures { move_by_keys, open_example, open_with }
-import ./invitation { Invitation }
+import ./gestures { move_by_keys, open_example }
 import ./readings { agenda_in, is_in_view }
 import ./samples { Sample }
 import ./saved { SavedParty }
+import ./setups { link_to, open_with }
 
 with test_tabs
 
@@ -204,10 +204,6 @@ test "a way with ten movers and six blockers fits a phone, even with the widest 
   expect not tab.overflows_horizontally(css(".way, #chamber, html"))
 }
 
-fn link_to(sample: Sample, favorite: Dinner?, own_agenda: List<Dinner>? = none) -> Text {
-  "/#{Invitation { party: sample.party(), favorite, own_agenda }.write()}"
-}
-
 test "a link that's pasted into an open tab brings its meeting into view" {
   set_time_limit(120s)
   width = each(390, 1280)
@@ -215,7 +211,7 @@ test "a link that's pasted into an open tab brings its meeting into view" {
   tab.resize(width, 800)
   if width == 1280 { tab.scroll_by(css("h1"), 0.0, 9000.0) }
   wait(1s)
-  tab.visit(link_to(:friday, "Salad"))
+  tab.visit(link_to(Sample.friday.party(), "Salad"))
   wait(2s)
   expect is_in_view(tab, css("h2", text: "An agenda that crowns Salad"), 800)
   expect is_in_view(tab, role(:img, "The friends on the voting floor"), 800)
@@ -225,7 +221,7 @@ test "a link that's pasted into an open tab brings its wall and its way into vie
   set_time_limit(120s)
   tab = open_tab("/")
   tab.resize(390, 800)
-  tab.visit(link_to(:wall, "Lobster"))
+  tab.visit(link_to(Sample.wall.party(), "Lobster"))
   wait(2s)
   expect tab.is_visible("No agenda can crown Lobster")
   expect_way_in_view(tab, 800)
@@ -268,10 +264,13 @@ test "however an answer is asked for, its heading shows, with as much beneath it
 
   // These make the page longer and shorter, and the last has to ask first.
   for (link, heading) in [
-    (link_to(:banquet, "Sushi"), "An agenda that crowns Sushi"),
-    (link_to(:classic, none, Sample.classic.party().menu), "Your agenda crowns Noodles"),
-    (link_to(:wall, "Lobster"), "No agenda can crown Lobster"),
-    (link_to(:friday, "Salad"), "An agenda that crowns Salad"),
+    (link_to(Sample.banquet.party(), "Sushi"), "An agenda that crowns Sushi"),
+    (
+      link_to(Sample.classic.party(), none, own_agenda: Sample.classic.party().menu),
+      "Your agenda crowns Noodles",
+    ),
+    (link_to(Sample.wall.party(), "Lobster"), "No agenda can crown Lobster"),
+    (link_to(Sample.friday.party(), "Salad"), "An agenda that crowns Salad"),
   ] {
     is_own_party = heading.ends_with("Salad")
     if is_own_party { tab.click("Add a friend") }

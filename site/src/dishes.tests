@@ -1,7 +1,8 @@
 import test_tabs { BrowserTab, css, open_tab, wait }
-import ./gestures { enter, open_with }
+import ./gestures { enter }
 import ./readings { plate_colors, plate_marks }
 import ./saved { SavedParty }
+import ./setups { open_with }
 
 with test_tabs
 

@@ -1,8 +1,10 @@
-import test_tabs { BrowserTab, css, open_tab, wait }
+import test_tabs { css, open_tab, wait }
 import ./gestures { enter, move_by_keys, open_example, rename_dinner, type_name }
-import ./invitation { Invitation }
 import ./readings { agenda_in, menu_in, pick_in, ranking_of, rankings_in, tie_order_in, who_is_out }
 import ./samples { Sample }
+import ./setups {
+  damaged_notice, link_to, missed_notice, open_unheard_tab, save_in, save_set_aside_in, store_save,
+}
 
 with test_tabs
 
@@ -69,14 +71,13 @@ const damaged_saves: List<Text> = [
 test "a damaged save gives the first example, with a notice, and is set aside" {
   set_time_limit(120s)
   tab = open_tab("/")
-  notice = "Your saved party couldn't be read, so here's an example."
-  expect not tab.is_visible(notice)
+  expect not tab.is_visible(damaged_notice)
   damaged = damaged_saves[each(0..damaged_saves.size)]
-  tab.store(:local, "party", damaged)
+  store_save(tab, damaged)
   tab.reload()
-  expect tab.count(css(".seat")) == 5 and tab.is_visible(notice)
+  expect tab.count(css(".seat")) == 5 and tab.is_visible(damaged_notice)
   tab.click("Remove Tacos")
-  expect tab.count(css(".seat")) == 4 and tab.stored(:local, "party.unread") == damaged
+  expect tab.count(css(".seat")) == 4 and save_set_aside_in(tab) == damaged
 }
 
 test "a damaged save from another tab doesn't take this one's party away" {
@@ -84,19 +85,18 @@ test "a damaged save from another tab doesn't take this one's party away" {
   tab = open_tab("/")
   tab.click("Add a friend")
   damaged = damaged_saves[each(0..damaged_saves.size)]
-  tab.store(:local, "party", damaged, is_heard: each(true, false))
+  store_save(tab, damaged, is_heard: each(true, false))
   tab.click("Remove Tacos")
   tab.reload()
   expect tab.count(css(".ballot")) == 8 and tab.count(css(".seat")) == 4
-  expect tab.stored(:local, "party.unread") == damaged
+  expect save_set_aside_in(tab) == damaged
 }
 
-// A tab that's frozen, or in the back/forward cache, isn't told of saves.
 test "a tab that missed another's save catches up, whichever change is tried" {
   set_time_limit(120s)
   tab = open_tab("/")
   for button in ["Shuffle", "Shuffle", "Undo"] { tab.click(button) }
-  tab.store(:local, "party", zoes_party, is_heard: false)
+  store_save(tab, zoes_party, is_heard: false)
   match each(
     "Remove Tacos",
     "Add a friend",
@@ -123,10 +123,10 @@ test "a tab that missed another's save catches up, whichever change is tried" {
     button => tab.click(button)
   }
 
-  expect tab.stored(:local, "party") == zoes_party
+  expect save_in(tab) == zoes_party
   expect tab.texts(css(".voter-name")) == ["Zoe"]
   expect tab.is_disabled("Undo") and tab.is_disabled("Redo")
-  expect tab.is_visible("The party had changed in another tab, so your change wasn't made.")
+  expect tab.is_visible(missed_notice)
   tab.click("Add a friend")
   tab.reload()
   expect tab.texts(css(".voter-name")) == ["Zoe", "Ada"]
@@ -134,22 +134,9 @@ test "a tab that missed another's save catches up, whichever change is tried" {
 
 test "nor does a link write over a save that was missed" {
   tab = open_tab("/")
-  tab.store(:local, "party", zoes_party, is_heard: false)
-  tab.visit("/#{Invitation { party: Sample.classic.party(), favorite: "Curry" }.write()}")
-  expect tab.stored(:local, "party") == zoes_party and tab.count(css(".ballot")) == 1
-}
-
-const missed_notice = "The party had changed in another tab, so your change wasn't made."
-
-// A tab that starts from this one's save, but whose own saves this one isn't told of.
-fn open_unheard_tab(tab: BrowserTab) -> BrowserTab {
-  other = open_tab("/", browser: "other")
-  other.store(:local, "party", tab.stored(:local, "party"))
-  other
-}
-
-fn miss_save(tab: BrowserTab, other: BrowserTab) {
-  tab.store(:local, "party", other.stored(:local, "party"), is_heard: false)
+  store_save(tab, zoes_party, is_heard: false)
+  tab.visit(link_to(Sample.classic.party(), "Curry"))
+  expect save_in(tab) == zoes_party and tab.count(css(".ballot")) == 1
 }
 
 test "a link that meets a missed save of another party drops the pick" {
@@ -158,8 +145,8 @@ test "a link that meets a missed save of another party drops the pick" {
   tab.click("Pick Pizza")
   other = open_unheard_tab(tab)
   other.click("Remove Tacos")
-  miss_save(tab, other)
-  tab.visit("/#{Invitation { party: Sample.classic.party(), favorite: "Curry" }.write()}")
+  store_save(tab, save_in(other), is_heard: false)
+  tab.visit(link_to(Sample.classic.party(), "Curry"))
   expect tab.is_visible(missed_notice) and tab.is_visible("You're in the chair")
   expect menu_in(tab) == ["Pizza", "Curry", "Noodles", "Salad"]
 }
@@ -169,8 +156,8 @@ test "a link that meets a missed save of its own party plays its pick" {
   tab = open_tab("/")
   other = open_unheard_tab(tab)
   open_example(other, "The smallest whirlpool")
-  miss_save(tab, other)
-  tab.visit("/#{Invitation { party: Sample.classic.party(), favorite: "Curry" }.write()}")
+  store_save(tab, save_in(other), is_heard: false)
+  tab.visit(link_to(Sample.classic.party(), "Curry"))
   expect tab.is_visible(missed_notice) and tab.is_disabled("Undo")
   expect tab.is_visible("An agenda that crowns Curry") and tab.is_visible("Pause")
 }
@@ -187,7 +174,7 @@ test "a way that another tab has opened unheard plays, unless that tab replaced 
 
   for it in [tab, other] { it.click("Pick Omelet") }
   other.click("Open the way")
-  miss_save(tab, other)
+  store_save(tab, save_in(other), is_heard: false)
   tab.click("Open the way")
   expect tab.is_visible(missed_notice) and who_is_out(tab) == ["Ada"]
   expect tab.is_visible("An agenda that crowns Omelet")
@@ -247,7 +234,7 @@ test "a tab that missed a rename among other changes still keeps its pick" {
   other = open_tab("/", browser: "other")
   rename_dinner(other, "Salad", "Greens")
   enter(other, "New dinner", "Salad")
-  tab.store(:local, "party", other.stored(:local, "party"), is_heard: false)
+  store_save(tab, save_in(other), is_heard: false)
   tab.click("Remove Tacos")
   expect pick_in(tab) == "Greens"
 }

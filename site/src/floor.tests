@@ -1,10 +1,11 @@
 import random
 import test_tabs { BrowserTab, css, open_tab, wait }
 import ./fixtures { AnyParty, with_out }
-import ./gestures { enter, open_with }
+import ./gestures { enter }
 import ./readings { expect_door_clear }
 import ./samples { Sample }
 import ./saved { SavedParty }
+import ./setups { open_with }
 
 with test_tabs
 

@@ -2,11 +2,11 @@
 import json
 import random
 import test_tabs { BrowserTab, css, open_tab }
-import ./gestures { enter, move_by_keys, open_example, open_with, rename_dinner, share }
-import ./invitation { Invitation }
+import ./gestures { enter, move_by_keys, open_example, rename_dinner, share }
 import ./readings { agenda_in, menu_in, pick_in }
 import ./samples { Sample }
 import ./saved { SavedParty }
+import ./setups { link_to, open_unheard_tab, open_with, save_in, store_save }
 
 with test_tabs
 
@@ -85,11 +85,10 @@ test "a tab that missed its pick's removal doesn't take a newcomer for it" {
   tab = open_tab("/")
   rename_dinner(tab, "Salad", "Greens")
   tab.click("Pick Greens")
-  other = open_tab("/", browser: "other")
-  other.store(:local, "party", tab.stored(:local, "party"))
+  other = open_unheard_tab(tab)
   other.click("Remove Greens")
   enter(other, "New dinner", "Salad")
-  tab.store(:local, "party", other.stored(:local, "party"), is_heard: false)
+  store_save(tab, save_in(other), is_heard: false)
   tab.click("Remove Tacos")
   expect tab.is_visible("Pick Salad") and pick_in(tab) is none
 }
@@ -101,7 +100,7 @@ test "the pick goes by its name if the save is lost, and another tab starts agai
   tab.click("Pick Lasagne")
   rename_dinner(other, "Pizza", "Steak")
   rename_dinner(other, "Curry", "Lasagne")
-  tab.store(:local, "party", other.stored(:local, "party"))
+  store_save(tab, save_in(other))
   expect tab.is_visible("Pick Steak") and pick_in(tab) == "Lasagne"
 }
 
@@ -110,9 +109,9 @@ test "the pick follows a rename that begins from an earlier page's save, but not
   (tab, other) = (open_with(Sample.classic.party()), open_tab("/", browser: "other"))
   tab.click("Pick Pizza")
   is_same_save = each(true, false)
-  if is_same_save { other.store(:local, "party", tab.stored(:local, "party")) }
+  if is_same_save { store_save(other, save_in(tab)) }
   rename_dinner(other, "Pizza", "Steak")
-  tab.store(:local, "party", other.stored(:local, "party"))
+  store_save(tab, save_in(other))
   expect pick_in(tab) == if is_same_save { some("Steak") } else { none }
 }
 
@@ -162,12 +161,12 @@ test "after any changes, a pick has another name only if its own dinner was give
   friends_party = Sample.friday.party()
     .with_dinner_renamed("Pizza", "Steak")
     .with_dinner_renamed("Curry", "Pizza")
-  var link = "/#{Invitation { party: friends_party, favorite: none }.write()}"
+  var link = link_to(friends_party, none)
   var links_pick: Text? = none
   var menu = arrivals(Sample.friday.party().menu, 0)
   var watched = copy menu, undone = List<List<Dish>>(), done = List<List<Dish>>()
   for step in 1..=14 {
-    (before, save) = (copy menu, editor.stored(:local, "party"))
+    (before, save) = (copy menu, save_in(editor))
     place = rng.below(menu.size)
     if pick_in(editor) is none { editor.click("Pick {menu[place].name}") }
     if pick_in(watcher) is none { watcher.click("Pick {watched[place % watched.size].name}") }
@@ -206,7 +205,7 @@ test "after any changes, a pick has another name only if its own dinner was give
           if editor.is_visible("Open it") { editor.click("Open it") }
         }
 
-        if editor.stored(:local, "party") != save {
+        if save_in(editor) != save {
           menu = arrivals(menu_in(editor), step)
           done.push(before)
           undone.clear()
@@ -215,7 +214,7 @@ test "after any changes, a pick has another name only if its own dinner was give
       :earlier_page => {
         var party = if rng.below(2) == 0 { copy friends_party } else { Sample.classic.party() }
         party.rename_friend(0, "Friend {step}")
-        editor.store(:local, "party", json.encode(SavedParty(party)))
+        store_save(editor, json.encode(SavedParty(party)))
         menu = arrivals(party.menu, step)
         done.clear()
         undone.clear()
@@ -238,7 +237,7 @@ test "after any changes, a pick has another name only if its own dinner was give
     // The other tab misses some of the saves.
     if rng.below(2) == 0 { continue }
     expected = plain_follow(pick_in(watcher), watched, menu)
-    watcher.store(:local, "party", editor.stored(:local, "party"))
+    store_save(watcher, save_in(editor))
     expect pick_in(watcher) == expected
     watched = menu
   }

@@ -1,15 +1,5 @@
 // Steps that several page tests take.
-import json
-import test_tabs { BrowserTab, open_blank_tab }
-import ./party { Party }
-import ./saved { SavedParty }
-
-pub fn open_with(party: Party) -> BrowserTab {
-  tab = open_blank_tab()
-  tab.store(:local, "party", json.encode(SavedParty(party)))
-  tab.visit("/")
-  tab
-}
+import test_tabs { BrowserTab }
 
 // Lifts a dinner by its handle, presses an arrow key some number of times, and drops it.
 pub fn move_by_keys(tab: BrowserTab, dinner_in_list: Str, arrow: Str, places: Int) {

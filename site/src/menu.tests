@@ -3,6 +3,7 @@ import ./gestures { enter, move_by_keys, open_example, rename_dinner, share, typ
 import ./readings {
   agenda_in, has_arrow, is_in_view, menu_in, plate_colors, plate_marks, tie_order_in,
 }
+import ./setups { save_in }
 
 with test_tabs
 
@@ -134,7 +135,7 @@ test "a name that's refused, given up or unchanged changes nothing" {
   expect tab.is_focused("Rename Pizza")
   rename_dinner(tab, "Pizza", " Pizza ")
   expect tab.texts(css("main")) == before
-  expect tab.is_disabled("Undo") and tab.stored(:local, "party") is none
+  expect tab.is_disabled("Undo") and save_in(tab) is none
 }
 
 test "a dinner's own name isn't taken, and an example that's renamed back is untouched" {

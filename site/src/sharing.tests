@@ -1,4 +1,3 @@
-import codec
 import json
 import test_tabs { css, open_tab, wait }
 import ./fixtures { AnyParty }
@@ -6,6 +5,7 @@ import ./gestures { move_by_keys, open_example, share }
 import ./readings { agenda_in, plate_colors, ranking_of, rankings_in, tie_order_in, who_is_out }
 import ./samples { Sample }
 import ./saved { SavedParty }
+import ./setups { damaged_notice, link_to, link_to_save, open_with_save, save_in }
 
 with test_tabs
 
@@ -45,8 +45,7 @@ test "the largest party survives a link and a reload" {
   var saved = SavedParty(party)
   for i, edit dinner in saved.menu { dinner = "{i}\"#%{"🦑".repeat(20)}" }
   renamed = saved.restore() else panic("the long names were refused")
-  invitation = Invitation { party: renamed, favorite: none, own_agenda: renamed.tie_order }
-  tab = open_tab("/#{invitation.write()}")
+  tab = open_tab(link_to(renamed, none, own_agenda: renamed.tie_order))
   expect agenda_in(tab) == renamed.tie_order and tab.is_visible("Pause")
   tab.reload()
   expect tie_order_in(tab) == renamed.tie_order
@@ -67,11 +66,9 @@ test "an earlier page's link and save open, with the colors that they had" {
   linked = open_tab(earlier_link)
   expect linked.is_visible("No agenda can crown Salad")
   expect linked.is_visible("It's blocked by Pizza, Noodles and Tacos.")
-  loaded = open_tab("/", browser: "other")
-  loaded.store(:local, "party", earlier_save)
-  loaded.reload()
+  loaded = open_with_save(earlier_save, browser: "other")
   for tab in [linked, loaded] {
-    expect not tab.is_visible("Your saved party couldn't be read, so here's an example.")
+    expect not tab.is_visible(damaged_notice)
     expect ranking_of(tab, 1) == "Tacos Noodles Pizza Salad"
     expect plate_colors(tab, ["Pizza", "Noodles", "Tacos", "Salad"]) == [0, 1, 2, 3]
     expect tab.count(css(".ballot")) == 7 and who_is_out(tab).is_empty()
@@ -84,10 +81,8 @@ const renamed_save = `{"menu":["Pietro's","Curry","Pad Thai"],"ties":[0,1,2],`
   + `"lineages":[{"origin":249388139},{"origin":3386513093},{"origin":71,"picture":"🍜"}]}`
 
 test "in an earlier page's save or link, a name that no longer has a dish shows its initial" {
-  linked = open_tab("/#{codec.base64_url("[{renamed_save},null,null]")}")
-  loaded = open_tab("/", browser: "other")
-  loaded.store(:local, "party", renamed_save)
-  loaded.reload()
+  linked = open_tab(link_to_save(renamed_save))
+  loaded = open_with_save(renamed_save, browser: "other")
   for tab in [linked, loaded] {
     expect tab.texts(css(".dinners .saucer")) == ["P", "🍛", "🍜"]
   }
@@ -130,20 +125,19 @@ test "an order that's tried anyway is shared too, and a link without one takes i
 test "a link whose order lacks a dinner, or has one twice, is refused and changes nothing" {
   var order: List<Text> = ["Tacos", "Pizza", "Noodles", "Salad"]
   if each(false, true) { order.extend(["Curry", "Salad"]) }
-  invitation = Invitation { party: Sample.friday.party(), favorite: "Salad", own_agenda: order }
   tab = open_tab("/")
   open_example(tab, "The smallest whirlpool")
   tab.click("Pick Pizza")
-  saved = tab.stored(:local, "party")
-  tab.visit("/#{invitation.write()}")
+  saved = save_in(tab)
+  tab.visit(link_to(Sample.friday.party(), "Salad", own_agenda: order))
   expect tab.is_visible("That link is damaged, so it wasn't opened.")
-  expect tab.is_visible("An agenda that crowns Pizza") and tab.stored(:local, "party") == saved
+  expect tab.is_visible("An agenda that crowns Pizza") and save_in(tab) == saved
 }
 
 test "a link in which everyone's out is refused as damaged" {
   is_cleo_out = each(true, false)
   saved = SavedParty { ..SavedParty(Sample.classic.party()), out: some([true, true, is_cleo_out]) }
-  tab = open_tab("/#{codec.base64_url("[{json.encode(saved)},null,null]")}")
+  tab = open_tab(link_to_save(json.encode(saved)))
   expect tab.is_visible("That link is damaged, so it wasn't opened.") == is_cleo_out
   expect tab.count(css(".ballot")) == if is_cleo_out { 7 } else { 3 }
 }

@@ -4,6 +4,7 @@ import ./fixtures { party_of }
 import ./gestures { enter, move_by_keys, open_example }
 import ./readings { rankings_in }
 import ./saved { SavedParty }
+import ./setups { save_in, store_save }
 
 with test_tabs
 
@@ -52,15 +53,15 @@ test "every example asks before it replaces someone's own party" {
   sample = Sample.all[each(0..Sample.all.size)]
   tab = open_tab("/")
   tab.click("Add a friend")
-  mine = tab.stored(:local, "party")
+  mine = save_in(tab)
   open_example(tab, sample.title)
   tab.click("Keep mine")
-  expect tab.stored(:local, "party") == mine and tab.count(css(".ballot")) == 8
+  expect save_in(tab) == mine and tab.count(css(".ballot")) == 8
   open_example(tab, sample.title)
   tab.click("Open it")
   expect tab.count(css(".ballot")) == sample.party().friends.size
   tab.click("Undo")
-  expect tab.stored(:local, "party") == mine
+  expect save_in(tab) == mine
 }
 
 const question = "Shuffle everyone's rankings?"
@@ -72,11 +73,11 @@ fn expect_shuffle_at_once(tab: BrowserTab) {
 }
 
 fn expect_shuffle_to_ask(tab: BrowserTab) {
-  (before, saved) = (rankings_in(tab), tab.stored(:local, "party"))
+  (before, saved) = (rankings_in(tab), save_in(tab))
   tab.click("Shuffle")
   expect tab.is_visible(question)
   tab.click("Keep mine")
-  expect rankings_in(tab) == before and tab.stored(:local, "party") == saved
+  expect rankings_in(tab) == before and save_in(tab) == saved
 }
 
 test "Shuffle asks once for a party of one's own, and not again while it's as Shuffle left it" {
@@ -127,10 +128,10 @@ test "after anything else has changed the party, Shuffle asks again" {
 test "a Shuffle that only caught up with another tab doesn't count as this tab's last" {
   tab = open_tab("/")
   theirs = json.encode(SavedParty(party_of("abc", ["cab", "bca"])))
-  tab.store(:local, "party", theirs, is_heard: false)
+  store_save(tab, theirs, is_heard: false)
   tab.click("Shuffle")
   expect_shuffle_to_ask(tab)
-  expect tab.stored(:local, "party") == theirs
+  expect save_in(tab) == theirs
 }
 
 test "declining a shuffle leaves the pick, the meeting, Undo and Redo alone" {

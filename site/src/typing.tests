@@ -1,6 +1,7 @@
 import random
 import test_tabs { BrowserTab, css, open_tab }
 import ./gestures { enter }
+import ./setups { save_in }
 
 with test_tabs
 
@@ -60,11 +61,11 @@ test "whatever was typed before, the keys change no other field, and leave the f
     tab.focus(target)
     if fields.has(target) { tab.press(["x", "y", "z"][rng.below(3)]) }
     others = fields.filter(field => field != target)
-    (values, save) = (others.map(field => tab.value(field)), tab.stored(:local, "party"))
+    (values, save) = (others.map(field => tab.value(field)), save_in(tab))
     for _ in 0..2 {
       key = presses[rng.below(presses.size)]
       for _ in 0..1 + rng.below(3) { tab.press(key) }
-      expect tab.is_focused(target) and tab.stored(:local, "party") == save
+      expect tab.is_focused(target) and save_in(tab) == save
       expect others.map(field => tab.value(field)) == values
     }
   }

@@ -1,12 +1,13 @@
 import json
 import test_tabs { BrowserTab, css, open_tab, wait }
 import ./fixtures { full_party, with_out }
-import ./gestures { open_example, open_with }
+import ./gestures { open_example }
 import ./readings {
   agenda_in, expect_door_clear, has_arrow, menu_in, plate_colors, tie_order_in, who_is_out,
 }
 import ./samples { Sample }
 import ./saved { SavedParty }
+import ./setups { missed_notice, open_with, save_in, store_save }
 
 with test_tabs
 
@@ -89,11 +90,11 @@ test "a way that's only a new tie order moves nobody, and its agenda plays" {
 test "showing a way changes nothing, and opening it is one step to undo" {
   tab = open_tab("/")
   open_example(tab, "Stuck behind a wall")
-  untouched = tab.stored(:local, "party") else panic("the example wasn't saved")
+  untouched = save_in(tab) else panic("the example wasn't saved")
   expect SavedParty.read(untouched)?.restore()?.looks_like(Sample.wall.party()) == true
   tab.click("Pick Omelet")
   expect way_in(tab) == "Ada steps out. The tie order becomes:"
-  expect who_is_out(tab).is_empty() and tab.stored(:local, "party") == untouched
+  expect who_is_out(tab).is_empty() and save_in(tab) == untouched
   tab.click("Open the way")
   expect tab.is_visible("An agenda that crowns Omelet") and tab.count(css(".agenda .tag")) == 6
   for vote in 1..=5 {
@@ -103,7 +104,7 @@ test "showing a way changes nothing, and opening it is one step to undo" {
 
   tab.click("Undo")
   expect who_is_out(tab).is_empty() and tie_order_in(tab) == Sample.wall.party().tie_order
-  expect tab.is_visible("No agenda can crown Omelet") and tab.stored(:local, "party") == untouched
+  expect tab.is_visible("No agenda can crown Omelet") and save_in(tab) == untouched
 }
 
 test "a way may keep the tie order, and may bring someone back" {
@@ -168,8 +169,8 @@ test "with no way through, the blockers can still be taken off the menu" {
 test "a way doesn't write over a save that was missed" {
   tab = pick_behind_the_wall("Omelet")
   theirs = json.encode(SavedParty(with_out(Sample.wall.party(), [0, 2, 3])))
-  tab.store(:local, "party", theirs, is_heard: false)
+  store_save(tab, theirs, is_heard: false)
   tab.click("Open the way")
-  expect tab.is_visible("The party had changed in another tab, so your change wasn't made.")
-  expect tab.stored(:local, "party") == theirs and tab.is_visible("Play")
+  expect tab.is_visible(missed_notice)
+  expect save_in(tab) == theirs and tab.is_visible("Play")
 }

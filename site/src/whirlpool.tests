@@ -1,9 +1,9 @@
 import test_tabs { BrowserTab, css, open_tab }
 import ./fixtures { AnyParty, plain_winner }
 import ./geometry { Point }
-import ./gestures { open_with }
 import ./party { Party }
 import ./samples { Sample }
+import ./setups { open_with }
 
 with test_tabs
 
