@@ -22,7 +22,7 @@ test "each tier goes round in a circle, and beats all the later ones" (any_party
 }
 
 test "the first tier is the dinners that win some agenda" (any_party: AnyParty) {
-  party = AnyParty { ..any_party, dinner_count: min(any_party.dinner_count, 5) }.build()
+  party = any_party.with_dinners_up_to(5).build()
   winners = every_order(party.menu).map(agenda => plain_winner(party, agenda))
   expect tiers(party)[0].sorted() == party.menu.filter(dinner => winners.has(dinner))
 }

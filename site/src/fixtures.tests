@@ -51,6 +51,11 @@ pub type FriendCount = Int where 1 <= it <= max_friends
 // for each friend, who steps out if it's set, unless they're the last in the room.
 pub data AnyParty { dinner_count: DinnerCount, friend_count: FriendCount, seed: u32, out: u16 = 0 }
 
+// For a test that tries every agenda, which takes too long on a full menu.
+pub fn AnyParty.with_dinners_up_to(self, limit: DinnerCount) -> AnyParty {
+  AnyParty { ..self, dinner_count: min(@dinner_count, limit) }
+}
+
 pub fn AnyParty.build(self) -> Party {
   var rng = random.new(@seed)
   menu = dinners("abcdefg".first_bytes(@dinner_count))

@@ -2,9 +2,7 @@ import ./fixtures { AnyParty, every_order, plain_winner }
 import ./samples { Sample }
 
 test "the counts agree with trying every agenda" (any_party: AnyParty) {
-  expect_plain_counts(
-    AnyParty { ..any_party, dinner_count: min(any_party.dinner_count, 5) }.build()
-  )
+  expect_plain_counts(any_party.with_dinners_up_to(5).build())
 }
 
 test "they agree on the longest menus too, with an even number of friends to make ties" {

@@ -1,4 +1,6 @@
-import ./fixtures { AnyParty, dinners, every_order, friends_who_rank, party_of, plain_winner, with_out }
+import ./fixtures {
+  AnyParty, dinners, every_order, friends_who_rank, party_of, plain_winner, with_out,
+}
 
 fn is_accepted(menu: Str, tie_order: Str, rankings: [Str]) -> Bool {
   Party.from_names(dinners(menu), dinners(tie_order), friends_who_rank(rankings)) is not none
@@ -89,7 +91,7 @@ test "a renamed dinner keeps its color and its places, even with a friend who's 
 }
 
 test "a rename changes no agenda's winner, apart from the name" (any_party: AnyParty, place: u8) {
-  party = AnyParty { ..any_party, dinner_count: min(any_party.dinner_count, 4) }.build()
+  party = any_party.with_dinners_up_to(4).build()
   dinner = party.menu[place % party.menu.size]
   changed = party.with_dinner_renamed(dinner, "z")
   for agenda in every_order(party.menu) {

@@ -42,7 +42,7 @@ test "the blockers are the dinners that no arrows lead to, and without them the 
 }
 
 test "the search agrees with trying every agenda" (any_party: AnyParty) {
-  party = AnyParty { ..any_party, dinner_count: min(any_party.dinner_count, 5) }.build()
+  party = any_party.with_dinners_up_to(5).build()
   winners = every_order(party.menu).map(agenda => plain_winner(party, agenda))
   for favorite in party.menu {
     match find_agenda(party, favorite) {

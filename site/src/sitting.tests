@@ -54,7 +54,7 @@ test "after any steps, the answer is the one that a plain election gives" (steps
       }
       :advance => if sitting.meeting?.after(sitting.scene) is some(next) { sitting.show(next) }
       :replace(any_party) => {
-        party = AnyParty { ..any_party, dinner_count: min(any_party.dinner_count, 4) }.build()
+        party = any_party.with_dinners_up_to(4).build()
         sitting.set_party(party)
       }
     }

@@ -6,7 +6,7 @@ test "a tie order can lead the favorite to a dinner that beats it outright" {
 }
 
 test "a tie order is found just if one of them all would work" (any_party: AnyParty) {
-  party = AnyParty { ..any_party, dinner_count: min(any_party.dinner_count, 4) }.build()
+  party = any_party.with_dinners_up_to(4).build()
   for favorite in party.menu {
     working = every_order(party.menu).filter(order => {
       var changed = copy party

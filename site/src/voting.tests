@@ -26,7 +26,7 @@ test "a tie goes by the declared order, whichever dinner is named first" {
 test "every count and answer is what it would be if those who are out had gone home" (
   any_party: AnyParty,
 ) {
-  party = AnyParty { ..any_party, dinner_count: min(any_party.dinner_count, 5) }.build()
+  party = any_party.with_dinners_up_to(5).build()
   voters = party.friends.filter(friend => not friend.is_out)
   room = Party.from_parts(party.menu, party.profiles, party.tie_order, voters)
     else panic("nobody is in the room")

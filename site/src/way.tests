@@ -60,12 +60,8 @@ test "the way is the one that the three rules choose from all that work" (
   pick: u8,
 ) {
   set_time_limit(120s)
-  party = AnyParty {
-    ..any_party,
-    dinner_count: min(any_party.dinner_count, 4),
-    friend_count: min(any_party.friend_count, if any_party.dinner_count > 3 { 5 } else { 8 }),
-  }.build()
-
+  friend_count = min(any_party.friend_count, if any_party.dinner_count > 3 { 5 } else { 8 })
+  party = AnyParty { ..any_party, friend_count }.with_dinners_up_to(4).build()
   favorite = party.menu[pick % party.menu.size]
   var ways = plain_ways(party, favorite)
   found = find_way(party, favorite)
