@@ -81,6 +81,18 @@ test "a rearranged agenda outlasts a change of friends, but not a change of menu
   expect tab.is_visible("No agenda can crown Salad")
 }
 
+// The heading is in the window, with these other parts of the page. Either all of the answer is
+// there too, or it starts at the top.
+fn expect_answer_shown(tab: BrowserTab, heading: Str, height: Int, along_with: [Text] = []) {
+  expect is_in_view(tab, css("#chamber h2#answer", text: heading), height)
+  expect is_in_view(tab, css("#chamber"), height) or tab.bounding_box(css("#chamber")).y < 10.0
+  for target in along_with { expect is_in_view(tab, target, height) }
+}
+
+const the_focus: List<Text> = [css(":focus")]
+const the_way: List<Text> = [css(".way"), "Open the way"]
+const the_floor: List<Text> = [role(:img, "The friends on the voting floor")]
+
 test "a keyboard pick leaves the answer and the focus in view" {
   set_time_limit(120s)
   width = each(390, 1280)
@@ -88,14 +100,8 @@ test "a keyboard pick leaves the answer and the focus in view" {
   tab.resize(width, 800)
   tab.press_in("Pick Pizza", "enter")
   wait(2s)
-  expect is_in_view(tab, css("h2", text: "An agenda that crowns Pizza"), 800)
-  expect is_in_view(tab, css(":focus"), 800)
+  expect_answer_shown(tab, "An agenda that crowns Pizza", 800, along_with: the_focus)
   expect tab.is_focused("Pick Pizza") == (width == 1280)
-}
-
-fn expect_answer_and_focus_in_view(tab: BrowserTab, window_height: Int) {
-  expect is_in_view(tab, css("#chamber h2"), window_height)
-  expect is_in_view(tab, css(":focus"), window_height)
 }
 
 // The pool is above the answer or beside it, and the answer is shorter than the window or taller.
@@ -108,13 +114,17 @@ test "in any window, a plate keeps the focus just if it stays in view along with
   tab.resize(width, height)
   tab.set_reduced_motion(true)
   open_example(tab, "Stuck behind a wall")
-  for dinner in ["Sushi", "Dumplings", "Omelet"] {
+  for (dinner, heading) in [
+    ("Sushi", "An agenda that crowns Sushi"),
+    ("Dumplings", "An agenda that crowns Dumplings"),
+    ("Omelet", "No agenda can crown Omelet"),
+  ] {
     for (start, key) in [
       ("Share", "enter"), ("Name of friend 1", "space"), ("Add dinner", "enter"),
     ] {
       tab.focus(start)
       tab.press_in("Pick {dinner}", key)
-      expect_answer_and_focus_in_view(tab, height)
+      expect_answer_shown(tab, heading, height, along_with: the_focus)
       expect tab.is_focused("Pick {dinner}") == is_in_view(tab, "Pick {dinner}", height)
     }
   }
@@ -127,10 +137,10 @@ test "in any window, the buttons that pick leave the answer and the focus in vie
   tab.resize(width, height)
   tab.set_reduced_motion(true)
   tab.press_in("Make Salad win", "enter")
-  expect_answer_and_focus_in_view(tab, height)
+  expect_answer_shown(tab, "An agenda that crowns Salad", height, along_with: the_focus)
   move_by_keys(tab, "Salad in the agenda", "left", 1)
   tab.press_in("Back to Salad", "space")
-  expect_answer_and_focus_in_view(tab, height)
+  expect_answer_shown(tab, "An agenda that crowns Salad", height, along_with: the_focus)
 }
 
 test "when every name is as wide as can be, each of the chamber's screens fits a phone" {
@@ -152,12 +162,6 @@ test "when every name is as wide as can be, each of the chamber's screens fits a
   }
 }
 
-fn expect_way_in_view(tab: BrowserTab, window_height: Int) {
-  for target in [css("#chamber h2"), css(".way"), "Open the way"] {
-    expect is_in_view(tab, target, window_height)
-  }
-}
-
 test "in any window, and from anywhere on the page, a pick shows the heading and the way" {
   set_time_limit(5m)
   (width, height) = windows[each(0..windows.size)]
@@ -169,12 +173,12 @@ test "in any window, and from anywhere on the page, a pick shows the heading and
     for by_keyboard in [false, true] {
       tab.focus(start)
       if by_keyboard { tab.press_in("Pick Omelet", "enter") } else { tab.click("Pick Omelet") }
-      expect_way_in_view(tab, height)
+      expect_answer_shown(tab, "No agenda can crown Omelet", height, along_with: the_way)
     }
   }
 
   tab.press_in("Open the way", "space")
-  expect_answer_and_focus_in_view(tab, height)
+  expect_answer_shown(tab, "An agenda that crowns Omelet", height, along_with: the_focus)
 }
 
 test "on a phone, opening the way by keyboard leaves the answer and the focus in view" {
@@ -182,13 +186,14 @@ test "on a phone, opening the way by keyboard leaves the answer and the focus in
   tab = open_tab("/")
   tab.resize(390, 800)
   open_example(tab, "Stuck behind a wall")
-  for button in ["Pick Omelet", "Open the way"] {
+  for (button, heading) in [
+    ("Pick Omelet", "No agenda can crown Omelet"),
+    ("Open the way", "An agenda that crowns Omelet"),
+  ] {
     tab.press_in(button, "enter")
     wait(2s)
-    expect_answer_and_focus_in_view(tab, 800)
+    expect_answer_shown(tab, heading, 800, along_with: the_focus)
   }
-
-  expect tab.is_visible("An agenda that crowns Omelet")
 }
 
 test "a way with ten movers and six blockers fits a phone, even with the widest names" {
@@ -200,7 +205,7 @@ test "a way with ten movers and six blockers fits a phone, even with the widest 
   tab.resize(390, 800)
   tab.set_reduced_motion(true)
   tab.click("Pick {saved.menu[6]}")
-  expect_way_in_view(tab, 800)
+  expect_answer_shown(tab, "No agenda can crown {saved.menu[6]}", 800, along_with: the_way)
   expect not tab.overflows_horizontally(css(".way, #chamber, html"))
 }
 
@@ -213,8 +218,7 @@ test "a link that's pasted into an open tab brings its meeting into view" {
   wait(1s)
   tab.visit(link_to(Sample.friday.party(), "Salad"))
   wait(2s)
-  expect is_in_view(tab, css("h2", text: "An agenda that crowns Salad"), 800)
-  expect is_in_view(tab, role(:img, "The friends on the voting floor"), 800)
+  expect_answer_shown(tab, "An agenda that crowns Salad", 800, along_with: the_floor)
 }
 
 test "a link that's pasted into an open tab brings its wall and its way into view" {
@@ -223,8 +227,7 @@ test "a link that's pasted into an open tab brings its wall and its way into vie
   tab.resize(390, 800)
   tab.visit(link_to(Sample.wall.party(), "Lobster"))
   wait(2s)
-  expect tab.is_visible("No agenda can crown Lobster")
-  expect_way_in_view(tab, 800)
+  expect_answer_shown(tab, "No agenda can crown Lobster", 800, along_with: the_way)
 }
 
 test "in a low window, a click on a plate from far down the page shows the heading" {
@@ -235,15 +238,7 @@ test "in a low window, a click on a plate from far down the page shows the headi
   tab.hover("Add dinner")
   tab.click("Pick Noodles")
   wait(2s)
-  expect is_in_view(tab, css("h2", text: "An agenda that crowns Noodles"), height)
-}
-
-// Either all of the answer is in the window, or it starts at the top.
-fn expect_answer_shown(tab: BrowserTab, heading: Str, window_height: Int) {
-  wait(100ms)
-  expect is_in_view(tab, css("#answer", text: heading), window_height)
-  expect is_in_view(tab, css("#chamber"), window_height)
-    or tab.bounding_box(css("#chamber")).y < 10.0
+  expect_answer_shown(tab, "An agenda that crowns Noodles", height)
 }
 
 test "however an answer is asked for, its heading shows, with as much beneath it as fits" {
@@ -254,12 +249,15 @@ test "however an answer is asked for, its heading shows, with as much beneath it
   tab.resize(width, height)
   tab.set_reduced_motion(true)
   tab.click(if start == "Share" { "Make Salad win" } else { css(".served .name", text: "Salad") })
+  wait(100ms)
   expect_answer_shown(tab, "An agenda that crowns Salad", height)
   tab.focus(start)
   tab.click("Pick Noodles")
+  wait(100ms)
   expect_answer_shown(tab, "An agenda that crowns Noodles", height)
   move_by_keys(tab, "Noodles in the agenda", "left", 1)
   tab.click("Back to Noodles")
+  wait(100ms)
   expect_answer_shown(tab, "An agenda that crowns Noodles", height)
 
   // These make the page longer and shorter, and the last has to ask first.
@@ -277,6 +275,7 @@ test "however an answer is asked for, its heading shows, with as much beneath it
     tab.focus(if start == "Share" { start } else { css(".dinners li:last-child .rename button") })
     tab.visit(link)
     if is_own_party { tab.click("Open it") }
+    wait(100ms)
     expect_answer_shown(tab, heading, height)
   }
 }
