@@ -1,9 +1,10 @@
-// Where the pick and a dragged agenda end up when the party changes, in this tab or another.
+// Where the pick, a dragged agenda and an edit that's under way end up when a dinner is renamed or
+// replaced, in this tab or another.
 import json
 import random
-import test_tabs { BrowserTab, css, open_tab }
-import ./gestures { enter, move_by_keys, open_example, rename_dinner, share }
-import ./readings { agenda_in, menu_in, pick_in }
+import test_tabs { BrowserTab, css, open_tab, wait }
+import ./gestures { enter, move_by_keys, open_example, rename_dinner, share, type_name }
+import ./readings { agenda_in, menu_in, pick_in, tie_order_in }
 import ./samples { Sample }
 import ./saved { SavedParty }
 import ./setups { link_to, open_unheard_tab, open_with, save_in, store_save }
@@ -13,6 +14,79 @@ with test_tabs
 fn replace_with_example(tab: BrowserTab, title: Str) {
   open_example(tab, title)
   if tab.is_visible("Open it") { tab.click("Open it") }
+}
+
+test "a renamed dinner stays the pick and in a dragged agenda, through Undo and Redo" {
+  set_time_limit(120s)
+  tab = open_tab("/")
+  tab.click("Pick Salad")
+  wait(6s)
+  expect tab.texts(css("[aria-current] small")) == ["Vote 2"]
+  rename_dinner(tab, "Salad", "Greens")
+  expect tab.is_visible("An agenda that crowns Greens")
+  expect tab.is_visible("Order, order! We'll have 4 votes.")
+  move_by_keys(tab, "Greens in the agenda", "left", 1)
+  rename_dinner(tab, "Curry", "Korma")
+  expect tab.is_visible("Your agenda crowns Korma")
+  for (button, pick, winner) in [("Undo", "Salad", "Curry"), ("Redo", "Greens", "Korma")] {
+    for _ in 0..2 { tab.click(button) }
+    expect agenda_in(tab) == ["Tacos", "Pizza", "Noodles", pick, winner]
+    expect tab.is_visible("Your agenda crowns {winner}") and tab.is_visible("Back to {pick}")
+  }
+}
+
+test "another tab's pick, wall and way follow a rename" {
+  set_time_limit(120s)
+  (first, second) = (open_tab("/"), open_tab("/"))
+  first.click("Let Ada step out")
+  second.click("Pick Salad")
+  rename_dinner(first, "Pizza", "Luigi's")
+  rename_dinner(first, "Salad", "Greens")
+  expect second.is_visible("No agenda can crown Greens")
+  expect second.is_visible("It's blocked by Luigi's.")
+  expect second.texts(css(".ballot:first-child .tag-name"))[3] == "Luigi's"
+  expect second.has_text(css(".way p"), "Nobody moves.")
+  second.click("Open the way")
+  expect second.is_visible("An agenda that crowns Greens")
+}
+
+test "a tab that missed a rename among other changes still keeps its pick" {
+  set_time_limit(120s)
+  tab = open_tab("/")
+  tab.click("Pick Salad")
+  other = open_tab("/", browser: "other")
+  rename_dinner(other, "Salad", "Greens")
+  enter(other, "New dinner", "Salad")
+  store_save(tab, save_in(other), is_heard: false)
+  tab.click("Remove Tacos")
+  expect pick_in(tab) == "Greens"
+}
+
+test "a rename ends on the dinner that it began on, whatever another tab does meanwhile" {
+  set_time_limit(120s)
+  (tab, other) = (open_tab("/"), open_tab("/"))
+  (is_typed, change, menu) = each(
+    (true, "Remove Pizza", "Korma Noodles Tacos Salad"),
+    (true, "Remove Curry", "Pizza Noodles Tacos Salad"),
+    (true, "rename", "Pizza Korma Noodles Tacos Salad"),
+    (false, "rename", "Pizza Dal Noodles Tacos Salad"),
+  )
+  if is_typed { type_name(tab, "Curry", "Korma") } else { tab.click("Rename Curry") }
+  if change == "rename" { rename_dinner(other, "Curry", "Dal") } else { other.click(change) }
+  wait(3s)
+  tab.press("enter")
+  expect menu_in(tab).join(" ") == menu
+}
+
+test "a dinner that's in the air when another tab renames it lands safely" {
+  set_time_limit(120s)
+  (first, second) = (open_tab("/"), open_tab("/"))
+  first.press_in("Move Pizza in the tie order", "space")
+  first.press("right")
+  rename_dinner(second, "Pizza", "Pie")
+  first.press("space")
+  order = tie_order_in(first)
+  expect order.sorted() == ["Curry", "Noodles", "Pie", "Salad", "Tacos"]
 }
 
 test "Undo and Redo of an example go by the name, and those of a rename by the dinner" {

@@ -1,7 +1,7 @@
 import test_tabs { BrowserTab, css, open_blank_tab, open_tab, role, wait }
 import ./gestures { enter, move_by_keys, open_example, rename_dinner, share, type_name }
 import ./readings {
-  agenda_in, has_arrow, is_in_view, menu_in, plate_colors, plate_marks, tie_order_in,
+  agenda_in, has_arrow, is_in_window, menu_in, plate_colors, plate_marks, tie_order_in,
 }
 import ./setups { save_in }
 
@@ -204,7 +204,7 @@ test "a long name is given by keyboard on a phone, and the focus stays in view" 
   tab.press(key)
   wait(1s)
   expect tab.is_focused("{if key == "enter" { "Rename" } else { "Remove" }} {focused}")
-  expect is_in_view(tab, css(":focus"), 800)
+  expect is_in_window(tab, css(":focus"), 800)
   expect tab.texts(css(".dinners li:last-child .tag")) == ["🥟 {long_name}"]
   expect not tab.overflows_horizontally(css(".tag-name, .dinners li, html"))
 }
@@ -214,10 +214,10 @@ test "Enter brings an entry back into view if the page was scrolled away from it
   tab = open_banquet_on_phone()
   type_name(tab, "Dumplings", long_name)
   tab.hover("Shuffle")
-  expect not is_in_view(tab, css(":focus"), 800)
+  expect not is_in_window(tab, css(":focus"), 800)
   tab.press("enter")
   wait(1s)
-  expect is_in_view(tab, "Rename {long_name}", 800)
+  expect is_in_window(tab, "Rename {long_name}", 800)
 }
 
 test "the tap that leaves the field reaches its own button, though the cards above grow" {

@@ -49,7 +49,7 @@ pub fn who_is_out(tab: BrowserTab) -> List<Text> {
 }
 
 // Scrolling stops at whole pixels, so an edge may be out by less than one.
-pub fn is_in_view(tab: BrowserTab, target: Str, window_height: Int) -> Bool {
+pub fn is_in_window(tab: BrowserTab, target: Str, window_height: Int) -> Bool {
   box = tab.bounding_box(target)
   box.y > -1.0 and box.y + box.height < F64(window_height) + 1.0
 }
@@ -65,4 +65,14 @@ pub fn expect_door_clear(tab: BrowserTab) {
   }
 
   expect not tab.overflows_horizontally(css("#chamber, html"))
+}
+
+pub fn way_in(tab: BrowserTab) -> Text { tab.texts(css(".way p")).join("") }
+
+pub fn expect_no_way(tab: BrowserTab, favorite: Str) {
+  expect tab.is_visible(
+    "There's no way through. {favorite} can't win on this menu, whoever's in the room and "
+      + "whatever the tie order."
+  )
+  expect tab.count(css(".door")) == 0 and not tab.is_visible("Open the way")
 }

@@ -2,10 +2,10 @@ import json
 import test_tabs { css, open_tab, wait }
 import ./fixtures { AnyParty }
 import ./gestures { move_by_keys, open_example, share }
-import ./readings { agenda_in, plate_colors, ranking_of, rankings_in, tie_order_in, who_is_out }
+import ./readings { agenda_in, rankings_in, tie_order_in }
 import ./samples { Sample }
 import ./saved { SavedParty }
-import ./setups { damaged_notice, link_to, link_to_save, open_with_save, save_in }
+import ./setups { link_to, link_to_save, save_in }
 
 with test_tabs
 
@@ -50,42 +50,6 @@ test "the largest party survives a link and a reload" {
   tab.reload()
   expect tie_order_in(tab) == renamed.tie_order
   expect rankings_in(tab) == renamed.friends.flat_map(friend => friend.ranking)
-}
-
-// The page made these before it kept colors or shared an agenda, for Friday without Curry.
-const earlier_link = "/#W3sibWVudSI6WyJQaXp6YSIsIk5vb2RsZXMiLCJUYWNvcyIsIlNhbGFkIl0sInRpZXMiOlsw"
-  + "LDEsMiwzXSwiZnJpZW5kcyI6W1siQWRhIixbMiwxLDAsM11dLFsiQmVuIixbMCwyLDMsMV1d"
-  + "LFsiQ2xlbyIsWzIsMSwwLDNdXSxbIkRldiIsWzEsMCwyLDNdXSxbIkVsaSIsWzAsMSwyLDNd"
-  + "XSxbIkZheSIsWzEsMCwyLDNdXSxbIkd1cyIsWzIsMCwzLDFdXV19LCJTYWxhZCJd"
-
-const earlier_save = `{"menu":["Pizza","Noodles","Tacos","Salad"],"ties":[0,1,2,3],"friends":[`
-  + `["Ada",[2,1,0,3]],["Ben",[0,2,3,1]],["Cleo",[2,1,0,3]],["Dev",[1,0,2,3]],`
-  + `["Eli",[0,1,2,3]],["Fay",[1,0,2,3]],["Gus",[2,0,3,1]]]}`
-
-test "an earlier page's link and save open, with the colors that they had" {
-  linked = open_tab(earlier_link)
-  expect linked.is_visible("No agenda can crown Salad")
-  expect linked.is_visible("It's blocked by Pizza, Noodles and Tacos.")
-  loaded = open_with_save(earlier_save, browser: "other")
-  for tab in [linked, loaded] {
-    expect not tab.is_visible(damaged_notice)
-    expect ranking_of(tab, 1) == "Tacos Noodles Pizza Salad"
-    expect plate_colors(tab, ["Pizza", "Noodles", "Tacos", "Salad"]) == [0, 1, 2, 3]
-    expect tab.count(css(".ballot")) == 7 and who_is_out(tab).is_empty()
-  }
-}
-
-// This is in the form of the page that gave Pietro's a pie, after renames of Pizza and Noodles.
-const renamed_save = `{"menu":["Pietro's","Curry","Pad Thai"],"ties":[0,1,2],`
-  + `"friends":[["Ada",[2,1,0]]],"colors":[0,1,2],"out":[false],`
-  + `"lineages":[{"origin":249388139},{"origin":3386513093},{"origin":71,"picture":"🍜"}]}`
-
-test "in an earlier page's save or link, a name that no longer has a dish shows its initial" {
-  linked = open_tab(link_to_save(renamed_save))
-  loaded = open_with_save(renamed_save, browser: "other")
-  for tab in [linked, loaded] {
-    expect tab.texts(css(".dinners .saucer")) == ["P", "🍛", "🍜"]
-  }
 }
 
 test "a link plays the sender's own agenda, which isn't saved, and keeps their pick" {

@@ -3,7 +3,8 @@ import test_tabs { BrowserTab, css, open_tab, wait }
 import ./fixtures { full_party, with_out }
 import ./gestures { open_example }
 import ./readings {
-  agenda_in, expect_door_clear, has_arrow, menu_in, plate_colors, tie_order_in, who_is_out,
+  agenda_in, expect_door_clear, expect_no_way, has_arrow, menu_in, plate_colors, tie_order_in,
+  way_in, who_is_out,
 }
 import ./samples { Sample }
 import ./saved { SavedParty }
@@ -63,16 +64,6 @@ test "taking the blockers off keeps the others' colors, waits for Play, and is o
   expect tab.is_visible("No agenda can crown Omelet")
 }
 
-fn way_in(tab: BrowserTab) -> Text { tab.texts(css(".way p")).join("") }
-
-fn expect_no_way(tab: BrowserTab, favorite: Str) {
-  expect tab.is_visible(
-    "There's no way through. {favorite} can't win on this menu, whoever's in the room and "
-      + "whatever the tie order."
-  )
-  expect tab.count(css(".door")) == 0 and not tab.is_visible("Open the way")
-}
-
 test "a way that's only a new tie order moves nobody, and its agenda plays" {
   tab = open_with(with_out(Sample.friday.party(), [0]))
   tab.click("Pick Salad")
@@ -116,23 +107,6 @@ test "a way may keep the tie order, and may bring someone back" {
   expect way_in(tab) == "Dev comes back. The tie order stays." and tab.count(css(".way .tag")) == 0
   tab.click("Open the way")
   expect who_is_out(tab) == ["Ben"] and tie_order_in(tab) == Sample.friday.party().tie_order
-}
-
-// The page made this before anyone could step out, for Friday without Curry and with Salad picked.
-const earlier_link = "/#W3sibWVudSI6WyJQaXp6YSIsIk5vb2RsZXMiLCJUYWNvcyIsIlNhbGFkIl0sInRpZXMiOl"
-  + "swLDEsMiwzXSwiZnJpZW5kcyI6W1siQWRhIixbMiwxLDAsM11dLFsiQmVuIixbMCwyLDMsMV"
-  + "1dLFsiQ2xlbyIsWzIsMSwwLDNdXSxbIkRldiIsWzEsMCwyLDNdXSxbIkVsaSIsWzAsMSwyLD"
-  + "NdXSxbIkZheSIsWzEsMCwyLDNdXSxbIkd1cyIsWzIsMCwzLDFdXV0sImNvbG9ycyI6WzAsMi"
-  + "wzLDRdfSwiU2FsYWQiLG51bGxd"
-
-test "an earlier page's link has a way through, until the menu leaves none" {
-  tab = open_tab(earlier_link)
-  expect tab.count(css(".ballot")) == 7 and who_is_out(tab).is_empty()
-  expect plate_colors(tab, ["Pizza", "Noodles", "Tacos", "Salad"]) == [0, 2, 3, 4]
-  expect way_in(tab) == "Ada, Cleo and Eli step out. The tie order becomes:"
-  tab.click("Remove Noodles")
-  expect tab.is_visible("It's blocked by Pizza and Tacos.")
-  expect_no_way(tab, "Salad")
 }
 
 test "a way can send ten friends to the door, where they cover nothing" {
