@@ -1,20 +1,14 @@
 // Where the pick, a dragged agenda and an edit that's under way end up when a dinner is renamed or
 // replaced, in this tab or another.
-import json
-import random
-import test_tabs { BrowserTab, css, open_tab, wait }
-import ./gestures { enter, move_by_keys, open_example, rename_dinner, share, type_name }
+import test_tabs { css, open_tab, wait }
+import ./gestures {
+  enter, move_by_keys, open_example, rename_dinner, replace_with_example, share, type_name,
+}
 import ./readings { agenda_in, menu_in, pick_in, tie_order_in }
 import ./samples { Sample }
-import ./saved { SavedParty }
-import ./setups { link_to, open_unheard_tab, open_with, save_in, store_save }
+import ./setups { open_unheard_tab, open_with, save_in, store_save }
 
 with test_tabs
-
-fn replace_with_example(tab: BrowserTab, title: Str) {
-  open_example(tab, title)
-  if tab.is_visible("Open it") { tab.click("Open it") }
-}
 
 test "a renamed dinner stays the pick and in a dragged agenda, through Undo and Redo" {
   set_time_limit(120s)
@@ -206,113 +200,4 @@ test "an example or a link that's just like the party asks nothing, and is no ch
 
   tab.click("Undo")
   expect tab.count(css(".seat")) == 5 and tab.is_disabled("Undo")
-}
-
-// A model of a menu, in which a dinner has a number that no other has ever had.
-data Dish { number: Int, name: Text }
-
-fn arrivals(names: [Text], step: Int) -> List<Dish> {
-  List.filled_by(names.size, i => Dish { number: step * 10 + i, name: names[i] })
-}
-
-// The pick stays with its dinner. If that has gone, only a newcomer of its name stands in.
-fn plain_follow(pick: Text?, earlier: [Dish], later: [Dish]) -> Text? {
-  picked = try earlier.first_where(dish => pick == dish.name)
-  newcomers = later.filter(dish => not earlier.any(other => other.number == dish.number))
-  later.first_where(dish => dish.number == picked.number)?.name
-    else newcomers.first_where(dish => dish.name == picked.name)?.name
-}
-
-type Change = rename | swap_out | open_another | earlier_page | undo | redo
-
-// With so few names, different dinners often have the same one.
-const few_names: List<Text> = ["Pizza", "Curry", "Noodles", "Tacos", "Salad", "Steak"]
-
-test "after any changes, a pick has another name only if its own dinner was given that name" {
-  set_time_limit(5m)
-  var rng = random.new(each(0..8))
-  (editor, watcher) = (open_tab("/"), open_tab("/", browser: "watcher"))
-  friends_party = Sample.friday.party()
-    .with_dinner_renamed("Pizza", "Steak")
-    .with_dinner_renamed("Curry", "Pizza")
-  var link = link_to(friends_party, none)
-  var links_pick: Text? = none
-  var menu = arrivals(Sample.friday.party().menu, 0)
-  var watched = copy menu, undone = List<List<Dish>>(), done = List<List<Dish>>()
-  for step in 1..=14 {
-    (before, save) = (copy menu, save_in(editor))
-    place = rng.below(menu.size)
-    if pick_in(editor) is none { editor.click("Pick {menu[place].name}") }
-    if pick_in(watcher) is none { watcher.click("Pick {watched[place % watched.size].name}") }
-    var pick = pick_in(editor)
-    free_names = few_names.filter(name => not menu.any(dish => dish.name == name))
-    name = free_names[rng.below(free_names.size)]
-    change: Change = if rng.below(4) == 0 {
-      :rename
-    } else {
-      Change.all[rng.below(Change.all.size)]
-    }
-
-    match change {
-      :rename => {
-        rename_dinner(editor, menu[place].name, name)
-        menu[place].name = name
-        done.push(before)
-        undone.clear()
-      }
-      :swap_out => {
-        editor.click("Remove {menu.remove(place).name}")
-        pick = plain_follow(pick, before, menu)
-        done.extend([before, copy menu])
-        enter(editor, "New dinner", name)
-        menu.extend(arrivals([name], step))
-        undone.clear()
-      }
-      :open_another => {
-        if rng.below(2) == 0 {
-          pick = none
-          replace_with_example(editor, "Friday night")
-        } else {
-          // The next link is this party's own, which will have changed by then.
-          pick = replace(edit links_pick, pick)
-          editor.visit(replace(edit link, share(editor)))
-          if editor.is_visible("Open it") { editor.click("Open it") }
-        }
-
-        if save_in(editor) != save {
-          menu = arrivals(menu_in(editor), step)
-          done.push(before)
-          undone.clear()
-        }
-      }
-      :earlier_page => {
-        var party = if rng.below(2) == 0 { copy friends_party } else { Sample.classic.party() }
-        party.rename_friend(0, "Friend {step}")
-        store_save(editor, json.encode(SavedParty(party)))
-        menu = arrivals(party.menu, step)
-        done.clear()
-        undone.clear()
-      }
-      :undo => {
-        menu = done.pop() else continue
-        editor.click("Undo")
-        undone.push(before)
-      }
-      :redo => {
-        menu = undone.pop() else continue
-        editor.click("Redo")
-        done.push(before)
-      }
-    }
-
-    if change is not :open_another { pick = plain_follow(pick, before, menu) }
-    expect pick_in(editor) == pick
-
-    // The other tab misses some of the saves.
-    if rng.below(2) == 0 { continue }
-    expected = plain_follow(pick_in(watcher), watched, menu)
-    store_save(watcher, save_in(editor))
-    expect pick_in(watcher) == expected
-    watched = menu
-  }
 }

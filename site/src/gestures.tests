@@ -36,3 +36,13 @@ pub fn rename_dinner(tab: BrowserTab, dinner: Str, name: Str) {
   type_name(tab, dinner, name)
   tab.press("enter")
 }
+
+// Agrees to replace the party, if the page asks.
+pub fn agree_to_open(tab: BrowserTab) {
+  if tab.is_visible("Open it") { tab.click("Open it") }
+}
+
+pub fn replace_with_example(tab: BrowserTab, title: Str) {
+  open_example(tab, title)
+  agree_to_open(tab)
+}
