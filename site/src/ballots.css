@@ -34,18 +34,6 @@
 .owner { display: flex; align-items: center }
 .owner > svg { flex: none; width: 1.7rem }
 
-.owner input {
-  width: 100%;
-  min-width: 0;
-  padding-inline: 0.25rem;
-  background: none;
-  box-shadow: none;
-  font-weight: 700;
-  text-overflow: ellipsis;
-}
-
-.owner input:not(:hover, :focus) { border-color: transparent }
-
 .invite {
   display: flex;
   flex-direction: column;

@@ -1,11 +1,10 @@
 // A card for each friend, on which their ranking can be read and changed.
 import icons { Icon }
 import unicode
-import widgets/toasts
 import ./changes
 import ./dinner_list { DinnerList }
 import ./evening
-import ./names { check_name }
+import ./name_fields { FriendName }
 import ./party { Friend, max_friends }
 import ./people { Person }
 import ./playback
@@ -55,34 +54,11 @@ pub view Ballots() {
 }
 
 view Ballot(friend: Friend, index: Int) {
-  var typed: Text? = none
-
-  // A field sends no change when its page is closed, and a hidden page may be closed unannounced.
-  task keep_typed_name {
-    run while @typed is not none
-
-    await Window.wait_for(["visibilitychange", "pagehide"])
-    if @typed.take() is some(name) { rename_friend(index, name) }
-  }
-
-  fn finish_typing(name: Str) {
-    @typed = none
-    rename_friend(index, name)
-  }
-
   <div class="ballot" class.away={friend.is_out}>
     if friend.is_out { <small class="away-mark">"Out of the room"</small> }
     <div class="owner">
       <svg viewBox="-18 -42 36 46" aria-hidden="true"><Person name={friend.name}/></svg>
-      <input
-        id="friend-{index}"
-        aria-label="Name of friend {index + 1}"
-        autocomplete="off"
-        value={@typed else friend.name}
-        on.input={@typed = value}
-        on.change={finish_typing(value)}
-        on.blur={@typed = none}
-      />
+      <FriendName name={friend.name} index={index} on.rename={rename_friend(index, value)}/>
       <button
         id="send-home-{index}"
         class="ghost icon small"
@@ -138,14 +114,7 @@ fn send_home(index: Int) {
   Window.focus("send-home-{next}")
 }
 
-fn rename_friend(index: Int, typed: Str) {
-  var others = evening.party.friends.map(friend => copy friend.name)
-  old_name = others.remove(index)
-  name = check_name(typed, others) catch problem {
-    toasts.show(problem.message, kind: :warning)
-    return
-  }
-
-  keep_card(old_name, name)
+fn rename_friend(index: Int, name: Str) {
+  keep_card(evening.party.friends[index].name, name)
   changes.change_party(party => party.rename_friend(index, name))
 }

@@ -2,15 +2,12 @@
 // ties.
 import browser
 import icons { Icon }
-import widgets/combobox { Combobox }
-import widgets/toasts
 import ./changes
 import ./currents { majorities }
 import ./dinner_list { DinnerList }
-import ./dishes { Saucer, Tag, color_of }
+import ./dishes { Tag, color_of }
 import ./evening
-import ./names { NameProblem, check_name }
-import ./pantry { picture_of, suggest_dishes }
+import ./name_fields { DinnerName, NewDinner }
 import ./party { max_dinners, min_dinners }
 import ./ranking { Dinner }
 import ./scrolling
@@ -42,9 +39,15 @@ view MenuEntry(dinner: Dinner, button_id: HtmlName) {
 
   <li>
     if @is_renaming {
-      <NameField
+      // A long name makes every card taller, which would move the menu, or the button that's being
+      // pressed to leave the field.
+      <DinnerName
         dinner={dinner}
-        on.leave={@is_renaming = false}
+        on.enter={scrolling.hold_still(document.element("ul.dinners"), shows_focus: true)}
+        on.leave={
+          @is_renaming = false
+          if value is some(next_focus) { scrolling.hold_still(next_focus) }
+        }
         on.finish={
           @is_renaming = false
           Window.focus(button_id)
@@ -72,114 +75,6 @@ view MenuEntry(dinner: Dinner, button_id: HtmlName) {
       </button>
     }
   </li>
-}
-
-// `on.finish` is for Enter and Escape, after which the focus needs somewhere to go.
-view NameField(dinner: Dinner, on.leave, on.finish) {
-  // Until something is typed the field follows the dinner, so it can't undo another tab's rename.
-  var typed: Text? = none
-  var problem: NameProblem? = none
-
-  fn submit() {
-    scrolling.hold_still(document.element("ul.dinners"), shows_focus: true)
-    rename(dinner, @typed else dinner) catch refusal {
-      @problem = refusal
-      return
-    }
-
-    on.finish()
-  }
-
-  fn leave() {
-    rename(dinner, @typed else dinner) catch refusal {
-      toasts.show(refusal.message, kind: :warning)
-    }
-
-    on.leave()
-  }
-
-  // A field isn't left when its page is closed, and a hidden page may be closed unannounced.
-  task keep_typed_name {
-    await Window.wait_for(["visibilitychange", "pagehide"])
-    leave()
-  }
-
-  // A press just beside the field, such as the second half of a double click, doesn't leave it.
-  <form
-    class="renaming"
-    on.submit={submit()}
-    on.mousedown={if event.target_is_self { event.prevent_default() }}
-  >
-    <span class="field-mark"><Saucer dinner={dinner}/></span>
-    <input
-      id="new-name"
-      aria-label="New name for {dinner}"
-      aria-invalid={@problem is not none}
-      autocomplete="off"
-      enterkeyhint="done"
-      autofocus
-      value={@typed else dinner}
-      on.focus={document.element("input#new-name").select()}
-      on.input={
-        @typed = value
-        @problem = none
-      }
-      on.blur={
-        // A long name makes every card taller, which would move the button that's being pressed.
-        if scrolling.next_focus(event) is some(next) { scrolling.hold_still(next) }
-        leave()
-      }
-      on.keydown.escape={on.finish()}
-    />
-    if @problem is some(refusal) {
-      <p class="refusal danger" role="alert">{refusal.message}</p>
-    }
-  </form>
-}
-
-fn rename(dinner: Dinner, typed: Str) {
-  name = check_name(typed, evening.party.menu.filter(other => other != dinner))
-  if name != dinner {
-    changes.set_party(evening.party.with_dinner_renamed(dinner, name))
-  }
-}
-
-view NewDinner() {
-  var draft = ""
-  var problem = ""
-
-  fn add(typed: Text) {
-    dinner = check_name(typed, evening.party.menu) catch refusal {
-      @problem = refusal.message
-      return
-    }
-
-    changes.add_dinner(dinner)
-    edit_draft("")
-  }
-
-  fn edit_draft(text: Str) {
-    @draft = text
-    @problem = ""
-  }
-
-  <form on.submit={add(copy @draft)}>
-    <div>
-      <Combobox
-        aria-label="New dinner"
-        placeholder="Sushi, stew, anything…"
-        no_options=""
-        text={@draft}
-        options={suggest_dishes(@draft, evening.party.menu)}
-        on.input={edit_draft(value)}
-        on.pick={add(value)}
-      >
-        view row(dish) { "{picture_of(dish)} {dish}" }
-      </Combobox>
-    </div>
-    <button>"Add dinner"</button>
-  </form>
-  <p class="problem danger" role="alert">{@problem}</p>
 }
 
 view TieOrder() {

@@ -1,6 +1,8 @@
 import test_tabs { BrowserTab, css, open_blank_tab, open_tab, role, wait }
 import ./gestures { enter, move_by_keys, open_example, rename_dinner, share, type_name }
-import ./readings { agenda_in, has_arrow, is_in_window, menu_in, plate_colors, plate_marks, tie_order_in }
+import ./readings {
+  agenda_in, has_arrow, is_in_window, menu_in, plate_colors, plate_marks, tie_order_in,
+}
 import ./setups { save_in }
 
 with test_tabs

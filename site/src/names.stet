@@ -5,7 +5,7 @@ pub const max_length = 24
 
 pub table NameProblem | message: Str {
   blank               | "Type a name first."
-  too_long            | "Keep the name to 24 characters."
+  too_long            | "Keep the name to {max_length} characters."
   taken               | "That name is taken."
 }
 

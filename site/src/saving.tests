@@ -1,7 +1,9 @@
 import test_tabs { css, open_tab, wait }
 import ./gestures { enter, move_by_keys, open_example, rename_dinner }
 import ./readings { agenda_in, menu_in, ranking_of, rankings_in, tie_order_in, who_is_out }
-import ./setups { damaged_notice, link_to, missed_notice, open_unheard_tab, save_in, save_set_aside_in, store_save }
+import ./setups {
+  damaged_notice, link_to, missed_notice, open_unheard_tab, save_in, save_set_aside_in, store_save,
+}
 
 with test_tabs
 
