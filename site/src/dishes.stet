@@ -2,7 +2,6 @@
 import unicode
 import ./evening
 import ./marks { Mark, marks_of }
-import ./names { isolated }
 import ./ranking { Dinner }
 
 live menu_marks: List<Mark> = marks_of(evening.party)
@@ -46,10 +45,7 @@ pub view Tag(dinner: Dinner, is_dimmed: Bool = false) {
 pub view DrawnMark(dinner: Dinner) {
   live mark = mark_of(dinner)
 
-  <tspan class.numbered={@mark.number is not none}>
-    {isolated(@mark.picture)}
-    if @mark.number is some(number) { "{number}" }
-  </tspan>
+  <tspan class.numbered={@mark.number is not none}>{@mark.text()}</tspan>
 }
 
 // A dinner's mark, for use outside a drawing.
@@ -61,7 +57,6 @@ pub view Saucer(dinner: Dinner) {
     class.numbered={@mark.number is not none}
     aria-hidden="true"
   >
-    {isolated(@mark.picture)}
-    if @mark.number is some(number) { "{number}" }
+    {@mark.text()}
   </span>
 }

@@ -1,10 +1,15 @@
 // The marks that tell a menu's dinners apart, without the help of color.
 import unicode
+import ./names { isolated }
 import ./pantry { is_seen, picture_of }
 import ./party { Party }
 
 // A dinner has a number only if another's picture looks like its own.
 pub data Mark { picture: Text, number: Int? }
+
+pub fn Mark.text(self) -> Text {
+  if @number is some(number) { "{isolated(@picture)}{number}" } else { isolated(@picture) }
+}
 
 // The marks are in the menu's order. A number comes from the dinner's color, so it doesn't pass
 // from one dinner to another when a third is removed.

@@ -1,16 +1,58 @@
 // The dishes that the page knows, and their pictures.
 import unicode
 
+// `name` is the one that's suggested. `spellings` are looked for, and are singular and in lower
+// case.
+data Dish { name: Text, picture: Text, spellings: List<Text> }
+
+fn Dish.new(name: Str, picture: Str, also_spelled: Str? = none) -> Dish {
+  var spellings: List<Text> = [unicode.lower(name.strip_suffix("s") else name)]
+  if also_spelled is some(other) { spellings.push(unicode.lower(other)) }
+  Dish { name, picture, spellings }
+}
+
 // Dishes come before ingredients, so that a chicken curry is drawn as a curry.
-const pictures: List<(Text, Text)> = [
-  ("Pizza", "🍕"), ("Curry", "🍛"), ("Noodles", "🍜"), ("Tacos", "🌮"), ("Salad", "🥗"),
-  ("Sushi", "🍣"), ("Burgers", "🍔"), ("Dumplings", "🥟"), ("Pasta", "🍝"), ("Falafel", "🧆"),
-  ("Omelet", "🍳"), ("Fondue", "🫕"), ("Burritos", "🌯"), ("Kebabs", "🥙"), ("Paella", "🥘"),
-  ("Pancakes", "🥞"), ("Waffles", "🧇"), ("Ramen", "🍜"), ("Pho", "🍜"), ("Spaghetti", "🍝"),
-  ("Soup", "🥣"), ("Stew", "🍲"), ("Hot pot", "🍲"), ("Hot dogs", "🌭"), ("Sandwich", "🥪"),
-  ("Barbecue", "🍖"), ("Pie", "🥧"), ("Cake", "🍰"), ("Ice cream", "🍨"), ("Leftovers", "🥡"),
-  ("Steak", "🥩"), ("Chicken", "🍗"), ("Lobster", "🦞"), ("Shrimp", "🍤"), ("Fish", "🐟"),
-  ("Rice", "🍚"), ("Fries", "🍟"), ("Potato", "🥔"), ("Cheese", "🧀"), ("Broccoli", "🥦"),
+const dishes: List<Dish> = [
+  Dish("Pizza", "🍕"),
+  Dish("Curry", "🍛"),
+  Dish("Noodles", "🍜"),
+  Dish("Tacos", "🌮"),
+  Dish("Salad", "🥗"),
+  Dish("Sushi", "🍣"),
+  Dish("Burgers", "🍔"),
+  Dish("Dumplings", "🥟"),
+  Dish("Pasta", "🍝"),
+  Dish("Falafel", "🧆"),
+  Dish("Omelet", "🍳", also_spelled: "Omelette"),
+  Dish("Fondue", "🫕"),
+  Dish("Burritos", "🌯"),
+  Dish("Kebabs", "🥙"),
+  Dish("Paella", "🥘"),
+  Dish("Pancakes", "🥞"),
+  Dish("Waffles", "🧇"),
+  Dish("Ramen", "🍜"),
+  Dish("Pho", "🍜"),
+  Dish("Spaghetti", "🍝"),
+  Dish("Soup", "🥣"),
+  Dish("Stew", "🍲"),
+  Dish("Hot pot", "🍲"),
+  Dish("Hot dogs", "🌭"),
+  Dish("Sandwich", "🥪"),
+  Dish("Barbecue", "🍖"),
+  Dish("Pie", "🥧"),
+  Dish("Cake", "🍰"),
+  Dish("Ice cream", "🍨"),
+  Dish("Leftovers", "🥡"),
+  Dish("Steak", "🥩"),
+  Dish("Chicken", "🍗"),
+  Dish("Lobster", "🦞"),
+  Dish("Shrimp", "🍤"),
+  Dish("Fish", "🐟"),
+  Dish("Rice", "🍚"),
+  Dish("Fries", "🍟"),
+  Dish("Potato", "🥔"),
+  Dish("Cheese", "🧀"),
+  Dish("Broccoli", "🥦"),
 ]
 
 // The name's own picture, or else one that's kept from an earlier name, or else its initial.
@@ -20,10 +62,11 @@ pub fn picture_of(dinner: Str, kept: Text? = none) -> Text {
 
 // The emoji of a known dish that's in the name, or else the symbol that it starts with.
 pub fn own_picture(name: Str) -> Text? {
-  words = " {unicode.lower(name)}".replace(" omelette", " omelet")
-  for (dish, picture) in pictures {
-    singular = unicode.lower(dish.strip_suffix("s") else dish)
-    if words.split_text(" {singular}").list()[1..].any(ends_a_dish) { return picture }
+  words = " {unicode.lower(name)}"
+  for dish in dishes {
+    for spelling in dish.spellings {
+      if words.split_text(" {spelling}").list()[1..].any(ends_a_dish) { return dish.picture }
+    }
   }
 
   first = try first_seen(name)
@@ -77,11 +120,11 @@ pub fn is_seen(letter: Char) -> Bool {
 
 // A few known dishes that start with what's been typed, and aren't on the menu yet.
 pub fn suggest_dishes(typed: Str, menu: [Text]) -> List<Text> {
-  var dishes = pictures.map(entry => copy entry.0)
-  dishes.retain(dish => unicode.lower(dish).starts_with(unicode.lower(unicode.trim(typed))))
-  dishes.retain(dish => not menu.any(dinner => unicode.equals_no_case(dinner, dish)))
-  dishes.truncate(6)
-  dishes
+  var names = dishes.map(dish => copy dish.name)
+  names.retain(name => unicode.lower(name).starts_with(unicode.lower(unicode.trim(typed))))
+  names.retain(name => not menu.any(dinner => unicode.equals_no_case(dinner, name)))
+  names.truncate(6)
+  names
 }
 
 expect suggest_dishes(" pa", ["pasta"]) == ["Paella", "Pancakes"]
@@ -100,4 +143,4 @@ test "an emoji or another symbol that starts a name is its own picture" {
 }
 
 // Otherwise a save in which one of these is kept would be refused.
-expect pictures.all(entry => own_picture(entry.1) == entry.1)
+expect dishes.all(dish => own_picture(dish.picture) == dish.picture)

@@ -7,7 +7,7 @@ const endings: List<(Text, Bool)> = [
 ]
 
 test "every dish counts just if no letter follows it, apart from a plural's" {
-  for (dish, picture) in pictures {
+  for (dish, picture) in dishes.map(it => (copy it.name, copy it.picture)) + [("Omelette", "🍳")] {
     singular = dish.strip_suffix("s") else dish
     for plural in ["", "s", "ES"] {
       for (ending, counts) in endings {
@@ -20,7 +20,9 @@ test "every dish counts just if no letter follows it, apart from a plural's" {
 }
 
 test "a word that only starts like a dish hides no other dish" {
-  for (dish, _) in pictures {
-    for (other, picture) in pictures { expect own_picture("{dish}ville {other}") == picture }
+  for dish in dishes {
+    for other in dishes {
+      expect own_picture("{dish.name}ville {other.name}") == other.picture
+    }
   }
 }
