@@ -9,7 +9,7 @@ import ./floor_layout {
   rug_width,
 }
 import ./names { isolated }
-import ./party { Friend }
+import ./party { Friend, color_count }
 import ./people { Mood, Person, mood_at }
 import ./ranking { Dinner }
 import ./wording { ordinal }
@@ -44,7 +44,7 @@ view Room() {
   <rect class="boards" y="142" width={floor_width} height="238"/>
   for y in 142..380 by 34 { <path class="seam" d="M0 {y}H{floor_width}"/> }
   for i in 0..20 {
-    <path class="bunting dish-{i % 7}" d="M{i * 32 + 3} 0h26l-13 15Z"/>
+    <path class="bunting dish-{i % color_count}" d="M{i * 32 + 3} 0h26l-13 15Z"/>
   }
   <pattern id="gingham" width="16" height="16" y="108" patternUnits="userSpaceOnUse">
     <rect width="16" height="16" fill="#fff6ec"/>
@@ -176,7 +176,7 @@ view Crowning(winner: Dinner) {
   <svg width={floor_width} height={floor_height}>
     for i in 0..42 {
       <rect
-        class="confetti dish-{i % 7}"
+        class="confetti dish-{i % color_count}"
         x={i * 15 + 6}
         y="-14"
         width="7"

@@ -1,5 +1,5 @@
 // Where the friends and the plates stand in each scene.
-import ./geometry { Point }
+import ./geometry { Point, from_center }
 import ./meeting { Meeting }
 import ./party { Party }
 import ./ranking { Dinner, ranks_above }
@@ -16,6 +16,11 @@ pub const rug_width = 292.0
 // At the scale that they're drawn in, neighbors stand at least this far apart.
 const spacing = 68.0
 pub const name_width = spacing - 4.0
+
+// How many stand abreast. On a rug, a fifth would be over its edge.
+const rug_columns = 4
+const floor_columns = 6
+
 const middle = floor_width / 2.0
 const plate_y = 66.0
 
@@ -185,7 +190,7 @@ fn Staging.send_supporters(edit self, party: Party, side: Side, dinner: Dinner, 
     }
 
     @friends[i] = FriendSpot {
-      at: place_in_crowd(place, supporters.size, side.x, 4),
+      at: place_in_crowd(place, supporters.size, side.x, rug_columns),
       scale,
       choice: dinner,
     }
@@ -249,7 +254,7 @@ fn gather(party: Party) -> List<FriendSpot> {
 // With the whole floor to stand on, the friends can be drawn larger.
 fn spot_on_floor(place: Int, count: Int) -> FriendSpot {
   scale = 1.3
-  FriendSpot { at: place_in_crowd(place, count, middle, 6, scale), scale }
+  FriendSpot { at: place_in_crowd(place, count, middle, floor_columns, scale), scale }
 }
 
 // They line up from the door, and a long line has to be smaller to fit.
@@ -268,8 +273,10 @@ fn place_in_crowd(
   max_columns: Int,
   scale: F64 = 1.0,
 ) -> Point {
+  // A side's crowd stays on its rug. A wider one has the whole floor, and so has no edge to keep
+  // to.
   claim if 0 <= place < count
-      and max_columns == 4
+      and max_columns == rug_columns
       and scale == 1.0
       and 0.0 <= center_x <= floor_width {
     (result.x - center_x).abs() < rug_width / 2.0
@@ -279,15 +286,12 @@ fn place_in_crowd(
   columns = count.ceil_div(rows)
   row = place / columns
   in_row = min(columns, count - row * columns)
-  prove if 0 <= place < count and max_columns == 4 { 0 <= place % columns < in_row <= 4 }
+  prove if 0 <= place < count and max_columns == rug_columns {
+    0 <= place % columns < in_row <= rug_columns
+  }
+
   Point {
     x: center_x + from_center(place % columns, in_row) * spacing * scale,
     y: 260.0 + from_center(row, rows) * if rows > 2 { 68.0 } else { 98.0 },
   }
-}
-
-fn from_center(index: Int, count: Int) -> F64 {
-  claim if 0 <= index < count <= 4 { result.abs() <= 1.5 }
-
-  F64(2 * index + 1 - count) / 2.0
 }

@@ -20,6 +20,14 @@ pub fn Point.part_way_to(self, other: Point, part: F64) -> Point {
   Point { x: @x + (other.x - @x) * part, y: @y + (other.y - @y) * part }
 }
 
+// How many steps an item is from the middle of its row. It's negative in the first half.
+pub fn from_center(index: Int, count: Int) -> F64 {
+  // The proof goes through each length of row, and the page draws none that's longer than this.
+  claim if 0 <= index < count <= 12 { result.abs() <= F64(count - 1) / 2.0 } by { cases count }
+
+  F64(2 * index + 1 - count) / 2.0
+}
+
 // A quadratic Bézier curve.
 pub data Curve { start: Point, control: Point, end: Point }
 

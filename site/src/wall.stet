@@ -5,6 +5,7 @@ import ./changes
 import ./dishes { Plate, Tag }
 import ./door { Door }
 import ./evening
+import ./geometry { from_center }
 import ./names { isolated }
 import ./party { min_dinners }
 import ./ranking { Dinner }
@@ -15,6 +16,7 @@ import ./way { Way }
 import ./wording { describe_blockade, describe_movers, describe_wins, listed }
 
 const width = 640.0
+const plate_spacing = 102.0
 
 pub view Wall(blockade: Blockade, favorite: Dinner, way: Way?) {
   // The trapped dinners stand back from a door, so that they don't hide it.
@@ -88,7 +90,7 @@ pub view WayThrough(way: Way) {
 
 view PlateRow(dinners: List<Dinner>, y: Int) {
   for i, dinner in dinners key dinner {
-    x = width / 2.0 + F64(2 * i + 1 - dinners.size) * 51.0
+    x = width / 2.0 + from_center(i, dinners.size) * plate_spacing
     <g transform="translate({x} {y})"><Plate dinner={dinner}/></g>
   }
 }

@@ -2,7 +2,10 @@ import json
 import test_tabs { BrowserTab, css, open_tab, wait }
 import ./fixtures { full_party, with_out }
 import ./gestures { open_example }
-import ./readings { agenda_in, expect_door_clear, expect_no_way, has_arrow, menu_in, plate_colors, tie_order_in, way_in, who_is_out }
+import ./readings {
+  agenda_in, expect_door_clear, expect_no_way, has_arrow, menu_in, plate_colors, tie_order_in,
+  way_in, who_is_out,
+}
 import ./samples { Sample }
 import ./saved { SavedParty }
 import ./setups { missed_notice, open_with, save_in, store_save }
