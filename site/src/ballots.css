@@ -14,9 +14,9 @@
 .door-button { align-self: end }
 
 /* These take no room, so a card keeps its size when its friend steps out. */
-.away { outline: 2px dashed var(--muted-foreground); outline-offset: -1px; background: none }
+.ballot.out { outline: 2px dashed var(--muted-foreground); outline-offset: -1px; background: none }
 
-.away-mark {
+.out-mark {
   position: absolute;
   top: -0.5rem;
   left: 50%;

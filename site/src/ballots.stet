@@ -54,8 +54,8 @@ pub view Ballots() {
 }
 
 view Ballot(friend: Friend, index: Int) {
-  <div class="ballot" class.away={friend.is_out}>
-    if friend.is_out { <small class="away-mark">"Out of the room"</small> }
+  <div class="ballot" class.out={friend.is_out}>
+    if friend.is_out { <small class="out-mark">"Out of the room"</small> }
     <div class="owner">
       <svg viewBox="-18 -42 36 46" aria-hidden="true"><Person name={friend.name}/></svg>
       <FriendName name={friend.name} index={index} on.rename={rename_friend(index, value)}/>

@@ -151,7 +151,7 @@ test "a friend who steps out isn't counted, even after a reload or by a link, un
   expect tab.texts(css(".odds .share")) == ["120", "0", "0", "0", "0"]
   expect tab.texts(css(".odds td:nth-child(2)")) == ["2", "1", "1", "2", "0"]
   for button in ["Pick Pizza", "Vote 1"] { tab.click(button) }
-  expect tab.count(css(".sign")) == 6 and tab.texts(css(".waiting .voter-name")) == ["Ada"]
+  expect tab.count(css(".sign")) == 6 and tab.texts(css(".voter.out .voter-name")) == ["Ada"]
   expect tab.count(css(".ballot:nth-child(1) .dimmed")) == 0
   expect tab.count(css(".ballot:nth-child(2) .dimmed")) == 3
   tab.reload()

@@ -15,7 +15,7 @@ text { font-weight: 700; text-anchor: middle }
 .count.won text { fill: var(--ink) }
 
 .pickable { cursor: pointer }
-.out { opacity: 0 }
+.beaten { opacity: 0 }
 .shadow { fill: #0002 }
 .voter-name { fill: var(--foreground); font-size: 12px }
 .sign path { stroke: #8a6a48; stroke-width: 2.5 }

@@ -85,7 +85,7 @@ view CampSite(camp: Camp) {
 view ServedPlate(spot: PlateSpot, can_pick: Bool) {
   <g
     class="served"
-    class.out={spot.is_out}
+    class.beaten={spot.is_beaten}
     class.pickable={can_pick}
     role="presentation"
     on.click={if can_pick { evening.pick(spot.dinner) }}
@@ -118,7 +118,7 @@ view Voter(friend: Friend, number: Int, spot: FriendSpot, winner: Dinner?) {
 
   <g
     class="voter"
-    class.waiting={friend.is_out}
+    class.out={friend.is_out}
     style.transform="translate({spot.at.x}px, {spot.at.y}px) scale({spot.scale})"
     style.transition-delay="{200 + number * 30}ms"
   >

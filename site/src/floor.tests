@@ -61,9 +61,9 @@ test "a friend who's out waits by the door in every scene, and holds no sign" {
   tab.set_reduced_motion(true)
   for (button, signs) in [("Pick Pizza", 0), ("Vote 4", 6), ("Next vote", 6)] {
     tab.click(button)
-    expect tab.texts(css(".waiting .voter-name")) == ["Ada"]
-    expect tab.count(css(".sign")) == signs and tab.count(css(".waiting .sign")) == 0
-    (door, ada) = (tab.bounding_box(css(".door")), tab.bounding_box(css(".waiting")))
+    expect tab.texts(css(".voter.out .voter-name")) == ["Ada"]
+    expect tab.count(css(".sign")) == signs and tab.count(css(".voter.out .sign")) == 0
+    (door, ada) = (tab.bounding_box(css(".door")), tab.bounding_box(css(".voter.out")))
     expect door.x < ada.x < door.x + 2.0 * door.width and door.y < ada.y < door.y + door.height
     expect_door_clear(tab)
   }
@@ -81,7 +81,7 @@ test "however many are out, they fit in the hall and cover nothing" {
   tab.click(css(".suggestion"))
   tab.click("Vote 1")
   wait(3s)
-  expect tab.count(css(".waiting")) == count and tab.count(css(".count")) == 2
+  expect tab.count(css(".voter.out")) == count and tab.count(css(".count")) == 2
   expect_door_clear(tab)
 }
 

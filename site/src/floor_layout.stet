@@ -32,7 +32,7 @@ pub table Side | x: F64 | outward: F64 {
 // One of the two dinners in a vote. It has no count until the friends have stopped walking.
 pub data Camp { key side: Side, dinner: Dinner, count: Int?, has_won: Bool }
 
-pub data PlateSpot { key dinner: Dinner, at: Point, scale: F64, is_out: Bool = false }
+pub data PlateSpot { key dinner: Dinner, at: Point, scale: F64, is_beaten: Bool = false }
 
 // `choice` is the dinner that the friend is voting for.
 pub data FriendSpot { at: Point, scale: F64 = 1.0, choice: Dinner? = none }
@@ -47,7 +47,7 @@ pub data Staging {
 pub fn stage(sitting: Sitting) -> Staging {
   claim result.friends.size == sitting.party.friends.size
   claim every i, friend in sitting.party.friends {
-    if friend.is_out { result.friends[i].is_waiting() }
+    if friend.is_out { result.friends[i].is_out() }
   }
 
   claim if sitting.current_vote() is some(vote) {
@@ -82,7 +82,7 @@ pub spec fn Staging.shows(self, party: Party, vote: Vote, is_counted: Bool) -> B
     and @friends.size == party.friends.size
     and every i, friend in party.friends {
       if friend.is_out {
-        @friends[i].is_waiting()
+        @friends[i].is_out()
       } else if ranks_above(friend.ranking, left.dinner, right.dinner) {
         @friends[i].is_at(:left, left.dinner)
       } else {
@@ -99,7 +99,7 @@ spec fn Camp.reports(self, vote: Vote, is_counted: Bool) -> Bool {
 
 spec fn Staging.serves(self, camp: Camp) -> Bool {
   @plates.any(
-    plate => plate.dinner == camp.dinner and plate.at.x == camp.side.x and not plate.is_out
+    plate => plate.dinner == camp.dinner and plate.at.x == camp.side.x and not plate.is_beaten
   )
 }
 
@@ -109,7 +109,7 @@ spec fn FriendSpot.is_at(self, side: Side, dinner: Dinner) -> Bool {
 }
 
 // The friend is off the floor, and holds up no dinner's sign.
-spec fn FriendSpot.is_waiting(self) -> Bool { @choice is none and @at.y > floor_height }
+spec fn FriendSpot.is_out(self) -> Bool { @choice is none and @at.y > floor_height }
 
 // The two rugs don't overlap.
 claim Side.left.x + rug_width < Side.right.x
@@ -228,7 +228,7 @@ fn plates_on(side: Side, meeting: Meeting, round: Int) -> List<PlateSpot> {
   previous = dinner_on(side, meeting, max(round - 1, 0))
   if previous == plate.dinner { return [plate] }
   exit = Point { x: side.x + side.outward * 220.0, y: plate_y }
-  [plate, PlateSpot { dinner: previous, at: exit, scale: 0.6, is_out: true }]
+  [plate, PlateSpot { dinner: previous, at: exit, scale: 0.6, is_beaten: true }]
 }
 
 fn line_up(dinners: [Dinner], scale: F64) -> List<PlateSpot> {

@@ -57,8 +57,8 @@ pub fn is_in_window(tab: BrowserTab, target: Str, window_height: Int) -> Bool {
 // Those by the door are wholly in the hall and cover nothing, and the page doesn't scroll sideways.
 pub fn expect_door_clear(tab: BrowserTab) {
   hall = tab.bounding_box(css(".hall"))
-  others = tab.bounding_boxes(css(".voter:not(.waiting), .served, .count, .rug, .legend, .door"))
-  for box in tab.bounding_boxes(css(".waiting")) {
+  others = tab.bounding_boxes(css(".voter:not(.out), .served, .count, .rug, .legend, .door"))
+  for box in tab.bounding_boxes(css(".voter.out")) {
     expect not others.any(other => other.overlaps(box))
     expect hall.x < box.x and box.x + box.width < hall.x + hall.width
     expect hall.y < box.y and box.y + box.height < hall.y + hall.height

@@ -121,7 +121,7 @@ test "a way can send ten friends to the door, where they cover nothing" {
   for _ in 0..6 {
     tab.click("Next vote")
     wait(2.5s)
-    expect tab.texts(css(".count")) == ["1", "1"] and tab.count(css(".waiting")) == 10
+    expect tab.texts(css(".count")) == ["1", "1"] and tab.count(css(".voter.out")) == 10
     expect_door_clear(tab)
   }
 
