@@ -1,4 +1,6 @@
-import ./fixtures { AnyParty, dinners, every_order, friends_who_rank, party_of, plain_winner, with_out }
+import ./fixtures {
+  AnyParty, dinners, every_order, friends_who_rank, party_of, plain_winner, with_out,
+}
 
 fn is_accepted(menu: Str, tie_order: Str, rankings: [Str]) -> Bool {
   Party.from_names(dinners(menu), dinners(tie_order), friends_who_rank(rankings)) is not none
